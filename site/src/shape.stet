@@ -1,0 +1,63 @@
+// What the engineer draws: a starting curve and a stopping curve, and the limits that they stay in.
+import json { Json }
+
+// Units are m/s, m/s² and m/s³.
+pub type Speed = Decimal(2) where 0.1 <= it <= 20, "Enter a speed from 0.1 to 20 m/s."
+pub type Acceleration = Decimal(2) where 0.1 <= it <= 3, "Enter 0.1 to 3 m/s²."
+pub type Jerk = Decimal(2) where 0.1 <= it <= 10, "Enter 0.1 to 10 m/s³."
+
+pub data Limits { speed: Speed, acceleration: Acceleration, jerk: Jerk }
+
+// Acceleration builds up along one ramp, stays on a plateau, and eases off along another ramp. The
+// plateau has no length here, since it lasts for as long as the change of speed takes.
+pub data Curve { build: Jerk, plateau: Acceleration, ease: Jerk }
+
+pub table Side | label: Str {
+  starting     | "Starting"
+  stopping     | "Stopping"
+}
+
+pub data Shape { limits: Limits, starting: Curve, stopping: Curve }
+  where starting.is_within(limits) and stopping.is_within(limits)
+
+pub Shape is Json
+
+pub fn Curve.is_within(self, limits: Limits) -> Bool {
+  @plateau <= limits.acceleration and @build <= limits.jerk and @ease <= limits.jerk
+}
+
+// Lowers each part that's over its limit, and leaves the others alone.
+fn Curve.held_to(self, limits: Limits) -> Curve {
+  Curve {
+    build: min(@build, limits.jerk),
+    plateau: min(@plateau, limits.acceleration),
+    ease: min(@ease, limits.jerk),
+  }
+}
+
+pub fn Shape.curve(self, side: Side) -> Curve {
+  match side {
+    :starting => @starting
+    :stopping => @stopping
+  }
+}
+
+pub fn Shape.with_curve(self, side: Side, curve: Curve) -> Shape {
+  claim result.limits == @limits
+  claim if curve.is_within(@limits) { result.curve(side) == curve }
+  claim every other: Side { other == side or result.curve(other) == @curve(other) }
+
+  match side {
+    :starting => Shape { ..self, starting: curve.held_to(@limits) }
+    :stopping => Shape { ..self, stopping: curve.held_to(@limits) }
+  }
+}
+
+pub fn Shape.with_limits(self, limits: Limits) -> Shape {
+  claim result.limits == limits
+  claim every side: Side {
+    if @curve(side).is_within(limits) { result.curve(side) == @curve(side) }
+  }
+
+  Shape { limits, starting: @starting.held_to(limits), stopping: @stopping.held_to(limits) }
+}
