@@ -1,0 +1,30 @@
+const lopsided = Curve { build: 2, plateau: 1, ease: 0.5 }
+
+test "a long push climbs to the plateau and stays there" {
+  expect starting(lopsided, 1500) == Pulse { build: 500, hold: 1000, ease: 2000 }
+}
+
+test "a short push has no plateau and a lower peak, on the same slopes" {
+  start = starting(lopsided, 200)
+  expect start == Pulse { build: 200, hold: 0, ease: 800 }
+  expect starting_peak(lopsided, start) == 40_000
+}
+
+test "a stop loses its plateau first, and then its peak" {
+  // The two ramps alone take off 1.25 m/s.
+  expect stopping(lopsided, 2 * speed_units) == Pulse { build: 500, hold: 750, ease: 2000 }
+  expect stopping(lopsided, 5 * speed_units / 4) == Pulse { build: 500, hold: 0, ease: 2000 }
+  expect stopping(lopsided, speed_units / 5) == Pulse { build: 201, hold: 0, ease: 801 }
+}
+
+test "a stop keeps a plateau only if it's at the drawn height" (curve: Curve, speed: TopSpeed) {
+  stop = stopping(curve, speed)
+  if stop.hold > 0 { expect speed > (stop.gain() - 2) * plateau_of(curve) }
+}
+
+test "a symmetrical start covers half of what its top speed would" {
+  // A peak of 1 m/s² gives 2 m/s after 3 s.
+  start = Pulse { build: 1000, hold: 1000, ease: 1000 }
+  expect start.gain() * acceleration_units == 2 * speed_units
+  expect start.travel() * acceleration_units == 3000 * length_units
+}
