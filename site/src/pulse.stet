@@ -67,8 +67,7 @@ pub fn stopping(curve: Curve, speed: TopSpeed) -> Pulse {
   claim result.is_under(curve, speed, result.gain())
 
   (build_jerk, ease_jerk) = (curve.build.units, curve.ease.units)
-  where_ramps_meet = (speed * build_jerk * ease_jerk / (build_jerk + ease_jerk)).isqrt() + 1
-  peak = min(plateau_of(curve), where_ramps_meet)
+  peak = min(plateau_of(curve), where_ramps_meet(curve, speed))
   (build, ease) = (peak.ceil_div(build_jerk), peak.ceil_div(ease_jerk))
   hold = max(0, (speed.ceil_div(peak) - build - ease).ceil_div(2))
 
@@ -79,4 +78,16 @@ pub fn stopping(curve: Curve, speed: TopSpeed) -> Pulse {
   proof mul_monotonic(peak, ease_jerk * ease, gain)
 
   Pulse { build, hold, ease }
+}
+
+// The peak at which the two ramps alone would take off this speed, rounded up.
+fn where_ramps_meet(curve: Curve, speed: TopSpeed) -> Int {
+  claim never panics
+  claim result > 0 and result * result >= speed
+
+  (build, ease) = (curve.build.units, curve.ease.units)
+  proof mul_monotonic(build + ease, build * ease, speed)
+  square = (speed * build * ease).ceil_div(build + ease)
+  prove square >= speed
+  (square - 1).isqrt() + 1
 }

@@ -14,7 +14,7 @@ test "a stop loses its plateau first, and then its peak" {
   // The two ramps alone take off 1.25 m/s.
   expect stopping(lopsided, 2 * speed_units) == Pulse { build: 500, hold: 750, ease: 2000 }
   expect stopping(lopsided, 5 * speed_units / 4) == Pulse { build: 500, hold: 0, ease: 2000 }
-  expect stopping(lopsided, speed_units / 5) == Pulse { build: 201, hold: 0, ease: 801 }
+  expect stopping(lopsided, speed_units / 5) == Pulse { build: 200, hold: 0, ease: 800 }
 }
 
 test "a stop keeps a plateau only if it's at the drawn height" (curve: Curve, speed: TopSpeed) {

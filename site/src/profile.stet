@@ -1,0 +1,40 @@
+// A start, and the stop that takes off exactly the speed that it gave.
+import ./pulse { Pulse, Push, TopSpeed, length_units, speed_units }
+import ./shape { Shape }
+
+pub type Peak = Int where 1 <= it <= 3 * pulse.acceleration_units
+
+// `peak` is the start's acceleration. The stop's is the fraction `speed / scale()`.
+pub data Profile { start: Pulse, peak: Peak, speed: TopSpeed, stop: Pulse }
+  where speed == peak * start.gain()
+
+// Returns none if pushing for so long would take the car over the speed limit.
+pub fn for_push(shape: Shape, push: Push) -> Profile? {
+  claim never panics
+  claim if result is some(profile) { profile.push() == push and profile.follows(shape) }
+
+  start = pulse.starting(shape.starting, push)
+  peak = pulse.starting_peak(shape.starting, start)
+  speed = peak * start.gain()
+  if speed > shape.limits.speed.units * (speed_units / 100) { return none }
+  Profile { start, peak, speed, stop: pulse.stopping(shape.stopping, speed) }
+}
+
+pub spec fn Profile.follows(self, shape: Shape) -> Bool {
+  @start.is_under(shape.starting, @peak, 1) and @stop.is_under(shape.stopping, @speed, @scale())
+}
+
+pub fn Profile.push(self) -> Int { @start.build + @start.hold }
+
+// A stop's length is a fraction, so the lengths below are all multiplied by its denominator.
+pub fn Profile.scale(self) -> Int { @stop.gain() }
+
+pub fn Profile.millimeter(self) -> i128 { i128(length_units) * @scale() }
+
+// How far the car goes if it starts and then stops at once.
+pub fn Profile.reach(self) -> i128 {
+  i128(@peak) * @start.travel() * @scale() + i128(@speed) * @stop.reversed().travel()
+}
+
+// How far the car cruises in a millisecond.
+pub fn Profile.pace(self) -> i128 { i128(3) * @speed * @scale() }

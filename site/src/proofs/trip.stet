@@ -1,0 +1,67 @@
+part of trip
+
+// The planner's formula for where a profile ends agrees with the laws of motion.
+proof fn reach_is_physical(fitted: Profile, cruise: Int) {
+  claim physics.after_trip(fitted, cruise) == physics.at_rest(fitted.reach() + cruise)
+}
+
+// A push of 1 ms gives so little speed that the car stops within any distance.
+proof fn least_push_fits(shape: Shape, distance: Distance) {
+  claim not is_too_long(shape, distance, 1)
+
+  start = pulse.starting(shape.starting, 1)
+  peak = pulse.starting_peak(shape.starting, start)
+  prove start.build == 1 and start.hold == 0 and peak <= 1000 and start.ease <= 100
+  prove peak * start.gain() <= 101_000
+  prove profile.for_push(shape, 1) is not none
+  if profile.for_push(shape, 1) is some(fitted) {
+    reach_is_physical(fitted, 0)
+    prove fitted.speed <= 101_000
+    prove fitted.stop.hold <= 51_000
+    prove fitted.peak * fitted.start.travel() <= 21_000_000
+    slow_reach_is_short(fitted)
+    mul_monotonic(min_distance, distance, fitted.millimeter())
+  }
+}
+
+proof fn slow_reach_is_short(fitted: Profile) {
+  require fitted.speed <= 101_000, fitted.stop.hold <= 51_000
+  require fitted.peak * fitted.start.travel() <= 21_000_000
+  claim fitted.reach() <= min_distance * fitted.millimeter()
+
+  (stop, scale) = (fitted.stop, fitted.scale())
+  prove 0 <= stop.reversed().travel() <= 3 * stop.duration() * scale
+  mul_monotonic(stop.duration(), 111_000, scale)
+  mul_monotonic(fitted.speed, 101_000, stop.reversed().travel())
+  mul_monotonic(fitted.peak * fitted.start.travel(), 21_000_000, scale)
+}
+
+// The curves are inside the limits, so a profile that follows them is too.
+proof fn following_keeps_limits(shape: Shape, fitted: Profile) {
+  require fitted.follows(shape), fitted.speed <= shape.limits.speed.units * 2_000_000
+  claim physics.keeps_limits(fitted, shape.limits)
+
+  (limits, scale) = (shape.limits, fitted.scale())
+  prove physics.after_start(fitted).speed == fitted.speed * scale
+  mul_monotonic(fitted.speed, limits.speed.units * 2_000_000, scale)
+  under_is_comfortable(fitted.start, shape.starting, fitted.peak, 1, limits)
+  mul_monotonic(fitted.peak, limits.acceleration.units * 1000, scale)
+  mul_monotonic(fitted.peak, limits.jerk.units * fitted.start.build, scale)
+  mul_monotonic(fitted.peak, limits.jerk.units * fitted.start.ease, scale)
+  under_is_comfortable(fitted.stop, shape.stopping, fitted.speed, scale, limits)
+}
+
+proof fn under_is_comfortable(
+  timing: pulse.Pulse,
+  curve: Curve,
+  peak: Int,
+  per: Int,
+  limits: Limits,
+) {
+  require per >= 1, timing.is_under(curve, peak, per), curve.is_within(limits)
+  claim physics.is_comfortable(timing, peak, per, limits)
+
+  mul_monotonic(curve.plateau.units, limits.acceleration.units, per)
+  mul_monotonic(curve.build.units, limits.jerk.units, timing.build * per)
+  mul_monotonic(curve.ease.units, limits.jerk.units, timing.ease * per)
+}

@@ -1,0 +1,39 @@
+// Shapes whose trips are easy to work out by hand.
+import ./shape { Curve, Limits, Shape }
+
+const limits = Limits { speed: 2, acceleration: 1.2, jerk: 2 }
+
+// A start or a stop takes 3 s and 3 m, of which 1 s is on the plateau.
+pub const even = Shape {
+  limits,
+  starting: Curve { build: 1, plateau: 1, ease: 1 },
+  stopping: Curve { build: 1, plateau: 1, ease: 1 },
+}
+
+// No two ramps are alike, so mixing any of them up changes the answer.
+pub const lopsided = Shape {
+  limits,
+  starting: Curve { build: 2, plateau: 1, ease: 1 },
+  stopping: Curve { build: 0.5, plateau: 0.5, ease: 0.25 },
+}
+
+// The gentlest and the harshest curves, and the most lopsided ones.
+pub fn extreme_shapes() -> List<Shape> {
+  jerks: List<shape.Jerk> = [0.1, 10]
+  var curves = List<Curve>()
+  for build in jerks {
+    for ease in jerks {
+      curves.extend([Curve { build, plateau: 0.1, ease }, Curve { build, plateau: 3, ease }])
+    }
+  }
+
+  speeds: List<shape.Speed> = [0.1, 20]
+  speeds.flat_map(speed => {
+    widest = Limits { speed, acceleration: 3, jerk: 10 }
+    curves.flat_map(starting => curves.map(stopping => Shape {
+      limits: widest,
+      starting,
+      stopping,
+    }))
+  })
+}

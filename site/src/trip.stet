@@ -1,0 +1,111 @@
+// Fits the shape to one distance.
+import ./physics
+import ./profile { Profile }
+import ./pulse { Push, max_push }
+import ./shape { Curve, Limits, Shape }
+
+part proofs/trip
+
+pub const min_distance = 100
+pub const max_distance = 1_000_000
+
+// In millimeters.
+pub type Distance = Int where min_distance <= it <= max_distance
+
+// The car starts, cruises for whatever length is left over, and stops. Cruising is measured by
+// length and not by time, which is why no rounding is left to spoil the landing.
+pub type Trip {
+  pub readonly shape: Shape,
+  pub readonly distance: Distance,
+  pub readonly profile: Profile,
+  pub readonly cruise: i128,
+}
+  // Every trip ends at rest, at exactly its distance.
+  claim @cruise >= 0
+  claim physics.after_trip(@profile, @cruise)
+    == physics.at_rest(physics.millimeters(@profile, @distance))
+  // No trip exceeds the speed, acceleration or jerk limit.
+  claim physics.keeps_limits(@profile, @shape.limits)
+  // Every trip is the drawn shape, trimmed.
+  claim 1 <= @profile.push() <= max_push and profile.for_push(@shape, @profile.push()) == @profile
+  claim @cruise == @distance * @profile.millimeter() - @profile.reach()
+
+// Whether pushing for this long would break the speed limit, or carry the car past the distance
+// even if it didn't cruise at all.
+pub spec fn is_too_long(shape: Shape, distance: Distance, push: Int) -> Bool {
+  if not 1 <= push <= max_push { return push > max_push }
+  fitted = profile.for_push(shape, push) else return true
+  physics.after_trip(fitted, 0).distance > physics.millimeters(fitted, distance)
+}
+
+fn attempt(shape: Shape, distance: Distance, push: Push) -> Trip? {
+  claim never panics
+  claim (result is none) == is_too_long(shape, distance, push)
+
+  fitted = try profile.for_push(shape, push)
+  cruise = distance * fitted.millimeter() - fitted.reach()
+  proof reach_is_physical(fitted, 0)
+  if cruise < 0 { return none }
+
+  proof reach_is_physical(fitted, cruise)
+  proof following_keeps_limits(shape, fitted)
+  Trip { shape, distance, profile: fitted, cruise }
+}
+
+// Searches for the longest push that fits, up to `most`.
+fn fit(shape: Shape, distance: Distance, most: Push) -> Trip {
+  claim never panics
+  claim terminates
+  claim result.shape == shape and result.distance == distance and result.push() <= most
+  claim result.push() == most or is_too_long(shape, distance, result.push() + 1)
+
+  if attempt(shape, distance, most) is some(untrimmed) { return untrimmed }
+
+  proof least_push_fits(shape, distance)
+  var best = attempt(shape, distance, 1) else panic("a push of 1 ms fits any distance")
+  var too_long: Push = most
+  while best.push() + 1 < too_long {
+    invariant best.shape == shape and best.distance == distance
+    invariant best.push() < too_long <= most and is_too_long(shape, distance, too_long)
+    decreases too_long - best.push()
+
+    push = (best.push() + too_long) / 2
+    if attempt(shape, distance, push) is some(longer) { best = longer } else { too_long = push }
+  }
+
+  best
+}
+
+pub fn plan(shape: Shape, distance: Distance) -> Trip {
+  claim never panics
+  claim terminates
+  claim result.shape == shape and result.distance == distance
+
+  // It's trimmed no more than it has to be.
+  claim is_too_long(shape, distance, result.push() + 1)
+
+  fit(shape, distance, max_push)
+}
+
+pub fn Trip.push(self) -> Push { @profile.push() }
+
+// The last whole millisecond at which the car hasn't begun to brake.
+pub fn Trip.brakes_at(self) -> Int { @profile.start.duration() + Int(@cruise / @profile.pace()) }
+
+// The time from floor to floor, rounded up to a millisecond.
+pub fn Trip.duration(self) -> Int {
+  part_millisecond = if @cruise % @profile.pace() > 0 { 1 } else { 0 }
+  @brakes_at() + part_millisecond + @profile.stop.duration()
+}
+
+// What a trip has had to give up.
+pub table Kind | label: Str {
+  full         | "Reaches full speed"
+  short        | "Plateaus trimmed"
+  hop          | "Peaks lowered too"
+}
+
+pub fn Trip.kind(self) -> Kind {
+  if @push() == max_push or profile.for_push(@shape, @push() + 1) is none { return :full }
+  if @profile.start.hold > 0 or @profile.stop.hold > 0 { :short } else { :hop }
+}
