@@ -52,3 +52,28 @@ pub spec fn keeps_limits(profile: Profile, limits: Limits) -> Bool {
     and is_comfortable(profile.start, profile.peak * scale, scale, limits)
     and is_comfortable(profile.stop, profile.speed, scale, limits)
 }
+
+// The acceleration at a time before braking, as a fraction. This one isn't scaled.
+spec fn acceleration_at(profile: Profile, time: Int) -> (Int, Int) {
+  Pulse { build, hold, ease } = profile.start
+  if time <= build { return (profile.peak * time, build) }
+  if time <= build + hold { return (profile.peak, 1) }
+  if time <= build + hold + ease {
+    (profile.peak * (build + hold + ease - time), ease)
+  } else {
+    (0, 1)
+  }
+}
+
+// Before braking, every corner is on a whole millisecond, so this settles the times in between too.
+pub spec fn accelerate_alike(a: Profile, b: Profile, time: Int) -> Bool {
+  (first, second) = (acceleration_at(a, time), acceleration_at(b, time))
+  first.0 * second.1 == second.0 * first.1
+}
+
+// The length that the car has cruised by this time, if it hasn't braked. It's negative during the
+// start.
+pub spec fn cruised_by(profile: Profile, time: Int) -> Int {
+  Pulse { build, hold, ease } = profile.start
+  3 * after_start(profile).speed * (time - build - hold - ease)
+}

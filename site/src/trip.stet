@@ -87,6 +87,14 @@ pub fn plan(shape: Shape, distance: Distance) -> Trip {
   fit(shape, distance, max_push)
 }
 
+// The trip to a nearer floor that begins just as this one does.
+pub fn Trip.cut_short(self, distance: Distance) -> Trip {
+  claim result.shape == @shape and result.distance == distance and result.push() <= @push()
+  claim result.push() == @push() or is_too_long(@shape, distance, result.push() + 1)
+
+  fit(@shape, distance, @push())
+}
+
 pub fn Trip.push(self) -> Push { @profile.push() }
 
 // The last whole millisecond at which the car hasn't begun to brake.

@@ -1,7 +1,7 @@
 part of trip
 
 // The planner's formula for where a profile ends agrees with the laws of motion.
-proof fn reach_is_physical(fitted: Profile, cruise: Int) {
+pub proof fn reach_is_physical(fitted: Profile, cruise: Int) {
   claim physics.after_trip(fitted, cruise) == physics.at_rest(fitted.reach() + cruise)
 }
 
