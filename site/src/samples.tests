@@ -1,4 +1,5 @@
-// Shapes whose trips are easy to work out by hand.
+// Shapes and a building whose trips are easy to work out by hand.
+import ./building { Building, Floor }
 import ./shape { Curve, Limits, Shape }
 
 const limits = Limits { speed: 2, acceleration: 1.2, jerk: 2 }
@@ -36,4 +37,14 @@ pub fn extreme_shapes() -> List<Shape> {
       stopping,
     }))
   })
+}
+
+// With the even shape, the trips up from G take 2, 4, 5, 8 and 13 s.
+pub fn house() -> Building {
+  heights: List<(Text, building.Height)> = [
+    ("G", 0), ("M", 250), ("1", 2000), ("2", 3750), ("3", 10_000), ("4", 20_000),
+  ]
+  building.of(heights.map(((name, height)) => Floor { name, height })) catch _ {
+    panic("the house is a building")
+  }
 }
