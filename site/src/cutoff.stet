@@ -26,6 +26,8 @@ pub spec fn is_too_late(going: Trip, distance: Distance, time: Int) -> Bool {
 // The last millisecond at which a call can stop the car at this distance.
 pub fn last_call(going: Trip, distance: Distance) -> Int {
   require distance < going.distance
+  claim never panics
+  claim terminates
   claim result >= 1 and move_alike(going, going.cut_short(distance), result)
   claim is_too_late(going, distance, result + 1)
 

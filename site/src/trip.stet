@@ -98,7 +98,12 @@ pub fn Trip.cut_short(self, distance: Distance) -> Trip {
 pub fn Trip.push(self) -> Push { @profile.push() }
 
 // The last whole millisecond at which the car hasn't begun to brake.
-pub fn Trip.brakes_at(self) -> Int { @profile.start.duration() + Int(@cruise / @profile.pace()) }
+pub fn Trip.brakes_at(self) -> Int {
+  claim never panics
+
+  proof cruise_time_is_bounded(@profile, @distance, @cruise)
+  @profile.start.duration() + Int(@cruise / @profile.pace())
+}
 
 // The time from floor to floor, rounded up to a millisecond.
 pub fn Trip.duration(self) -> Int {

@@ -43,3 +43,16 @@ proof fn cruises_at_pace(fitted: Profile, time: Int) {
   claim fitted.pace() > 0
   claim physics.cruised_by(fitted, time) == fitted.pace() * (time - fitted.start.duration())
 }
+
+// Trips that are alike until one time are alike until any earlier one.
+pub proof fn alike_earlier(a: Trip, b: Trip, until: Int, earlier: Int) {
+  require move_alike(a, b, until), earlier <= until
+  claim move_alike(a, b, earlier)
+
+  cruises_at_pace(a.profile, until)
+  cruises_at_pace(a.profile, earlier)
+  cruises_at_pace(b.profile, until)
+  cruises_at_pace(b.profile, earlier)
+  mul_monotonic(earlier, until, a.profile.pace())
+  mul_monotonic(earlier, until, b.profile.pace())
+}

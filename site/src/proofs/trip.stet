@@ -65,3 +65,15 @@ proof fn under_is_comfortable(
   mul_monotonic(curve.build.units, limits.jerk.units, timing.build * per)
   mul_monotonic(curve.ease.units, limits.jerk.units, timing.ease * per)
 }
+
+// Even the slowest cruise takes a time that fits in an Int.
+proof fn cruise_time_is_bounded(fitted: Profile, distance: Distance, cruise: Int) {
+  require 0 <= cruise == distance * fitted.millimeter() - fitted.reach()
+  claim fitted.pace() > 0 and 0 <= cruise / fitted.pace() <= max_distance * pulse.length_units
+
+  prove fitted.reach() >= 0
+
+  mul_monotonic(distance, max_distance, fitted.scale())
+  mul_monotonic(1, fitted.speed, fitted.scale())
+  prove cruise <= max_distance * pulse.length_units * fitted.pace()
+}

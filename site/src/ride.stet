@@ -1,0 +1,89 @@
+// A car on its way between two floors, and the calls that reach it.
+import ./building { Building }
+import ./cutoff
+import ./shape { Shape }
+import ./trip { Trip }
+
+// Floors are known by their place in the building's list.
+pub type Ride {
+  pub readonly building: Building,
+  pub readonly from: Size,
+  pub readonly to: Size,
+  pub readonly trip: Trip,
+}
+  claim @from < @building.floors.size and @to < @building.floors.size and @from != @to
+  // The trip ends at its floor's exact height, however many calls have changed which floor that is.
+  claim @building.floors[@from].height + @direction() * @trip.distance
+    == @building.floors[@to].height
+
+pub type Answer = accepted | too_late(by: Int) | not_on_the_way
+
+pub fn Ride.new(shape: Shape, building: Building, from: Size, to: Size) -> Ride {
+  require from < building.floors.size, to < building.floors.size, from != to
+  claim result.building == building and result.from == from and result.to == to
+  claim result.trip.shape == shape
+
+  Ride { building, from, to, trip: trip.plan(shape, building.distance(from, to)) }
+}
+
+// It's 1 going up, and -1 going down.
+pub fn Ride.direction(self) -> Int {
+  if @from < @to { 1 } else { -1 }
+}
+
+pub fn Ride.passes(self, floor: Size) -> Bool { @from < floor < @to or @to < floor < @from }
+
+// The floors between the two ends, in the order that the car meets them.
+pub fn Ride.floors_passed(self) -> List<Size> {
+  var floors = List<Size>()
+  for floor in min(@from, @to) + 1..max(@from, @to) { floors.push(floor) }
+  if @to < @from { floors.reverse() }
+  floors
+}
+
+// The last millisecond at which a call can stop the car at a floor that it passes.
+pub fn Ride.last_call(self, floor: Size) -> Int {
+  require @passes(floor)
+  claim never panics
+  claim terminates
+
+  cutoff.last_call(@trip, @building.distance(@from, floor))
+}
+
+// The trip that the car takes if it's stopped at a floor that it would have passed.
+pub fn Ride.trip_to(self, floor: Size) -> Trip {
+  require @passes(floor)
+
+  @trip.cut_short(@building.distance(@from, floor))
+}
+
+// Hears a call, so many milliseconds after the car set off.
+pub fn Ride.call(edit self, floor: Size, time: Size) -> Answer {
+  claim (result is :accepted) == (old @passes(floor) and time <= old @last_call(floor))
+  claim if result is not :accepted { identical(self, old self) }
+
+  // An accepted call changes nothing that the car has already done. The rest is a Trip with the
+  // same limits, so it keeps them and lands exactly.
+  claim if result is :accepted {
+    @to == floor
+      and @from == old @from
+      and @building == old @building
+      and @trip.shape == old @trip.shape
+      and cutoff.move_alike(old @trip, @trip, time)
+  }
+
+  if not @passes(floor) { return :not_on_the_way }
+  deadline = @last_call(floor)
+  if time > deadline { return :too_late(by: time - deadline) }
+
+  nearer = @trip_to(floor)
+  proof cutoff.alike_earlier(@trip, nearer, deadline, time)
+  @trip = nearer
+  @to = floor
+  :accepted
+}
+
+// The height in millimeters that's so far along the way.
+pub fn Ride.height_after(self, millimeters: F64) -> F64 {
+  F64(@building.floors[@from].height) + F64(@direction()) * millimeters
+}
