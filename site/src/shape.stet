@@ -1,10 +1,14 @@
 // What the engineer draws: a starting curve and a stopping curve, and the limits that they stay in.
 import json { Json }
 
+pub type Hundredths = Decimal(2)
+
+pub fn to_float(value: Hundredths) -> F64 { F64(value.units) / 100.0 }
+
 // Units are m/s, m/s² and m/s³.
-pub type Speed = Decimal(2) where 0.1 <= it <= 20, "Enter a speed from 0.1 to 20 m/s."
-pub type Acceleration = Decimal(2) where 0.1 <= it <= 3, "Enter 0.1 to 3 m/s²."
-pub type Jerk = Decimal(2) where 0.1 <= it <= 10, "Enter 0.1 to 10 m/s³."
+pub type Speed = Hundredths where 0.1 <= it <= 20, "Enter a speed from 0.1 to 20 m/s."
+pub type Acceleration = Hundredths where 0.1 <= it <= 3, "Enter 0.1 to 3 m/s²."
+pub type Jerk = Hundredths where 0.1 <= it <= 10, "Enter 0.1 to 10 m/s³."
 
 pub data Limits { speed: Speed, acceleration: Acceleration, jerk: Jerk }
 

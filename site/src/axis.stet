@@ -1,0 +1,36 @@
+// Places values in a drawing by percent, so that it can stretch to any size while its text doesn't.
+
+// `from` is the value at the left or top edge, and `to` is the one at the opposite edge.
+pub data Axis { from: F64, to: F64 }
+
+pub fn Axis.percent(self, value: F64) -> F64 {
+  (100.0 * (value - @from) / (@to - @from)).round_to(3) + 0.0
+}
+
+pub fn Axis.at(self, value: F64) -> Text { "{@percent(value)}%" }
+
+// How much the value changes over a share of the drawing.
+pub fn Axis.across(self, share: F64) -> F64 { share * (@to - @from) }
+
+// Round numbers from zero to the far end, at most `most` steps apart.
+pub fn Axis.ticks(self, most: Int) -> List<F64> {
+  end = max(@from, @to)
+  step = round_step(end / F64(most))
+  count = (end / step + 1e-9).floor().to_int_clamped(0, most)
+  List.filled_by(count + 1, index => (F64(index) * step).round_to(6))
+}
+
+// The least of 1, 2, 5, 10, 20 and so on, or of their tenths, that's at least this large.
+fn round_step(least: F64) -> F64 {
+  power = (10.0).pow(least.log10().floor())
+  power * ([1.0, 2.0, 5.0].first_where(factor => factor * power >= least) else 10.0)
+}
+
+// An SVG path through the points, for a viewBox that's 100 by 100.
+pub fn line(across: Axis, down: Axis, points: [(F64, F64)]) -> Text {
+  "M" + points.map(((x, y)) => "{across.percent(x)},{down.percent(y)}").join(" ")
+}
+
+expect Axis { from: 2.0, to: -2.0 }.at(1.0) == "25%"
+expect Axis { from: 0.0, to: 13.0 }.ticks(6) == [0.0, 5.0, 10.0]
+expect Axis { from: 0.7, to: 0.0 }.ticks(4) == [0.0, 0.2, 0.4, 0.6]
