@@ -28,6 +28,10 @@ pub fn reaches_plateau(curve: Curve, speed: shape.Speed) -> Bool {
   to_float(curve.plateau) <= apex(curve, speed) + 1e-9
 }
 
+pub fn Outline.corners(self) -> List<(F64, F64)> {
+  [(0.0, 0.0), (@built, @peak), (@held, @peak), (@eased, 0.0)]
+}
+
 pub data Point { time: F64, height: F64 }
 
 // A ramp is held by its end, and the plateau by its middle.

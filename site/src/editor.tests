@@ -1,0 +1,88 @@
+import test_tabs { BrowserTab, css, open_tab }
+
+with test_tabs
+
+// The three numbers under a curve.
+pub fn parts(tab: BrowserTab, side: Str) -> List<Text> {
+  ["in", "", "out"].map(ramp => {
+    tab.value(if ramp == "" { "{side} plateau in m/s²" } else { "{side} ramp {ramp} in m/s³" })
+  })
+}
+
+// Takes hold of a handle, and moves it by a share of its plot's width and height.
+pub fn pull(tab: BrowserTab, side: Str, part: Str, right: F64, down: F64) {
+  plot = css(".{side} .plot")
+  (box, handle) = (tab.bounding_box(plot), tab.bounding_box(css(".{side} .handle.{part}")))
+  (x, y) = (handle.x + handle.width / 2.0 - box.x, handle.y + handle.height / 2.0 - box.y)
+  tab.point_at(plot, x, y)
+  tab.pointer_down()
+  tab.point_at(plot, x + right * box.width, y + down * box.height)
+}
+
+test "each curve is drawn from its own numbers" {
+  tab = open_tab("/")
+  expect parts(tab, "Stopping") == ["1.00", "0.80", "0.60"]
+  expect tab.texts(css(".curve header p")) == ["3.50 s to full speed", "4.19 s from full speed"]
+
+  // The plots are 5.449 s across and 1.44 m/s² high. The start's corners are at 1, 2.5 and 3.5 s.
+  expect tab.attribute(css(".starting .drawn"), "d")
+    == "M0,100 18.351,30.556 45.879,30.556 64.23,100"
+  expect tab.attribute(css(".stopping .drawn"), "d") == "M0,0 14.681,55.556 52.455,55.556 76.923,0"
+}
+
+test "each handle follows the pointer" {
+  tab = open_tab("/")
+  pull(tab, "starting", "build", 1.0 / 5.449, 0.1)
+  tab.pointer_up()
+  expect parts(tab, "Starting") == ["0.50", "1.00", "1.00"]
+
+  pull(tab, "starting", "ease", 0.5 / 5.449, 0.0)
+  tab.pointer_up()
+  expect parts(tab, "Starting") == ["0.50", "1.00", "0.50"]
+
+  pull(tab, "stopping", "plateau", 0.1, -0.3 / 1.44)
+  tab.pointer_up()
+  expect parts(tab, "Stopping") == ["1.00", "0.50", "0.60"]
+}
+
+test "a handle stops at the limit, and stays put once it's let go" {
+  tab = open_tab("/")
+  pull(tab, "starting", "plateau", 0.0, -0.3)
+  tab.pointer_up()
+  tab.point_at(css(".starting .plot"), 100.0, 100.0)
+  expect parts(tab, "Starting") == ["1.00", "1.20", "1.00"]
+}
+
+test "Escape gives up a drag" {
+  tab = open_tab("/")
+  pull(tab, "starting", "build", 1.0 / 5.449, 0.0)
+  expect parts(tab, "Starting")[0] == "0.50"
+  tab.press("escape")
+  tab.point_at(css(".starting .plot"), 200.0, 50.0)
+  tab.pointer_up()
+  expect parts(tab, "Starting")[0] == "1.00"
+}
+
+test "the arrow keys move a handle the way that they point" {
+  tab = open_tab("/")
+  tab.press_in("Starting ramp in", "right")
+  tab.press_in("Starting plateau", "up")
+  tab.press_in("Stopping plateau", "up")
+  expect parts(tab, "Starting") == ["0.95", "1.05", "1.00"]
+  expect parts(tab, "Stopping") == ["1.00", "0.75", "0.60"]
+}
+
+test "a number that's typed past the limit is held there, and the page says so" {
+  tab = open_tab("/")
+  tab.type("Stopping ramp out in m/s³", "5")
+  tab.press("enter")
+  expect parts(tab, "Stopping") == ["1.00", "0.80", "1.60"]
+  expect tab.is_visible("That's over the limit, so it stays at 1.60 m/s³.")
+}
+
+test "a curve whose ramps meet says that it has no plateau" {
+  tab = open_tab("/")
+  tab.type("Starting ramp in in m/s³", "0.1")
+  tab.press("enter")
+  expect tab.is_visible("7.42 s to full speed, with no plateau")
+}
