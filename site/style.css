@@ -10,7 +10,7 @@
   --grid: color-mix(in srgb, var(--border) 65%, transparent);
 }
 
-body { background: var(--sidebar) }
+html { background: var(--sidebar) }
 
 /* The frame */
 
@@ -56,7 +56,7 @@ main { display: grid; gap: 12px; min-width: 0; align-content: start }
 
 /* The curves */
 
-.shaper { display: grid; grid-template-columns: 1fr 1fr; gap: 16px 24px }
+.shaper { display: grid; grid-template-columns: 1fr 1fr 196px; gap: 16px 24px }
 .curve { display: grid; grid-template-rows: auto 1fr auto; min-width: 0 }
 .curve.starting { --tone: var(--starting) }
 .curve.stopping { --tone: var(--stopping) }
@@ -92,3 +92,11 @@ main { display: grid; gap: 12px; min-width: 0; align-content: start }
 .parts label { gap: 2px; font-size: 12px; color: var(--muted-foreground) }
 .parts label > :first-child::first-letter { text-transform: uppercase }
 .parts input { min-width: 0 }
+
+/* The limits */
+
+.limits { display: grid; gap: 6px; align-content: space-between }
+.limits h2 { color: var(--limit) }
+.limit-field { display: grid; gap: 2px }
+.limit-field label { grid-template-columns: 1fr 104px; gap: 8px; align-items: center; font-size: 13px }
+.limit-field input { min-width: 0; width: 100% }

@@ -1,5 +1,6 @@
 import widgets/toasts
 import ./editor
+import ./limits
 
 view Page() {
   <div class="app" on.keydown.escape={editor.cancel_drag()}>
@@ -13,6 +14,7 @@ view Page() {
       <div class="panel shaper">
         <editor.CurveEditor side={:starting}/>
         <editor.CurveEditor side={:stopping}/>
+        <limits.LimitFields/>
       </div>
     </main>
     <toasts.ToastList/>

@@ -114,7 +114,7 @@ pub view CurveEditor(side: Side) {
               value={outline.value(@curve, part)}
               on.change={type_part(side, part, value)}
             />
-            {part.unit}
+            <span>{part.unit}</span>
           </span>
         </label>
       }

@@ -7,7 +7,8 @@ var kept = design.office
 // The shape that a drag has got to. It shows everywhere, but isn't kept until the drag ends.
 var draft: Shape? = none
 
-pub live shape = @draft else @kept.shape
+pub live kept_shape = @kept.shape
+pub live shape = @draft else @kept_shape
 pub live building = @kept.building
 
 pub fn preview(drawn: Shape) { @draft = drawn }

@@ -1,0 +1,71 @@
+// The fields for the three limits.
+import widgets/toasts
+import ./outline
+import ./shape { Hundredths, Limits, Shape }
+import ./studio
+
+table Limit    | label: Str     | unit: Str | most: Hundredths {
+  speed        | "Speed"        | "m/s"     | 20
+  acceleration | "Acceleration" | "m/s²"    | 3
+  jerk         | "Jerk"         | "m/s³"    | 10
+}
+
+fn amount(limit: Limit) -> Hundredths {
+  match limit {
+    :speed => studio.shape.limits.speed
+    :acceleration => studio.shape.limits.acceleration
+    :jerk => studio.shape.limits.jerk
+  }
+}
+
+// This starts from the kept shape, so a slider that goes down and back up doesn't flatten the
+// curves.
+fn limited(limit: Limit, wanted: Hundredths) -> Shape {
+  (limits, allowed) = (studio.kept_shape.limits, wanted.clamp(outline.least, limit.most))
+  studio.kept_shape.with_limits(match limit {
+    :speed => Limits { ..limits, speed: allowed }
+    :acceleration => Limits { ..limits, acceleration: allowed }
+    :jerk => Limits { ..limits, jerk: allowed }
+  })
+}
+
+fn set(limit: Limit, wanted: Hundredths) {
+  studio.set_shape(limited(limit, wanted))
+  if amount(limit) != wanted {
+    toasts.show("This limit can be from {outline.least} to {limit.most} {limit.unit}.")
+  }
+}
+
+pub view LimitFields() {
+  <section class="limits" aria-label="Limits">
+    <header><h2>"Limits"</h2></header>
+    for limit in Limit.all {
+      <div class="limit-field">
+        <label>
+          <span>{limit.label}</span>
+          <span class="input">
+            <input
+              inputmode="decimal"
+              aria-label="{limit.label} limit in {limit.unit}"
+              value={amount(limit)}
+              on.change={set(limit, value)}
+            />
+            <span>{limit.unit}</span>
+          </span>
+        </label>
+        <input
+          type="range"
+          aria-label="{limit.label} limit"
+          min="{outline.least}"
+          max="{limit.most}"
+          step="0.05"
+          value={amount(limit)}
+          on.input={studio.preview(limited(limit, value))}
+          on.change={set(limit, value)}
+          // A slider that ends where it began sends no change.
+          on.pointerup={studio.keep_preview()}
+        />
+      </div>
+    }
+  </section>
+}

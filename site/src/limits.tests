@@ -1,0 +1,37 @@
+import test_tabs { css, open_tab }
+import ./editor { parts }
+
+with test_tabs
+
+test "lowering a limit brings the curves under it" {
+  tab = open_tab("/")
+  tab.type("Jerk limit in m/s³", "0.7")
+  tab.press("enter")
+  tab.type("Acceleration limit", "0.9")
+  expect parts(tab, "Starting") == ["0.70", "0.90", "0.70"]
+  expect parts(tab, "Stopping") == ["0.70", "0.80", "0.60"]
+  expect tab.texts(css(".limit-name")) == ["limit 0.90 m/s²", "limit 0.90 m/s²"]
+}
+
+test "a slider that dips and comes back leaves the curves alone" {
+  tab = open_tab("/")
+  tab.point_at("Jerk limit", 90.0, 8.0)
+  tab.pointer_down()
+  tab.point_at("Jerk limit", 1.0, 8.0)
+  expect parts(tab, "Starting") == ["0.10", "1.00", "0.10"]
+  tab.point_at("Jerk limit", 90.0, 8.0)
+  tab.pointer_up()
+  expect parts(tab, "Starting") == ["1.00", "1.00", "1.00"]
+}
+
+test "a limit that's out of range is held at the end of it, and words are ignored" {
+  tab = open_tab("/")
+  tab.type("Speed limit in m/s", "0")
+  tab.press("enter")
+  expect tab.value("Speed limit in m/s") == "0.10"
+  expect tab.is_visible("This limit can be from 0.10 to 20.00 m/s.")
+
+  tab.type("Speed limit in m/s", "fast")
+  tab.press("tab")
+  expect tab.value("Speed limit in m/s") == "0.10"
+}
