@@ -98,5 +98,35 @@ main { display: grid; gap: 12px; min-width: 0; align-content: start }
 .limits { display: grid; gap: 6px; align-content: space-between }
 .limits h2 { color: var(--limit) }
 .limit-field { display: grid; gap: 2px }
-.limit-field label { grid-template-columns: 1fr 104px; gap: 8px; align-items: center; font-size: 13px }
+.limit-field label { display: grid; grid-template-columns: 1fr 104px; gap: 8px; align-items: center; font-size: 13px }
 .limit-field input { min-width: 0; width: 100% }
+
+/* The trip */
+
+.panel .controls { align-items: center; gap: 8px 12px }
+.controls label { display: flex; gap: 6px; align-items: center; font-weight: normal }
+.controls select { width: auto; min-width: 60px }
+.controls .run { width: 96px }
+.summary { display: flex; flex-wrap: wrap; gap: 4px 20px; margin: 0 0 0 auto }
+.summary dt { font-size: 11px; line-height: 1.2; color: var(--muted-foreground) }
+.summary dd { margin: 0; font-weight: 600; white-space: nowrap }
+
+.chart { display: grid; gap: 14px; margin-top: 16px }
+.lane { display: grid; grid-template-columns: 134px minmax(0, 1fr); padding-right: 8px }
+.lane .plot { height: clamp(44px, 5.5vh, 80px); cursor: col-resize; touch-action: pan-y }
+.lane.height .plot { height: clamp(124px, 16vh, 240px) }
+.lane.clock { margin-top: 2px; align-items: center }
+.lane.clock input { width: calc(100% + 16px); max-width: none; margin: 0 -8px }
+.reading { display: grid; align-content: center; line-height: 1.25 }
+.reading span { font-size: 11px; color: var(--muted-foreground) }
+.reading b { font-size: 15px; font-weight: 600; white-space: nowrap }
+.reading small { font-size: 11px; font-weight: normal }
+
+.chart .starting { --tone: var(--starting) }
+.chart .cruising { --tone: var(--muted-foreground) }
+.chart .stopping { --tone: var(--stopping) }
+.chart .trace { stroke: var(--tone); stroke-width: 2.25 }
+.chart .area { fill: var(--tone); opacity: 0.13 }
+.chart .stretched { overflow: visible }
+.playhead { stroke: var(--foreground); fill: var(--card) }
+circle.playhead { stroke-width: 2 }

@@ -1,4 +1,6 @@
 import widgets/toasts
+import ./chart
+import ./controls
 import ./editor
 import ./limits
 
@@ -16,6 +18,10 @@ view Page() {
         <editor.CurveEditor side={:stopping}/>
         <limits.LimitFields/>
       </div>
+      <section class="panel trip" aria-label="Trip">
+        <controls.Controls/>
+        <chart.Chart/>
+      </section>
     </main>
     <toasts.ToastList/>
   </div>

@@ -31,6 +31,22 @@ pub fn line(across: Axis, down: Axis, points: [(F64, F64)]) -> Text {
   "M" + points.map(((x, y)) => "{across.percent(x)},{down.percent(y)}").join(" ")
 }
 
+// Which of these places, given in order, can have a label that's `gap` from the others. The first
+// and the last always do.
+pub fn spaced_out(places: [F64], gap: F64) -> List<Bool> {
+  last = places.last() else return []
+  var has_room = List<Bool>(), previous = F64.infinity()
+  for index, place in places {
+    is_end = index == 0 or index == places.size - 1
+    fits = is_end or min((place - previous).abs(), (place - last).abs()) >= gap
+    if fits { previous = place }
+    has_room.push(fits)
+  }
+
+  has_room
+}
+
+expect spaced_out([0.0, 4.0, 8.0, 17.0, 20.0], 5.0) == [true, false, true, false, true]
 expect Axis { from: 2.0, to: -2.0 }.at(1.0) == "25%"
 expect Axis { from: 0.0, to: 13.0 }.ticks(6) == [0.0, 5.0, 10.0]
 expect Axis { from: 0.7, to: 0.0 }.ticks(4) == [0.0, 0.2, 0.4, 0.6]

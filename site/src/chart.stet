@@ -1,0 +1,114 @@
+// The trip against time. Dragging across it moves the car.
+import ./axis { Axis }
+import ./drawing { Rule, Stretched, TimeGrid }
+import ./figures
+import ./lanes { Lane, Phase }
+import ./playback
+import ./studio
+
+live seconds = Axis { from: 0.0, to: F64(playback.span) / 1000.0 }
+live traces = Phase.all.map(phase => phase.trace(playback.current.trip))
+
+var is_scrubbing = false
+
+fn scrub(event: PointerEvent) {
+  if not @is_scrubbing { return }
+  playback.seek((F64(playback.span) * event.x / event.width).round().to_int_clamped())
+}
+
+pub view Chart() {
+  <div class="chart">
+    for lane in Lane.all {
+      <div class="lane {lane.name}">
+        <Reading lane={lane}/>
+        <Plot lane={lane}/>
+      </div>
+    }
+    <div class="lane clock">
+      <p class="reading">
+        <span>"Clock"</span><b>"{figures.seconds(playback.now)} "<small>"s"</small></b>
+      </p>
+      <input
+        type="range"
+        aria-label="Clock"
+        aria-valuetext="{figures.seconds(playback.now)} s"
+        min="0"
+        max={playback.span}
+        value={playback.now}
+        on.input={playback.seek(value)}
+      />
+    </div>
+  </div>
+}
+
+view Reading(lane: Lane) {
+  <p class="reading">
+    <span>{lane.label}</span>
+    <b>"{lane.text(lane.read(playback.current, playback.car))} "<small>{lane.unit}</small></b>
+  </p>
+}
+
+view Plot(lane: Lane) {
+  live down = lane.scale(playback.current)
+  live playhead = @seconds.at(playback.car.time)
+
+  <div
+    class="plot"
+    on.pointerdown={
+      @is_scrubbing = event.button == 0
+      scrub(event)
+    }
+    on.pointermove={scrub(event)}
+    on.pointerup={@is_scrubbing = false}
+    on.pointercancel={@is_scrubbing = false}
+  >
+    <svg role="img" aria-label="{lane.label} against time">
+      <TimeGrid seconds={@seconds} most={8} has_labels={lane == :jerk}/>
+      if lane == :height { <FloorLines down={@down}/> } else { <Bounds lane={lane} down={@down}/> }
+      <Stretched>
+        for phase in [Phase.cruising, :starting, :stopping] {
+          <Trace lane={lane} phase={phase} down={@down}/>
+        }
+      </Stretched>
+      <line class="playhead" x1={@playhead} x2={@playhead} y1="-7" y2="100%"/>
+      <circle
+        class="playhead"
+        cx={@playhead}
+        cy={@down.at(lane.read(playback.current, playback.car))}
+        r="4"
+      />
+    </svg>
+  </div>
+}
+
+view Trace(lane: Lane, phase: Phase, down: Axis) {
+  live points = lane.points(playback.current, @traces[Int(phase)])
+
+  if lane != :height and @points is [first, .., last] {
+    <path
+      class="area {phase.name}"
+      d={axis.line(@seconds, down, @points + [(last.0, 0.0), (first.0, 0.0)])}
+    />
+  }
+  <path class="trace {phase.name}" d={axis.line(@seconds, down, @points)}/>
+}
+
+view Bounds(lane: Lane, down: Axis) {
+  <Rule class="zero" y={down.at(0.0)}/>
+  for index, bound in lane.bounds(studio.shape.limits) key index {
+    <Rule class="limit" y={down.at(bound)}/>
+    <text class="value" x="-6" y={down.at(bound)}>{figures.signed(bound)}</text>
+  }
+}
+
+view FloorLines(down: Axis) {
+  live floors = studio.building.floors.filter(floor => down.to <= F64(floor.height) <= down.from)
+  live has_room = axis.spaced_out(@floors.map(floor => down.percent(F64(floor.height))), 9.0)
+
+  for index, floor in @floors key index {
+    <Rule class="grid" y={down.at(F64(floor.height))}/>
+    if @has_room[index] {
+      <text class="value" x="-6" y={down.at(F64(floor.height))}>{floor.name}</text>
+    }
+  }
+}

@@ -1,0 +1,86 @@
+import test_tabs { BrowserTab, css, open_tab, wait }
+
+with test_tabs
+
+// The height, speed, acceleration, jerk and clock.
+pub fn readings(tab: BrowserTab) -> List<Text> { tab.texts(css(".reading b")) }
+
+// The trip's time, distance, top speed and fit.
+pub fn summary(tab: BrowserTab) -> List<Text> { tab.texts(css(".summary dd")) }
+
+// From G to 6 is 25,385 mm. The start takes 3.5 s and 4.375 m, and the stop 4.192 s and 4.944 m,
+// which leaves 6.4263 s of cruising.
+test "the first trip's figures are right" {
+  tab = open_tab("/")
+  expect summary(tab) == ["14.119 s", "25,385 mm", "2.50 m/s", "Reaches full speed"]
+  expect readings(tab) == ["3,850 mm", "0.00 m/s", "0.00 m/s²", "0.00 m/s³", "0.000 s"]
+  tab.type("Clock", "3000")
+  expect readings(tab) == ["6,996 mm", "2.38 m/s", "0.50 m/s²", "−1.00 m/s³", "3.000 s"]
+}
+
+// The points of a path, in percent of its plot.
+pub fn points(tab: BrowserTab, selector: Str) -> List<Text> {
+  path = tab.attribute(css(selector), "d") else panic("that isn't a path")
+  path.replace("M", "").split(' ').list().map(point => Text(point))
+}
+
+test "each lane is drawn from its own quantity, between its limits" {
+  tab = open_tab("/")
+
+  // The start ends 3.5 s into 14.119 s, and 4.375 m into 25.385 m.
+  expect points(tab, ".lane.height .trace.starting").last() == "24.789,82.765"
+  expect points(tab, ".lane.height .trace.stopping").last() == "99.995,0"
+  expect points(tab, ".lane.speed .trace.cruising").all(point => point.ends_with(",0"))
+
+  // At 1 s, the acceleration is 1 of 1.2 m/s², and the jerk drops from 1 of 1.6 m/s³ to none.
+  expect points(tab, ".lane.acceleration .trace.starting").has("7.083,8.333")
+  expect points(tab, ".lane.jerk .trace.starting").filter(it => it.starts_with("7.083,"))
+    == ["7.083,18.75", "7.083,50"]
+  expect tab.texts(css(".lane.height text")) == ["G", "M", "1", "2", "3", "4", "5", "6"]
+}
+
+test "the car runs in real time, and stops at its floor's exact height" {
+  tab = open_tab("/")
+  tab.set_frame_rate(10)
+  tab.click("Run")
+  wait(5s)
+  tab.click("Pause")
+  paused = readings(tab)
+  expect 4800 <= (tab.value("Clock").to_int() else 0) <= 5000
+  wait(1s)
+  expect readings(tab) == paused
+
+  tab.click("4×")
+  tab.click("Run")
+  wait(3s)
+  expect readings(tab) == ["29,235 mm", "0.00 m/s", "0.00 m/s²", "0.00 m/s³", "14.119 s"]
+  tab.click("Replay")
+  expect readings(tab)[0] == "3,850 mm"
+}
+
+test "a short hop says what it gave up, and turning it around takes the same time" {
+  tab = open_tab("/")
+  tab.type("To", "D")
+  down = summary(tab)
+  expect down[1..] == ["1,150 mm", "0.68 m/s", "Peaks lowered too"]
+  expect points(tab, ".lane.height .trace.starting")[0] == "0,0"
+
+  tab.type("To", "G")
+  expect (tab.value("From"), tab.value("To")) == ("1", "2")
+  expect summary(tab) == down
+  tab.type("From", "M")
+  expect summary(tab)[3] == "Plateaus trimmed"
+}
+
+test "dragging across a lane moves the car" {
+  tab = open_tab("/")
+  plot = css(".lane.speed .plot")
+  width = tab.bounding_box(plot).width
+  tab.point_at(plot, 5.0, 10.0)
+  expect tab.value("Clock") == "0"
+  tab.pointer_down()
+  tab.point_at(plot, width / 2.0, 10.0)
+  tab.pointer_up()
+  tab.point_at(plot, 5.0, 10.0)
+  expect 7040 <= (tab.value("Clock").to_int() else 0) <= 7080
+}

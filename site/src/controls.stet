@@ -1,0 +1,60 @@
+// Choosing a trip and playing it.
+import icons { Icon }
+import ./figures
+import ./motion
+import ./playback { Rate }
+import ./studio
+
+pub view Controls() {
+  <header class="controls">
+    <h2>"Trip"</h2>
+    <FloorChoice
+      label="From"
+      floor={playback.current.from}
+      on.choose={playback.choose_from(value)}
+    />
+    <FloorChoice label="To" floor={playback.current.to} on.choose={playback.choose_to(value)}/>
+    <button class="primary run" on.click={playback.toggle()}>
+      if playback.is_playing {
+        <Icon name={icons.pause}/>
+        "Pause"
+      } else if playback.has_arrived {
+        <Icon name={icons.rotate_ccw}/>
+        "Replay"
+      } else {
+        <Icon name={icons.play}/>
+        "Run"
+      }
+    </button>
+    <div class="segmented" role="group" aria-label="Playback speed">
+      for rate in Rate.all {
+        <button aria-pressed={rate == playback.rate} on.click={playback.set_rate(rate)}>
+          {rate.label}
+        </button>
+      }
+    </div>
+    <Summary/>
+  </header>
+}
+
+view FloorChoice(label: Str, floor: Size, on.choose: Size) {
+  <label>
+    {label}
+    <select aria-label={label} value={floor} on.change={on.choose(value)}>
+      for index, choice in reverse studio.building.floors key index {
+        <option value="{index}">{choice.name}</option>
+      }
+    </select>
+  </label>
+}
+
+view Summary() {
+  live trip = playback.current.trip
+
+  <dl class="summary">
+    <div><dt>"Time"</dt><dd>"{figures.seconds(@trip.duration())} s"</dd></div>
+    <div><dt>"Distance"</dt><dd>"{@trip.distance.with_commas()} mm"</dd></div>
+    <div><dt>"Top speed"</dt><dd>"{motion.top_speed(@trip).to_fixed(2)} m/s"</dd></div>
+    <div><dt>"Fit"</dt><dd class="kind {@trip.kind().name}">{@trip.kind().label}</dd></div>
+  </dl>
+}

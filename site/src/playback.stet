@@ -1,0 +1,76 @@
+// The trip that's on show, and how far through it the car is.
+import ./motion
+import ./ride { Ride }
+import ./studio
+
+pub table Rate | label: Str | factor: F64 {
+  slow         | "¼×"       | 0.25
+  real         | "1×"       | 1.0
+  fast         | "4×"       | 4.0
+}
+
+var chosen: (Size, Size) = (2, 9)
+var clock: Size = 0
+pub var is_playing = false
+pub var rate = Rate.real
+
+// The building may have lost floors since the trip was chosen.
+live route: (Size, Size) = {
+  top = studio.building.top()
+  (from, to) = (min(@chosen.0, top), min(@chosen.1, top))
+  if from == to { (0, top) } else { (from, to) }
+}
+
+pub live current = Ride(studio.shape, studio.building, @route.0, @route.1)
+pub live path = motion.of(@current.trip)
+
+// All times are in milliseconds since the car set off.
+pub live span = @current.trip.duration()
+pub live now: Size = min(@clock, @span)
+pub live has_arrived = @now >= @current.trip.duration()
+
+pub live car = @path.at(F64(@now) / 1000.0)
+pub live car_height = @current.height_after(@car.distance * 1000.0)
+
+pub fn choose(from: Size, to: Size) {
+  @chosen = (from, to)
+  seek(0)
+}
+
+// Choosing the floor that's at the other end turns the trip around.
+pub fn choose_from(floor: Size) {
+  choose(floor, if floor == @route.1 { @route.0 } else { @route.1 })
+}
+
+pub fn choose_to(floor: Size) {
+  choose(if floor == @route.0 { @route.1 } else { @route.0 }, floor)
+}
+
+pub fn seek(time: Int) {
+  @is_playing = false
+  @clock = time.clamp(0, @span)
+}
+
+pub fn toggle() {
+  if @has_arrived { seek(0) }
+  @is_playing = not @is_playing
+}
+
+pub fn set_rate(choice: Rate) { @rate = choice }
+
+task play {
+  run while @is_playing
+
+  var last_frame = await Window.next_frame(), owed = 0.0
+  while not @has_arrived {
+    frame = await Window.next_frame()
+
+    // A hidden tab gets no frames, so a long gap counts as a short one.
+    owed += min(frame - last_frame, 250.0) * @rate.factor
+    last_frame = frame
+    @clock = min(@now + owed.floor().to_int_clamped(0), @current.trip.duration())
+    owed -= owed.floor()
+  }
+
+  @is_playing = false
+}
