@@ -28,7 +28,8 @@ html { background: var(--sidebar) }
 .top h1 { margin: 0; font-size: 1.3rem; letter-spacing: -0.02em }
 .top p { margin: 0; color: var(--muted-foreground) }
 
-main { display: grid; gap: 12px; min-width: 0; align-content: start }
+main { display: grid; grid-template-columns: 264px minmax(0, 1fr); gap: 12px; min-width: 0 }
+main > * { grid-column: 2 }
 
 .panel {
   min-width: 0;
@@ -61,7 +62,7 @@ main { display: grid; gap: 12px; min-width: 0; align-content: start }
 .curve.starting { --tone: var(--starting) }
 .curve.stopping { --tone: var(--stopping) }
 .curve h2 { color: var(--tone) }
-.curve .plot { min-height: clamp(128px, 17vh, 220px); margin: 12px 8px 24px 28px }
+.curve .plot { min-height: clamp(128px, 19vh, 240px); margin: 12px 8px 24px 28px }
 .curve .drawn { fill: color-mix(in srgb, var(--tone) 16%, transparent); stroke: var(--tone); stroke-width: 2.5 }
 .curve .out-of-bounds { fill: color-mix(in srgb, var(--limit) 8%, transparent) }
 .curve .limit-name { fill: var(--limit); text-anchor: end; dominant-baseline: central }
@@ -98,7 +99,8 @@ main { display: grid; gap: 12px; min-width: 0; align-content: start }
 .limits { display: grid; gap: 6px; align-content: space-between }
 .limits h2 { color: var(--limit) }
 .limit-field { display: grid; gap: 2px }
-.limit-field label { display: grid; grid-template-columns: 1fr 104px; gap: 8px; align-items: center; font-size: 13px }
+.limit-field label { display: flex; gap: 8px; align-items: center; justify-content: space-between; font-size: 13px }
+.limit-field .input { flex: none; width: 104px }
 .limit-field input { min-width: 0; width: 100% }
 
 /* The trip */
@@ -114,7 +116,7 @@ main { display: grid; gap: 12px; min-width: 0; align-content: start }
 .chart { display: grid; gap: 14px; margin-top: 16px }
 .lane { display: grid; grid-template-columns: 134px minmax(0, 1fr); padding-right: 8px }
 .lane .plot { height: clamp(44px, 5.5vh, 80px); cursor: col-resize; touch-action: pan-y }
-.lane.height .plot { height: clamp(124px, 16vh, 240px) }
+.lane.height .plot { height: clamp(124px, 18vh, 260px) }
 .lane.clock { margin-top: 2px; align-items: center }
 .lane.clock input { width: calc(100% + 16px); max-width: none; margin: 0 -8px }
 .reading { display: grid; align-content: center; line-height: 1.25 }
@@ -130,3 +132,82 @@ main { display: grid; gap: 12px; min-width: 0; align-content: start }
 .chart .stretched { overflow: visible }
 .playhead { stroke: var(--foreground); fill: var(--card) }
 circle.playhead { stroke-width: 2 }
+
+/* The building */
+
+.shaft {
+  position: sticky;
+  top: 12px;
+  grid-area: 1 / 1 / span 4;
+  display: flex;
+  flex-direction: column;
+  gap: 8px;
+  height: calc(100dvh - 62px);
+  padding-inline: 12px;
+}
+
+.hoistway { flex: 1; min-height: 0; overflow-y: auto }
+.section { display: grid; grid-template-columns: 88px 22px minmax(0, 1fr); height: 100% }
+.tower { position: relative; border-radius: 6px 6px 0 0; background: var(--secondary) }
+.tower div { position: absolute }
+.slab { inset-inline: 0; height: 2px; background: var(--input) }
+.well { inset: 0 18px; border-inline: 1px solid var(--input); background: color-mix(in srgb, var(--card) 85%, transparent) }
+.rope { top: 0; left: 20px; width: 1px; background: var(--muted-foreground) }
+.rope.behind { left: 44px }
+.pulley { top: 0; left: 20px; width: 25px; height: 12px; border-radius: 0 0 12px 12px; background: var(--input) }
+.weight { left: 42px; width: 5px; min-height: 12px; border-radius: 1px; background: var(--input); translate: 0 -100% }
+
+.car {
+  left: 3px;
+  width: 35px;
+  min-height: 18px;
+  max-height: 56px;
+  overflow: hidden;
+  border: 2px solid var(--foreground);
+  border-radius: 4px 4px 1px 1px;
+  background: #ffe9a8;
+  translate: 0 -100%;
+}
+
+.car svg { display: block; width: 100%; height: 100%; fill: #4a3b12 }
+
+/* The doors are glass, so the passenger shows through them. */
+.car::before, .car::after {
+  content: "";
+  position: absolute;
+  inset-block: 0;
+  width: 48%;
+  background: color-mix(in srgb, var(--starting) 55%, transparent);
+  transition: width 0.35s;
+}
+
+.car::before { left: 0 }
+.car::after { right: 0 }
+.car.open::before, .car.open::after { width: 10% }
+
+.leaders path { stroke: var(--input); opacity: 0.6 }
+.landings { position: relative; margin: 0; padding: 0; list-style: none }
+.landings li { position: absolute; display: flex; gap: 6px; align-items: center; margin: 0; translate: 0 -50% }
+.landings span { font-size: 12px; color: var(--muted-foreground); white-space: nowrap }
+
+.landings button {
+  flex: none;
+  min-width: 32px;
+  height: min(32px, 100% - 2px);
+  min-height: 0;
+  padding: 0 4px;
+  border-radius: 16px;
+  font-size: 12px;
+  font-weight: 600;
+}
+
+.landings .destination button { border-color: var(--primary); background: var(--primary); color: var(--primary-foreground) }
+.landings .destination span { color: var(--primary-text); font-weight: 600 }
+.landings .callable button { background: var(--success-soft); color: var(--success); box-shadow: inset 0 0 0 1.5px var(--success-mark) }
+.landings .callable span { color: var(--success) }
+.committed { inset-inline: 0; border-block: 2px solid var(--stopping); background: color-mix(in srgb, var(--stopping) 28%, transparent) }
+
+/* Its height is fixed, so that the buttons don't move under someone who's about to press one. */
+.advice { flex: none; display: grid; align-items: center; height: 64px; padding: 4px 10px; border-radius: 8px; background: var(--muted); font-size: 12px; line-height: 1.35 }
+.advice.accepted { background: var(--success-soft); color: var(--success) }
+.advice.refused { background: var(--destructive-soft); color: var(--destructive) }

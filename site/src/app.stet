@@ -3,6 +3,7 @@ import ./chart
 import ./controls
 import ./editor
 import ./limits
+import ./shaft
 
 view Page() {
   <div class="app" on.keydown.escape={editor.cancel_drag()}>
@@ -22,6 +23,7 @@ view Page() {
         <controls.Controls/>
         <chart.Chart/>
       </section>
+      <shaft.Shaft/>
     </main>
     <toasts.ToastList/>
   </div>

@@ -46,6 +46,27 @@ pub fn spaced_out(places: [F64], gap: F64) -> List<Bool> {
   has_room
 }
 
+// Nudges rising percentages apart until they're `gap` from each other, and half that from the ends.
+pub fn spread(places: [F64], gap: F64) -> List<F64> {
+  inside = List.filled_by(places.size, index => {
+    min(
+      max(places[index], gap * (F64(index) + 0.5)),
+      100.0 - gap * (F64(places.size - index) - 0.5),
+    )
+  })
+
+  // Pushing only one way would move a whole crowd off center, so this averages the two.
+  var raised = copy inside, lowered = copy inside
+  for index in 1..places.size { raised[index] = max(raised[index], raised[index - 1] + gap) }
+  for index in reverse 1..places.size {
+    lowered[index - 1] = min(lowered[index - 1], lowered[index] - gap)
+  }
+
+  List.filled_by(places.size, index => (raised[index] + lowered[index]) / 2.0)
+}
+
+expect spread([0.0, 49.0, 51.0, 80.0], 10.0) == [5.0, 45.0, 55.0, 80.0]
+expect spread([1.0, 2.0, 3.0, 4.0], 25.0) == [12.5, 37.5, 62.5, 87.5]
 expect spaced_out([0.0, 4.0, 8.0, 17.0, 20.0], 5.0) == [true, false, true, false, true]
 expect Axis { from: 2.0, to: -2.0 }.at(1.0) == "25%"
 expect Axis { from: 0.0, to: 13.0 }.ticks(6) == [0.0, 5.0, 10.0]

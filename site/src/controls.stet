@@ -10,10 +10,10 @@ pub view Controls() {
     <h2>"Trip"</h2>
     <FloorChoice
       label="From"
-      floor={playback.current.from}
+      floor={playback.planned.from}
       on.choose={playback.choose_from(value)}
     />
-    <FloorChoice label="To" floor={playback.current.to} on.choose={playback.choose_to(value)}/>
+    <FloorChoice label="To" floor={playback.planned.to} on.choose={playback.choose_to(value)}/>
     <button class="primary run" on.click={playback.toggle()}>
       if playback.is_playing {
         <Icon name={icons.pause}/>

@@ -1,4 +1,6 @@
 // The trip that's on show, and how far through it the car is.
+import ./calls { Call }
+import ./cutoff
 import ./motion
 import ./ride { Ride }
 import ./studio
@@ -11,6 +13,7 @@ pub table Rate | label: Str | factor: F64 {
 
 var chosen: (Size, Size) = (2, 9)
 var clock: Size = 0
+var calls_made = List<Call>()
 pub var is_playing = false
 pub var rate = Rate.real
 
@@ -21,19 +24,33 @@ live route: (Size, Size) = {
   if from == to { (0, top) } else { (from, to) }
 }
 
-pub live current = Ride(studio.shape, studio.building, @route.0, @route.1)
+pub live planned = Ride(studio.shape, studio.building, @route.0, @route.1)
+
+// Winding the clock back to before a call takes it back, until the clock gets there again.
+live heard_count = @calls_made.count(call => call.time <= @clock)
+live outcome = calls.replay(@planned, @calls_made[..@heard_count])
+pub live verdicts = @outcome.verdicts
+pub live current = @outcome.ride
+pub live cutoffs = @current.cutoffs()
 pub live path = motion.of(@current.trip)
 
 // All times are in milliseconds since the car set off.
-pub live span = @current.trip.duration()
+pub live span = max(@planned.trip.duration(), @current.trip.duration())
 pub live now: Size = min(@clock, @span)
 pub live has_arrived = @now >= @current.trip.duration()
+pub live is_moving = @now > 0 and not @has_arrived
 
 pub live car = @path.at(F64(@now) / 1000.0)
 pub live car_height = @current.height_after(@car.distance * 1000.0)
+pub live nearest_stop = @current.height_after(F64(cutoff.nearest_stop(@current.trip, @now)))
 
 pub fn choose(from: Size, to: Size) {
   @chosen = (from, to)
+  start_over()
+}
+
+pub fn start_over() {
+  @calls_made.clear()
   seek(0)
 }
 
@@ -46,13 +63,27 @@ pub fn choose_to(floor: Size) {
   choose(if floor == @route.0 { @route.1 } else { @route.0 }, floor)
 }
 
+// A floor's button sends a standing car there, and makes a late call to a moving one.
+pub fn press(floor: Size) {
+  if @is_moving {
+    @calls_made.truncate(@heard_count)
+    @calls_made.push(Call { floor, time: @now })
+    return
+  }
+
+  standing_at = if @has_arrived { @current.to } else { @current.from }
+  if floor == standing_at { return }
+  choose(standing_at, floor)
+  @is_playing = true
+}
+
 pub fn seek(time: Int) {
   @is_playing = false
   @clock = time.clamp(0, @span)
 }
 
 pub fn toggle() {
-  if @has_arrived { seek(0) }
+  if @has_arrived { start_over() }
   @is_playing = not @is_playing
 }
 

@@ -57,6 +57,13 @@ pub fn Ride.trip_to(self, floor: Size) -> Trip {
   @trip.cut_short(@building.distance(@from, floor))
 }
 
+// A floor on the way, the last moment to call the car there, and the trip that it would then take.
+pub data Cutoff { key floor: Size, time: Int, trip: Trip }
+
+pub fn Ride.cutoffs(self) -> List<Cutoff> {
+  @floors_passed().map(floor => Cutoff { floor, time: @last_call(floor), trip: @trip_to(floor) })
+}
+
 // Hears a call, so many milliseconds after the car set off.
 pub fn Ride.call(edit self, floor: Size, time: Size) -> Answer {
   claim (result is :accepted) == (old @passes(floor) and time <= old @last_call(floor))

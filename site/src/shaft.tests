@@ -1,0 +1,118 @@
+import test_tabs { BrowserTab, css, open_tab, wait }
+import ./chart { readings, summary }
+
+with test_tabs
+
+test "a floor's button sends the car there from wherever it's standing" {
+  tab = open_tab("/")
+  tab.set_frame_rate(10)
+  tab.click("Call at G")
+  expect tab.is_visible("Run")
+
+  tab.click("Call at M")
+  expect tab.texts(css(".destination span")) == ["next stop"]
+  wait(6s)
+  expect (readings(tab)[0], tab.texts(css(".destination span"))[0]) == ("8,470 mm", "arrived")
+
+  tab.click("Call at B")
+  expect readings(tab)[0] == "8,470 mm"
+  wait(8s)
+  expect readings(tab)[0] == "0 mm"
+}
+
+fn bottom(tab: BrowserTab, selector: Str) -> F64 {
+  box = tab.bounding_box(css(selector))
+  box.y + box.height
+}
+
+test "the floors are drawn to scale, and the car stands on them" {
+  tab = open_tab("/")
+  levels = tab.bounding_boxes(css(".slab")).map(box => box.y)
+  expect ((levels[0] - levels[2]) / (levels[0] - levels[11])).is_near(3850.0 / 37_880.0, 0.002)
+  expect bottom(tab, ".car").is_near(levels[2], 0.6)
+  tab.type("Clock", "14119")
+  expect bottom(tab, ".car").is_near(levels[9], 0.6)
+}
+
+fn advice(tab: BrowserTab) -> Text { tab.texts(css(".advice"))[0] }
+
+fn call(tab: BrowserTab, floor: Str, milliseconds: Int) {
+  tab.type("Clock", "{milliseconds}")
+  tab.click("Call at {floor}")
+}
+
+// To stop at 3, the car brakes 14.905 - 4.944 m along, which it gets to after 5.7343 s.
+test "each floor on the way shows its last moment, until that has gone" {
+  tab = open_tab("/")
+  tab.type("Clock", "5734")
+  expect tab.texts(css(".landings span")).filter(note => note != "") == [
+    "next stop", "call by 8.560 s", "call by 7.194 s", "call by 5.734 s",
+    "too late", "too late", "too late", "start",
+  ]
+  tab.type("Clock", "5735")
+  expect tab.texts(css(".callable button")) == ["5", "4"]
+}
+
+test "a call at the last moment stops the car, without moving it" {
+  tab = open_tab("/")
+  tab.type("Clock", "5734")
+  before = readings(tab)
+  tab.click("Call at 3")
+  expect advice(tab) == "Accepted. The call at 3 came with 0.000 s to spare."
+  expect readings(tab) == before
+  expect summary(tab)[..2] == ["9.927 s", "14,905 mm"]
+
+  tab.set_frame_rate(10)
+  tab.click("Run")
+  wait(5s)
+  expect readings(tab) == ["18,755 mm", "0.00 m/s", "0.00 m/s²", "0.00 m/s³", "9.927 s"]
+  tab.click("Replay")
+  tab.type("Clock", "9000")
+  expect tab.texts(css(".destination button")) == ["6"]
+}
+
+test "a call that's a millisecond late is refused" {
+  tab = open_tab("/")
+  call(tab, "3", 5735)
+  expect advice(tab)
+    == "Refused. The call at 3 was 0.001 s late, so the car would overshoot by 2 mm."
+  expect summary(tab)[1] == "25,385 mm"
+}
+
+test "other calls get an answer too" {
+  tab = open_tab("/")
+  call(tab, "3", 1000)
+  tab.click("Call at 3")
+  expect advice(tab) == "The car is already stopping at 3."
+  tab.click("Call at 5")
+  expect advice(tab) == "Refused. The car doesn't pass 5 on this trip."
+  tab.click("Call at M")
+  expect advice(tab) == "Accepted. The call at M came with 0.657 s to spare."
+}
+
+test "winding back takes a call back, and a new call replaces it" {
+  tab = open_tab("/")
+  call(tab, "3", 5000)
+  tab.type("Clock", "4999")
+  expect tab.texts(css(".destination button")) == ["6"]
+  tab.click("Call at 4")
+  tab.type("Clock", "6000")
+  expect tab.texts(css(".destination button")) == ["4"]
+}
+
+test "a call is judged again when the shape changes" {
+  tab = open_tab("/")
+  call(tab, "3", 5700)
+  tab.type("Stopping plateau in m/s²", "0.5")
+  tab.press("enter")
+  expect advice(tab).starts_with("Refused. The call at 3 was ")
+  expect tab.texts(css(".destination button")) == ["6"]
+}
+
+test "the orange stretch runs from the car to the nearest stop" {
+  tab = open_tab("/")
+  tab.type("Clock", "5734")
+  floor_3 = tab.bounding_boxes(css(".slab"))[6].y
+  expect tab.bounding_box(css(".committed")).y.is_near(floor_3, 0.6)
+  expect bottom(tab, ".committed").is_near(bottom(tab, ".car"), 0.6)
+}
