@@ -64,6 +64,8 @@ main > * { grid-column: 2 }
 .curve h2 { color: var(--tone) }
 .curve .plot { min-height: clamp(128px, 19vh, 240px); margin: 12px 8px 24px 28px }
 .curve .drawn { fill: color-mix(in srgb, var(--tone) 16%, transparent); stroke: var(--tone); stroke-width: 2.5 }
+.curve .trimmed { fill: color-mix(in srgb, var(--tone) 26%, transparent); stroke: var(--tone); stroke-dasharray: 3 3 }
+.curve .trimmed-name { fill: var(--foreground); text-anchor: middle }
 .curve .out-of-bounds { fill: color-mix(in srgb, var(--limit) 8%, transparent) }
 .curve .limit-name { fill: var(--limit); text-anchor: end; dominant-baseline: central }
 .curve .edge { stroke: transparent; stroke-width: 16; stroke-linecap: round; cursor: ew-resize; touch-action: none }
@@ -113,7 +115,11 @@ main > * { grid-column: 2 }
 .summary dt { font-size: 11px; line-height: 1.2; color: var(--muted-foreground) }
 .summary dd { margin: 0; font-weight: 600; white-space: nowrap }
 
-.chart { display: grid; gap: 14px; margin-top: 16px }
+.chart { display: grid; gap: 14px; margin-top: 10px }
+.key { display: flex; flex-wrap: wrap; gap: 2px 14px; font-size: 11px; color: var(--muted-foreground) }
+.chart .key { margin: 0 0 -4px 134px }
+.key span::before { content: ""; display: inline-block; width: 14px; height: 3px; margin-right: 5px; border-radius: 4px; background: var(--tone); vertical-align: middle }
+.key .last::before { width: 7px; height: 7px; background: var(--success-mark) }
 .lane { display: grid; grid-template-columns: 134px minmax(0, 1fr); padding-right: 8px }
 .lane .plot { height: clamp(44px, 5.5vh, 80px); cursor: col-resize; touch-action: pan-y }
 .lane.height .plot { height: clamp(124px, 18vh, 260px) }
@@ -129,6 +135,15 @@ main > * { grid-column: 2 }
 .chart .stopping { --tone: var(--stopping) }
 .chart .trace { stroke: var(--tone); stroke-width: 2.25 }
 .chart .area { fill: var(--tone); opacity: 0.13 }
+.chart .branch { stroke: var(--success-mark); stroke-width: 1.25; stroke-dasharray: 3 3 }
+.chart .abandoned { stroke: var(--input); stroke-width: 1.25; stroke-dasharray: 6 4 }
+.chart .cutoff circle { fill: var(--success-mark); stroke: var(--card); stroke-width: 1.5 }
+.chart .cutoff text { fill: var(--success); font-weight: 600; text-anchor: middle }
+.chart .gone { filter: grayscale(1); opacity: 0.55 }
+.chart .call { --tone: var(--success) }
+.chart .call.refused { --tone: var(--destructive) }
+.chart .call line { stroke: var(--tone); stroke-width: 2 }
+.chart .call text { fill: var(--tone); font-weight: 600; text-anchor: end; paint-order: stroke; stroke: var(--card); stroke-width: 3 }
 .chart .stretched { overflow: visible }
 .playhead { stroke: var(--foreground); fill: var(--card) }
 circle.playhead { stroke-width: 2 }

@@ -3,6 +3,7 @@ import ./axis { Axis }
 import ./drawing { Rule, Stretched, TimeGrid }
 import ./figures
 import ./lanes { Lane, Phase }
+import ./marks
 import ./playback
 import ./studio
 
@@ -18,6 +19,12 @@ fn scrub(event: PointerEvent) {
 
 pub view Chart() {
   <div class="chart">
+    <p class="key">
+      <span class="starting">"starting"</span>
+      <span class="cruising">"cruising"</span>
+      <span class="stopping">"stopping"</span>
+      <span class="last">"last moment to call a floor, and the stop that follows"</span>
+    </p>
     for lane in Lane.all {
       <div class="lane {lane.name}">
         <Reading lane={lane}/>
@@ -49,7 +56,7 @@ view Reading(lane: Lane) {
 }
 
 view Plot(lane: Lane) {
-  live down = lane.scale(playback.current)
+  live down = lane.scale(playback.planned)
   live playhead = @seconds.at(playback.car.time)
 
   <div
@@ -66,10 +73,18 @@ view Plot(lane: Lane) {
       <TimeGrid seconds={@seconds} most={8} has_labels={lane == :jerk}/>
       if lane == :height { <FloorLines down={@down}/> } else { <Bounds lane={lane} down={@down}/> }
       <Stretched>
+        if lane is :height | :speed {
+          <marks.Branches lane={lane} seconds={@seconds} down={@down}/>
+        }
+        if playback.current != playback.planned {
+          <marks.Abandoned lane={lane} seconds={@seconds} down={@down}/>
+        }
         for phase in [Phase.cruising, :starting, :stopping] {
           <Trace lane={lane} phase={phase} down={@down}/>
         }
       </Stretched>
+      if lane == :height { <marks.Cutoffs seconds={@seconds} down={@down}/> }
+      if lane == :speed { <marks.Calls seconds={@seconds}/> }
       <line class="playhead" x1={@playhead} x2={@playhead} y1="-7" y2="100%"/>
       <circle
         class="playhead"

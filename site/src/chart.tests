@@ -36,7 +36,7 @@ test "each lane is drawn from its own quantity, between its limits" {
   expect points(tab, ".lane.acceleration .trace.starting").has("7.083,8.333")
   expect points(tab, ".lane.jerk .trace.starting").filter(it => it.starts_with("7.083,"))
     == ["7.083,18.75", "7.083,50"]
-  expect tab.texts(css(".lane.height text")) == ["G", "M", "1", "2", "3", "4", "5", "6"]
+  expect tab.texts(css(".lane.height .value")) == ["G", "M", "1", "2", "3", "4", "5", "6"]
 }
 
 test "the car runs in real time, and stops at its floor's exact height" {
@@ -83,4 +83,26 @@ test "dragging across a lane moves the car" {
   tab.pointer_up()
   tab.point_at(plot, 5.0, 10.0)
   expect 7040 <= (tab.value("Clock").to_int() else 0) <= 7080
+}
+
+test "each floor's last moment is marked, with the way from there to the floor" {
+  tab = open_tab("/")
+  expect tab.texts(css(".cutoff text")) == ["M", "1", "2", "3", "4", "5"]
+  tab.type("To", "1")
+
+  // The trip takes 7.072 s. At 1.657 s it has gone 0.711 of 7.605 m, and M is at 4.620 m.
+  expect tab.attribute(css(".cutoff circle"), "cx") == "23.43%"
+  branch = points(tab, ".lane.height .branch")
+  expect branch[0] == "23.43,90.651" and branch[branch.size - 1].ends_with(",39.25")
+}
+
+test "after a call, the chart keeps its scale and shows the trip that was given up" {
+  tab = open_tab("/")
+  tab.type("Clock", "3000")
+  tab.click("Call at M")
+  expect tab.count(css(".abandoned")) == 0 and tab.texts(css(".call.refused text")) == ["call at M"]
+  tab.click("Call at 3")
+  expect points(tab, ".lane.height .abandoned").last() == "99.995,0"
+  expect points(tab, ".lane.height .trace.stopping").last() == "70.305,41.284"
+  expect tab.texts(css(".cutoff.gone text")) == ["M", "1"]
 }

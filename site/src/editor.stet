@@ -3,6 +3,7 @@ import widgets/toasts
 import ./axis { Axis }
 import ./drawing { Rule, Stretched, TimeGrid }
 import ./outline { Outline, Part, Point }
+import ./playback
 import ./shape { Hundredths, Shape, Side, to_float }
 import ./studio
 
@@ -124,6 +125,8 @@ pub view CurveEditor(side: Side) {
 
 view Plot(side: Side) {
   live drawn = outline_of(side)
+  live fitted = outline.of_trip(playback.current.trip, side)
+  live is_trimmed = playback.current.trip.kind() != :full
   live down = heights(side)
 
   <div
@@ -143,6 +146,9 @@ view Plot(side: Side) {
       <OutOfBounds side={side}/>
       <Stretched>
         <path class="drawn" d={axis.line(@seconds, @down, @drawn.corners())}/>
+        if @is_trimmed {
+          <path class="trimmed" d={axis.line(@seconds, @down, @fitted.corners())}/>
+        }
         for index, part in Part.all key index {
           <path
             class="edge {part.name}"
@@ -152,6 +158,17 @@ view Plot(side: Side) {
           />
         }
       </Stretched>
+      if @is_trimmed {
+        middle = @fitted.handle(:plateau)
+        <text
+          class="trimmed-name"
+          x={@seconds.at(middle.time)}
+          y={@down.at(0.0)}
+          dy={if side == :starting { "-5" } else { "13" }}
+        >
+          "this trip"
+        </text>
+      }
     </svg>
     // The plateau's handle goes underneath, since a short plateau puts it by a ramp's.
     for part in [Part.plateau, :build, :ease] {

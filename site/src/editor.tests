@@ -86,3 +86,17 @@ test "a curve whose ramps meet says that it has no plateau" {
   tab.press("enter")
   expect tab.is_visible("7.42 s to full speed, with no plateau")
 }
+
+test "a short trip's trimmed curves are drawn inside the full ones" {
+  tab = open_tab("/")
+  expect tab.count(css(".trimmed")) == 0
+  tab.type("To", "M")
+
+  // It pushes for 1.657 s, and then eases off for 1 s.
+  expect tab.attribute(css(".starting .trimmed"), "d")
+    == "M0,100 18.351,30.556 30.408,30.556 48.76,100"
+
+  // Its stop holds 0.7997 m/s² for 1.005 s, and ends after 3.139 s.
+  expect tab.attribute(css(".stopping .trimmed"), "d")
+    == "M0,0 14.681,55.535 33.124,55.535 57.605,0"
+}

@@ -1,5 +1,7 @@
 // A curve as the editor draws it, and what dragging each of its parts does.
+import ./motion
 import ./shape { Curve, Hundredths, Shape, Side, to_float }
+import ./trip { Trip }
 
 pub table Part | label: Str | unit: Str {
   build        | "ramp in"  | "m/s³"
@@ -7,7 +9,7 @@ pub table Part | label: Str | unit: Str {
   ease         | "ramp out" | "m/s³"
 }
 
-// The corners of a curve that gets to full speed, in seconds and m/s². The area under it is that
+// The corners of a curve, in seconds and m/s². The area under it is the change of
 // speed, so a higher plateau is a shorter one.
 pub data Outline { peak: F64, built: F64, held: F64, eased: F64 }
 
@@ -16,6 +18,21 @@ pub fn of(curve: Curve, speed: shape.Speed) -> Outline {
   (build, ease) = (peak / to_float(curve.build), peak / to_float(curve.ease))
   hold = max(0.0, to_float(speed) / peak - (build + ease) / 2.0)
   Outline { peak, built: build, held: build + hold, eased: build + hold + ease }
+}
+
+// What's left of a curve once it has been trimmed for a trip.
+pub fn of_trip(planned: Trip, side: Side) -> Outline {
+  (pulse, peak) = match side {
+    :starting => (planned.profile.start, motion.peak_acceleration(planned))
+    :stopping => (planned.profile.stop, motion.peak_braking(planned))
+  }
+
+  Outline {
+    peak,
+    built: F64(pulse.build) / 1000.0,
+    held: F64(pulse.build + pulse.hold) / 1000.0,
+    eased: F64(pulse.duration()) / 1000.0,
+  }
 }
 
 // The height at which the two ramps would meet, leaving no room for a plateau.

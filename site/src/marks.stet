@@ -1,0 +1,60 @@
+// What the trip's chart shows about late calls.
+import ./axis { Axis }
+import ./lanes { Lane }
+import ./motion
+import ./playback
+
+// The way that the car would go from each floor's last moment, if it were called there.
+pub view Branches(lane: Lane, seconds: Axis, down: Axis) {
+  for cutoff in playback.cutoffs {
+    samples = motion.of(cutoff.trip).trace(time: F64(cutoff.time) / 1000.0, per_leg: 8)
+    <path
+      class="branch"
+      class.gone={cutoff.time < playback.now}
+      d={axis.line(seconds, down, lane.points(playback.current, samples))}
+    />
+  }
+}
+
+// The trip that the car was on before a call stopped it.
+pub view Abandoned(lane: Lane, seconds: Axis, down: Axis) {
+  live samples = motion.of(playback.planned.trip).trace()
+
+  <path class="abandoned" d={axis.line(seconds, down, lane.points(playback.planned, @samples))}/>
+}
+
+// Marks where the car is at each floor's last moment.
+pub view Cutoffs(seconds: Axis, down: Axis) {
+  live times = playback.cutoffs.map(cutoff => F64(cutoff.time) / 1000.0)
+  live has_room = axis.spaced_out(@times.map(time => seconds.percent(time)), 3.5)
+
+  for index, cutoff in playback.cutoffs {
+    x = seconds.at(@times[index])
+    y = down.at(Lane.height.read(playback.current, playback.path.at(@times[index])))
+    <g class="cutoff" class.gone={cutoff.time < playback.now}>
+      <circle cx={x} cy={y} r="3.5"/>
+      if @has_room[index] {
+        <text x={x} y={y} dy={if playback.current.direction() > 0 { "-8" } else { "16" }}>
+          {playback.current.building.floors[cutoff.floor].name}
+        </text>
+      }
+    </g>
+  }
+}
+
+// Marks each call. Only the latest has a label, since quick presses would pile them up.
+pub view Calls(seconds: Axis) {
+  live judged = playback.verdicts.filter(verdict => verdict.answer != :not_on_the_way)
+
+  for index, verdict in @judged key index {
+    x = seconds.at(F64(verdict.call.time) / 1000.0)
+    <g class="call" class.refused={verdict.answer != :accepted}>
+      <line x1={x} x2={x} y1="0" y2="100%"/>
+      if index == @judged.size - 1 {
+        <text x={x} y="100%" dx="-4" dy="-5">
+          "call at {verdict.before.building.floors[verdict.call.floor].name}"
+        </text>
+      }
+    </g>
+  }
+}
