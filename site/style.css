@@ -32,6 +32,8 @@ main { display: grid; grid-template-columns: 264px minmax(0, 1fr); gap: 12px; mi
 main > * { grid-column: 2 }
 
 .panel {
+  --background: var(--card);
+
   min-width: 0;
   padding: 12px 16px;
   border: 1px solid var(--border);
@@ -226,3 +228,20 @@ circle.playhead { stroke-width: 2 }
 .advice { flex: none; display: grid; align-items: center; height: 64px; padding: 4px 10px; border-radius: 8px; background: var(--muted); font-size: 12px; line-height: 1.35 }
 .advice.accepted { background: var(--success-soft); color: var(--success) }
 .advice.refused { background: var(--destructive-soft); color: var(--destructive) }
+
+/* The table of trip times */
+
+.matrix { display: grid; grid-template-columns: minmax(0, 1fr); gap: 10px }
+.panel.matrix header { align-items: center }
+.matrix .full { --tone: color-mix(in srgb, var(--starting) calc(var(--share, 70%) * 0.5), var(--card)) }
+.matrix .short { --tone: light-dark(#fdeab8, #54441a) }
+.matrix .hop { --tone: light-dark(#f9c19a, #7a3f1c) }
+.matrix table { width: 100% }
+.matrix th, .matrix td { height: auto; padding: 1px; border: 0; text-align: center }
+.matrix th { padding-block: 4px }
+.matrix th > * { justify-content: center }
+.matrix :is(th, td):first-child { padding-inline: 6px; font-weight: 600; color: var(--muted-foreground) }
+.matrix td button { display: block; width: 100%; min-width: 46px; padding: 4px; border-radius: 4px; background: var(--tone); font-size: 12.5px; text-align: center }
+.matrix td button:hover { box-shadow: inset 0 0 0 1.5px var(--input) }
+.matrix td button[aria-pressed="true"] { box-shadow: inset 0 0 0 2px var(--foreground); font-weight: 700 }
+.matrix .key span::before { height: 10px; border-radius: 2px }

@@ -3,6 +3,7 @@ import ./chart
 import ./controls
 import ./editor
 import ./limits
+import ./matrix
 import ./shaft
 
 view Page() {
@@ -19,11 +20,12 @@ view Page() {
         <editor.CurveEditor side={:stopping}/>
         <limits.LimitFields/>
       </div>
-      <section class="panel trip" aria-label="Trip">
+      <section id="trip" class="panel trip" aria-label="Trip">
         <controls.Controls/>
         <chart.Chart/>
       </section>
       <shaft.Shaft/>
+      <matrix.TripTimes/>
     </main>
     <toasts.ToastList/>
   </div>

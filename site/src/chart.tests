@@ -6,7 +6,7 @@ with test_tabs
 pub fn readings(tab: BrowserTab) -> List<Text> { tab.texts(css(".reading b")) }
 
 // The trip's time, distance, top speed and fit.
-pub fn summary(tab: BrowserTab) -> List<Text> { tab.texts(css(".summary dd")) }
+pub fn summary(tab: BrowserTab) -> List<Text> { tab.texts(css(".trip dd")) }
 
 // From G to 6 is 25,385 mm. The start takes 3.5 s and 4.375 m, and the stop 4.192 s and 4.944 m,
 // which leaves 6.4263 s of cruising.

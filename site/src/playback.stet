@@ -18,7 +18,7 @@ pub var is_playing = false
 pub var rate = Rate.real
 
 // The building may have lost floors since the trip was chosen.
-live route: (Size, Size) = {
+pub live route: (Size, Size) = {
   top = studio.building.top()
   (from, to) = (min(@chosen.0, top), min(@chosen.1, top))
   if from == to { (0, top) } else { (from, to) }
