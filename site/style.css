@@ -245,3 +245,11 @@ circle.playhead { stroke-width: 2 }
 .matrix td button:hover { box-shadow: inset 0 0 0 1.5px var(--input) }
 .matrix td button[aria-pressed="true"] { box-shadow: inset 0 0 0 2px var(--foreground); font-weight: 700 }
 .matrix .key span::before { height: 10px; border-radius: 2px }
+
+/* The tables of late calls and floors */
+
+.pair { display: grid; grid-template-columns: repeat(auto-fit, minmax(min(100%, 440px), 1fr)); gap: 12px; align-items: start }
+.sheet { display: grid; grid-template-columns: minmax(0, 1fr); gap: 8px }
+.sheet table { width: 100%; min-width: 0; table-layout: auto }
+.sheet :is(th, td) { width: auto; height: auto; padding: 5px 6px }
+.note { font-size: 12px }

@@ -1,6 +1,7 @@
 import widgets/toasts
 import ./chart
 import ./controls
+import ./deadlines
 import ./editor
 import ./limits
 import ./matrix
@@ -26,6 +27,9 @@ view Page() {
       </section>
       <shaft.Shaft/>
       <matrix.TripTimes/>
+      <div class="pair">
+        <deadlines.Deadlines/>
+      </div>
     </main>
     <toasts.ToastList/>
   </div>

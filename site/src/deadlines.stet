@@ -1,0 +1,82 @@
+// The table of last moments, for each floor that the chosen trip passes.
+import fields
+import extra/data_table
+import ./figures
+import ./motion
+import ./playback
+import ./ride { Cutoff }
+
+data Deadline { floor: Size, name: Text, time: Int, away: Int, speed: F64, arrives: Int }
+
+Deadline is fields.Fields
+
+const columns = [
+  data_table.column("name", "Floor", sortable: false),
+  data_table.column("time", "Call by (s)", sortable: false),
+  data_table.column("away", "To go (mm)", sortable: false),
+  data_table.column("speed", "Speed (m/s)", sortable: false),
+  data_table.column("arrives", "Arrives (s)", sortable: false),
+]
+
+live floors = playback.planned.building.floors
+
+fn deadline(cutoff: Cutoff) -> Deadline {
+  car = motion.of(cutoff.trip).at(F64(cutoff.time) / 1000.0)
+  Deadline {
+    floor: cutoff.floor,
+    name: @floors[cutoff.floor].name,
+    time: cutoff.time,
+    away: cutoff.trip.distance - (car.distance * 1000.0).round().to_int_clamped(),
+    speed: car.speed,
+    arrives: cutoff.trip.duration(),
+  }
+}
+
+fn try_call(row: Deadline) {
+  playback.start_over()
+  playback.seek(row.time)
+  playback.press(row.floor)
+  Window.scroll_into_view("trip")
+}
+
+pub view Deadlines() {
+  live rows = playback.planned.cutoffs().map(cutoff => deadline(cutoff))
+  live table = data_table.table(@rows, row => "{row.floor}", columns, is_paged: false)
+
+  <section class="panel sheet deadlines">
+    <header>
+      <h2>"Late calls"</h2>
+      <p class="muted">
+        "From {@floors[playback.planned.from].name} to {@floors[playback.planned.to].name}"
+      </p>
+    </header>
+    <data_table.Table
+      table={@table}
+      label="Late calls"
+      empty="This trip passes no floors. Choose a longer one."
+      cards={false}
+    >
+      view cell(row, field) {
+        match field {
+          "name" => <b>{row.name}</b>
+          "time" => {
+            <button
+              class="link"
+              aria-label="Call {row.name} at the last moment"
+              on.click={try_call(row)}
+            >
+              {figures.seconds(row.time)}
+            </button>
+          }
+          "away" => "{row.away.with_commas()}"
+          "speed" => "{row.speed.to_fixed(2)}"
+          else => "{figures.seconds(row.arrives)}"
+        }
+      }
+    </data_table.Table>
+    <p class="muted note">
+      "Times are from setting off. The distance to go and the speed are the car's at the last moment. "
+      "Choose a time to make that call."
+    </p>
+  </section>
+}

@@ -1,0 +1,43 @@
+import test_tabs { BrowserTab, css, open_tab }
+import ./chart { readings }
+
+with test_tabs
+
+fn column(tab: BrowserTab, number: Int) -> List<Text> {
+  tab.texts(css(".deadlines td:nth-child({number})"))
+}
+
+test "each floor that's passed has its last moment, and the car's state then" {
+  tab = open_tab("/")
+  tab.type("To", "3")
+  expect column(tab, 1) == ["M", "1", "2"]
+  expect column(tab, 2) == ["1.657", "2.224", "4.274"]
+
+  // By then the car has gone 711, 1,528 and 6,310 mm.
+  expect column(tab, 3) == ["3,909", "6,077", "4,945"]
+  expect column(tab, 4) == ["1.16", "1.72", "2.50"]
+  expect column(tab, 5) == ["5.797", "7.072", "8.467"]
+}
+
+test "going down, the floors are listed from the top" {
+  tab = open_tab("/")
+  tab.click("M to B")
+  expect tab.is_visible("From M to B")
+  expect (column(tab, 1), column(tab, 2)) == (["G", "D"], ["1.657", "1.892"])
+}
+
+test "a trip to the next floor says that it passes none" {
+  tab = open_tab("/")
+  tab.type("To", "M")
+  expect tab.is_visible("This trip passes no floors. Choose a longer one.")
+}
+
+test "every listed moment is one at which the call is accepted" {
+  tab = open_tab("/")
+  for floor in column(tab, 1) {
+    tab.click("Call {floor} at the last moment")
+    expect tab.is_visible("Accepted. The call at {floor} came with 0.000 s to spare.")
+  }
+
+  expect readings(tab)[4] == "8.560 s"
+}
