@@ -32,8 +32,6 @@ main { display: grid; grid-template-columns: 264px minmax(0, 1fr); gap: 12px; mi
 main > * { grid-column: 2 }
 
 .panel {
-  --background: var(--card);
-
   min-width: 0;
   padding: 12px 16px;
   border: 1px solid var(--border);
@@ -44,6 +42,7 @@ main > * { grid-column: 2 }
 .panel header { display: flex; flex-wrap: wrap; gap: 4px 10px; align-items: baseline }
 .panel h2 { margin: 0; font-size: 1rem }
 .panel p { margin: 0 }
+.panel :is(tr, th, td) { background: var(--card) }
 
 /* What the charts share */
 
@@ -236,7 +235,10 @@ circle.playhead { stroke-width: 2 }
 .matrix .full { --tone: color-mix(in srgb, var(--starting) calc(var(--share, 70%) * 0.5), var(--card)) }
 .matrix .short { --tone: light-dark(#fdeab8, #54441a) }
 .matrix .hop { --tone: light-dark(#f9c19a, #7a3f1c) }
-.matrix table { width: 100% }
+.matrix table { width: 100%; table-layout: fixed }
+
+/* The columns share any spare room evenly. The table would give it all to the last one. */
+.matrix :is(col, th):not(:first-child) { width: auto !important }
 .matrix th, .matrix td { height: auto; padding: 1px; border: 0; text-align: center }
 .matrix th { padding-block: 4px }
 .matrix th > * { justify-content: center }
@@ -253,3 +255,9 @@ circle.playhead { stroke-width: 2 }
 .sheet table { width: 100%; min-width: 0; table-layout: auto }
 .sheet :is(th, td) { width: auto; height: auto; padding: 5px 6px }
 .note { font-size: 12px }
+.sheet td input { width: 100%; min-width: 0; height: 28px; min-height: 0; padding-block: 0; text-align: inherit }
+.floors td { padding-block: 2px }
+.floors :is(th, td):last-child { width: 64px; text-align: center }
+.panel.floors { outline: none }
+.panel.floors header { align-items: center }
+.panel header .end { margin-left: auto }

@@ -3,6 +3,7 @@ import ./chart
 import ./controls
 import ./deadlines
 import ./editor
+import ./floors
 import ./limits
 import ./matrix
 import ./shaft
@@ -29,6 +30,7 @@ view Page() {
       <matrix.TripTimes/>
       <div class="pair">
         <deadlines.Deadlines/>
+        <floors.Floors/>
       </div>
     </main>
     <toasts.ToastList/>

@@ -11,18 +11,26 @@ pub table Rate | label: Str | factor: F64 {
   fast         | "4×"       | 4.0
 }
 
-var chosen: (Size, Size) = (2, 9)
+// An end of the trip is remembered both ways, so it outlasts a new name or a new place in the list.
+data End { name: Text, floor: Size }
+
+var chosen = (End { name: "G", floor: 2 }, End { name: "6", floor: 9 })
 var clock: Size = 0
 var calls_made = List<Call>()
 pub var is_playing = false
 pub var rate = Rate.real
 
-// The building may have lost floors since the trip was chosen.
 pub live route: (Size, Size) = {
-  top = studio.building.top()
-  (from, to) = (min(@chosen.0, top), min(@chosen.1, top))
-  if from == to { (0, top) } else { (from, to) }
+  (from, to) = (locate(@chosen.0), locate(@chosen.1))
+  if from == to { (0, studio.building.top()) } else { (from, to) }
 }
+
+fn locate(end: End) -> Size {
+  named = studio.building.floors.find_where(floor => floor.name == end.name)
+  named else min(end.floor, studio.building.top())
+}
+
+fn end_at(floor: Size) -> End { End { name: studio.building.floors[floor].name, floor } }
 
 pub live planned = Ride(studio.shape, studio.building, @route.0, @route.1)
 
@@ -45,7 +53,7 @@ pub live car_height = @current.height_after(@car.distance * 1000.0)
 pub live nearest_stop = @current.height_after(F64(cutoff.nearest_stop(@current.trip, @now)))
 
 pub fn choose(from: Size, to: Size) {
-  @chosen = (from, to)
+  @chosen = (end_at(from), end_at(to))
   start_over()
 }
 
@@ -88,6 +96,13 @@ pub fn toggle() {
 }
 
 pub fn set_rate(choice: Rate) { @rate = choice }
+
+// Calls know their floors by place in the list, which changes when floors come and go.
+task forget_calls {
+  restart on studio.building.floors.size
+
+  start_over()
+}
 
 task play {
   run while @is_playing

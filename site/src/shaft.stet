@@ -21,9 +21,17 @@ live slabs = @floors.map(floor => @heights.percent(F64(floor.height)))
 live button_size = min(5.5, 100.0 / F64(@floors.size))
 live buttons = axis.spread(@slabs.reversed(), @button_size).reversed()
 
+fn edit_floors() {
+  Window.scroll_to("floors")
+  Window.focus("floors")
+}
+
 pub view Shaft() {
   <section class="panel shaft" aria-label="Building">
-    <header><h2>"Building"</h2></header>
+    <header>
+      <h2>"Building"</h2>
+      <button class="link end" on.click={edit_floors()}>"Edit floors"</button>
+    </header>
     <div class="hoistway">
       <div class="section" style.min-height="{@floors.size * 24}px">
         <Drawing/>

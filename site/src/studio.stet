@@ -1,4 +1,5 @@
 // The design that's being worked on. Other files change it only through the functions here.
+import ./building { Building }
 import ./design
 import ./shape { Shape }
 
@@ -23,3 +24,5 @@ pub fn set_shape(drawn: Shape) {
   @draft = none
   @kept.shape = drawn
 }
+
+pub fn set_building(changed: Building) { @kept.building = changed }

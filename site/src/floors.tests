@@ -1,0 +1,68 @@
+import test_tabs { BrowserTab, css, open_tab }
+import ./chart { summary }
+
+with test_tabs
+
+pub fn enter(tab: BrowserTab, field: Str, text: Str) {
+  tab.type(field, text)
+  tab.press("enter")
+}
+
+test "a new rise moves the floors above, and the trip lands on the new height" {
+  tab = open_tab("/")
+  enter(tab, "Rise to 2 in mm", "3657")
+  expect tab.value("Height of 1 in mm") == "11455" and tab.value("Height of 8 in mm") == "37887"
+  expect summary(tab)[1] == "25,392 mm"
+  tab.type("Clock", "14122")
+  expect tab.texts(css(".lane.height b")) == ["29,242 mm"]
+}
+
+test "a new height moves one floor, and changes the rises on each side" {
+  tab = open_tab("/")
+  enter(tab, "Height of M in mm", "8000")
+  expect (tab.value("Rise to M in mm"), tab.value("Rise to 1 in mm")) == ("4150", "3455")
+  expect summary(tab)[1] == "25,385 mm"
+}
+
+test "an entry that's refused goes back to what it was, and the page says why" {
+  tab = open_tab("/")
+  enter(tab, "Height of M in mm", "12000")
+  expect tab.value("Height of M in mm") == "8470"
+  expect tab.is_visible("Each floor has to be at least 100 mm above the one below.")
+
+  enter(tab, "Name of M", "G")
+  expect tab.value("Name of M") == "M" and tab.is_visible("Another floor has that name.")
+
+  // This is in meters, by mistake.
+  tab.type("Rise to M in mm", "4.6")
+  tab.press("tab")
+  expect tab.value("Rise to M in mm") == "4620"
+}
+
+test "a floor can be added, renamed and ridden to" {
+  tab = open_tab("/")
+  tab.click("Add a floor on top")
+  tab.click("G to 9")
+  enter(tab, "Name of 9", "Roof")
+  expect tab.is_visible("From G to Roof") and summary(tab)[1] == "39,260 mm"
+}
+
+test "removing a floor keeps the trip between the same two, and forgets its calls" {
+  tab = open_tab("/")
+  tab.type("Clock", "1000")
+  tab.click("Call at 3")
+  tab.click("Remove B")
+  tab.type("Clock", "2000")
+  expect tab.is_visible("From G to 6") and summary(tab)[1] == "25,385 mm"
+}
+
+test "floors can be removed from under a moving car, down to the last two" {
+  tab = open_tab("/")
+  for name in "8 7 6 5 4 3 2 1 M G D".split(' ') {
+    tab.click("Run")
+    tab.click("Remove {name}")
+  }
+
+  expect tab.is_visible("A building needs at least two floors.")
+  expect tab.is_visible("From B to D") and summary(tab)[1] == "2,700 mm"
+}
