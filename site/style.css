@@ -16,10 +16,10 @@ html { background: var(--sidebar) }
 
 .app {
   display: grid;
-  gap: 12px;
+  gap: 8px;
   max-width: 1680px;
   margin-inline: auto;
-  padding: 12px 16px 16px;
+  padding: 8px 16px 16px;
   font-variant-numeric: tabular-nums;
 }
 
@@ -27,6 +27,7 @@ html { background: var(--sidebar) }
 .top hgroup { display: flex; flex-wrap: wrap; gap: 0 14px; align-items: baseline }
 .top h1 { margin: 0; font-size: 1.3rem; letter-spacing: -0.02em }
 .top p { margin: 0; color: var(--muted-foreground) }
+.toolbar { display: flex; flex-wrap: wrap; gap: 2px }
 
 main { display: grid; grid-template-columns: 264px minmax(0, 1fr); gap: 12px; min-width: 0 }
 main > * { grid-column: 2 }

@@ -1,4 +1,5 @@
 import widgets/toasts
+import widgets/tooltips
 import ./chart
 import ./controls
 import ./deadlines
@@ -7,14 +8,16 @@ import ./floors
 import ./limits
 import ./matrix
 import ./shaft
+import ./toolbar
 
 view Page() {
-  <div class="app" on.keydown.escape={editor.cancel_drag()}>
+  <div class="app" on.keydown={toolbar.hear_key(event)}>
     <header class="top">
       <hgroup>
         <h1>"Elevator Ride Shaper"</h1>
         <p>"Drag the ramps and plateaus. Every trip is refitted to land on its floor."</p>
       </hgroup>
+      <toolbar.Toolbar/>
     </header>
     <main>
       <div class="panel shaper">
@@ -34,5 +37,6 @@ view Page() {
       </div>
     </main>
     <toasts.ToastList/>
+    <tooltips.Tooltips/>
   </div>
 }

@@ -21,8 +21,8 @@ fn amount(limit: Limit) -> Hundredths {
 // This starts from the kept shape, so a slider that goes down and back up doesn't flatten the
 // curves.
 fn limited(limit: Limit, wanted: Hundredths) -> Shape {
-  (limits, allowed) = (studio.kept_shape.limits, wanted.clamp(outline.least, limit.most))
-  studio.kept_shape.with_limits(match limit {
+  (limits, allowed) = (studio.kept.shape.limits, wanted.clamp(outline.least, limit.most))
+  studio.kept.shape.with_limits(match limit {
     :speed => Limits { ..limits, speed: allowed }
     :acceleration => Limits { ..limits, acceleration: allowed }
     :jerk => Limits { ..limits, jerk: allowed }

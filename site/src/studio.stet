@@ -1,16 +1,24 @@
-// The design that's being worked on. Other files change it only through the functions here.
+// The design that's being worked on, which is saved in the browser. Other files change it only
+// through the functions here.
+import storage
+import extra/undo
 import ./building { Building }
-import ./design
+import ./design { Design }
 import ./shape { Shape }
 
-var kept = design.office
+var history = undo.History<Design>.new()
 
 // The shape that a drag has got to. It shows everywhere, but isn't kept until the drag ends.
 var draft: Shape? = none
 
-pub live kept_shape = @kept.shape
-pub live shape = @draft else @kept_shape
+// Undo is forgotten when another tab saves, since it would erase that tab's work.
+live store = storage.slot("elevator-ride", design.office, on.outside_change: @history.clear())
+
+pub live kept = @store.value
+pub live shape = @draft else @kept.shape
 pub live building = @kept.building
+pub live can_undo = @history.can_undo()
+pub live can_redo = @history.can_redo()
 
 pub fn preview(drawn: Shape) { @draft = drawn }
 
@@ -20,9 +28,23 @@ pub fn keep_preview() {
   if @draft is some(drawn) { set_shape(drawn) }
 }
 
-pub fn set_shape(drawn: Shape) {
+pub fn set_shape(drawn: Shape) { set_design(Design { ..@kept, shape: drawn }) }
+
+pub fn set_building(changed: Building) { set_design(Design { ..@kept, building: changed }) }
+
+pub fn set_design(changed: Design) {
   @draft = none
-  @kept.shape = drawn
+  if changed == @kept { return }
+  @history.record(@kept)
+  @store.set(changed)
 }
 
-pub fn set_building(changed: Building) { @kept.building = changed }
+pub fn undo_change() {
+  var earlier = copy @kept
+  if @history.undo(edit earlier) { @store.set(earlier) }
+}
+
+pub fn redo_change() {
+  var later = copy @kept
+  if @history.redo(edit later) { @store.set(later) }
+}

@@ -1,0 +1,55 @@
+import test_tabs { css, open_tab }
+import ./chart { summary }
+import ./editor { parts, pull }
+import ./floors { enter }
+
+with test_tabs
+
+test "the design is still there after a reload" {
+  tab = open_tab("/")
+  enter(tab, "Starting plateau in m/s²", "0.7")
+  enter(tab, "Rise to M in mm", "5001")
+  tab.reload()
+  expect parts(tab, "Starting")[1] == "0.70" and tab.value("Height of M in mm") == "8851"
+}
+
+test "a saved design that breaks a rule is set aside" {
+  tab = open_tab("/")
+  enter(tab, "Starting plateau in m/s²", "0.7")
+  saved = tab.stored(:local, "elevator-ride") else panic("nothing was saved")
+  tab.store(:local, "elevator-ride", saved.replace("0.70", "2.70"))
+  tab.reload()
+  expect parts(tab, "Starting")[1] == "1.00"
+}
+
+test "a whole drag is one step to undo" {
+  tab = open_tab("/")
+  pull(tab, "starting", "build", 0.1, 0.0)
+  tab.point_at(css(".starting .plot"), 200.0, 50.0)
+  tab.pointer_up()
+  dragged = parts(tab, "Starting")
+  expect dragged[0] != "1.00"
+  tab.press("ctrl+z")
+  expect parts(tab, "Starting")[0] == "1.00" and tab.is_disabled("Undo")
+  tab.click("Redo")
+  expect parts(tab, "Starting") == dragged and tab.is_disabled("Redo")
+}
+
+test "an example replaces the design, until that's undone" {
+  tab = open_tab("/")
+  enter(tab, "Name of M", "Mezz")
+  tab.click("Examples")
+  tab.click("Tower, with an express zone")
+  expect tab.is_visible("From P to Sky") and summary(tab)[1..3] == ["202,675 mm", "7.00 m/s"]
+  tab.click("Undo")
+  expect tab.is_visible("From B to 8") and tab.is_visible("Call at Mezz")
+}
+
+test "two tabs share the design, and neither can undo the other's work" {
+  (first, second) = (open_tab("/"), open_tab("/"))
+  enter(first, "Rise to M in mm", "5000")
+  first.click("Run")
+  second.click("Remove 6")
+  expect first.value("Rise to 7 in mm") == "6830" and second.value("Rise to M in mm") == "5000"
+  expect first.is_disabled("Undo") and second.is_enabled("Undo")
+}
