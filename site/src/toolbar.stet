@@ -1,10 +1,15 @@
 // The commands at the top of the page.
+import browser
 import icons { Icon }
+import json
+import uploads
 import widgets/menus
 import widgets/shortcuts
-import ./design { Example }
+import widgets/toasts
+import ./design { Design, Example }
 import ./editor
 import ./playback
+import ./reports
 import ./studio
 
 type Command = undo | redo
@@ -29,10 +34,23 @@ fn run(command: Command) {
   }
 }
 
-fn open(example: Example) {
-  studio.set_design(example.design())
+fn open(opened: Design) {
+  studio.set_design(opened)
   playback.choose(0, studio.building.top())
 }
+
+action open_file(file: File) {
+  queue if running
+
+  text = await Files.read_text(file)
+  if json.try_decode<Design>(text else "") is some(opened) {
+    open(opened)
+  } else {
+    toasts.show("That file isn't a valid design, so nothing has changed.", kind: :warning)
+  }
+}
+
+fn download(name: Str, text: Str) { Files.download(File([text], name)) }
 
 pub view Toolbar() {
   <div class="toolbar">
@@ -60,8 +78,36 @@ pub view Toolbar() {
         "Examples"
       }
       for example in Example.all {
-        <menus.MenuItem on.click={open(example)}>{example.label}</menus.MenuItem>
+        <menus.MenuItem on.click={open(example.design())}>{example.label}</menus.MenuItem>
       }
     </menus.Menu>
+    <uploads.FileButton
+      class="ghost"
+      accept=".json"
+      multiple={false}
+      on.files={for file in value { open_file(file) }}
+    >
+      <Icon name={icons.folder_open}/>
+      "Open"
+    </uploads.FileButton>
+    <Downloads/>
   </div>
+}
+
+view Downloads() {
+  <menus.Menu class="ghost">
+    view label() {
+      <Icon name={icons.download}/>
+      "Download"
+    }
+    <menus.MenuItem on.click={download("trip-times.csv", reports.trip_times(studio.kept))}>
+      "All trip times (CSV)"
+    </menus.MenuItem>
+    <menus.MenuItem on.click={download("late-calls.csv", reports.late_calls(studio.kept))}>
+      "All late calls (CSV)"
+    </menus.MenuItem>
+    <menus.MenuItem on.click={download("elevator-ride.json", json.encode(studio.kept))}>
+      "This design, to open later"
+    </menus.MenuItem>
+  </menus.Menu>
 }

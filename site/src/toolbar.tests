@@ -1,4 +1,4 @@
-import test_tabs { css, open_tab }
+import test_tabs { BrowserTab, css, open_tab }
 import ./chart { summary }
 import ./editor { parts, pull }
 import ./floors { enter }
@@ -52,4 +52,34 @@ test "two tabs share the design, and neither can undo the other's work" {
   second.click("Remove 6")
   expect first.value("Rise to 7 in mm") == "6830" and second.value("Rise to M in mm") == "5000"
   expect first.is_disabled("Undo") and second.is_enabled("Undo")
+}
+
+fn fetch(tab: BrowserTab, item: Str) -> Text {
+  tab.click("Download")
+  tab.click(item)
+  (tab.downloads().last() else panic("nothing was downloaded")).text()
+}
+
+fn choose_file(tab: BrowserTab, name: Str, text: Str) {
+  tab.add_file(name, "application/json", text.bytes)
+  tab.type(css("input[type=file]"), name)
+}
+
+test "the spreadsheets agree with the page" {
+  tab = open_tab("/")
+  expect fetch(tab, "All trip times (CSV)").contains("\nG,6,25385,14.119,2.500,")
+  expect fetch(tab, "All late calls (CSV)").contains("\nG,6,3,5.734,9.927\r")
+}
+
+test "a downloaded design opens in another browser, and a damaged one doesn't" {
+  tab = open_tab("/")
+  enter(tab, "Rise to M in mm", "5001")
+  file = fetch(tab, "This design, to open later")
+
+  other = open_tab("/", browser: "other")
+  choose_file(other, "damaged.json", file.replace("8851", "3851"))
+  expect other.is_visible("That file isn't a valid design, so nothing has changed.")
+  expect other.value("Rise to M in mm") == "4620"
+  choose_file(other, "ride.json", file)
+  expect other.value("Rise to M in mm") == "5001"
 }
