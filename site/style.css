@@ -205,7 +205,7 @@ circle.playhead { stroke-width: 2 }
 .leaders path { stroke: var(--input); opacity: 0.6 }
 .landings { position: relative; margin: 0; padding: 0; list-style: none }
 .landings li { position: absolute; display: flex; gap: 6px; align-items: center; margin: 0; translate: 0 -50% }
-.landings span { font-size: 12px; color: var(--muted-foreground); white-space: nowrap }
+.landings span { font-size: 12px; line-height: 1; color: var(--muted-foreground); white-space: nowrap }
 
 .landings button {
   flex: none;
@@ -216,6 +216,7 @@ circle.playhead { stroke-width: 2 }
   border-radius: 16px;
   font-size: 12px;
   font-weight: 600;
+  line-height: 1;
 }
 
 .landings .destination button { border-color: var(--primary); background: var(--primary); color: var(--primary-foreground) }
@@ -262,3 +263,32 @@ circle.playhead { stroke-width: 2 }
 .panel.floors { outline: none }
 .panel.floors header { align-items: center }
 .panel header .end { margin-left: auto }
+
+/* Narrower windows */
+
+@media (max-width: 1180px) {
+  .shaper { grid-template-columns: 1fr 1fr }
+  .limits { grid-column: 1 / -1; grid-template-columns: repeat(3, minmax(0, 1fr)); gap: 4px 24px }
+  .limits header { grid-column: 1 / -1 }
+}
+
+@media (max-width: 900px) {
+  main { grid-template-columns: minmax(0, 1fr) }
+  main > * { grid-column: 1 }
+  .shaft { position: static; grid-area: auto; height: min(640px, 90dvh) }
+  .section { grid-template-columns: 88px 40px minmax(0, 1fr); max-width: 280px; margin-inline: auto }
+  .summary { margin-left: 0; flex-basis: 100% }
+}
+
+@media (max-width: 620px) {
+  .app { padding-inline: 8px }
+  .panel { padding-inline: 12px }
+  .shaper, .limits { grid-template-columns: minmax(0, 1fr) }
+  .chart .key { margin-left: 0 }
+  .lane { grid-template-columns: minmax(0, 1fr); gap: 8px }
+  .lane .plot { margin-left: 36px }
+  .lane.clock { margin-top: 10px }
+  .lane.clock input { width: calc(100% - 20px); margin-left: 28px }
+  .reading { display: flex; gap: 8px; align-items: baseline }
+  .sheet th, .sheet th * { white-space: normal }
+}

@@ -44,7 +44,13 @@ pub view TripTimes() {
         </div>
       </dl>
     </header>
-    <data_table.Table table={@table} label="Trip times" class="pin-first" cards={false}>
+    <data_table.Table
+      table={@table}
+      label="Trip times"
+      class="pin-first"
+      style.max-height="max(80vh, 30rem)"
+      cards={false}
+    >
       view cell(from, field) {
         if field.to_int() is some(to) {
           <Time from={from.floor} to={Size(to)}/>

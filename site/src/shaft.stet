@@ -33,7 +33,7 @@ pub view Shaft() {
       <button class="link end" on.click={edit_floors()}>"Edit floors"</button>
     </header>
     <div class="hoistway">
-      <div class="section" style.min-height="{@floors.size * 24}px">
+      <div class="section" style.min-height="{@floors.size * 16}px">
         <Drawing/>
         <Leaders/>
         <ol class="landings">
