@@ -11,7 +11,17 @@ data Origin { floor: Size, name: Text }
 
 Origin is fields.Fields
 
-live times = timetable.of(studio.shape, studio.building)
+// A larger table takes so long to redraw that a drag would stutter, so it waits for the drag to
+// end.
+const max_live_floors = 16
+
+live timed_shape = if studio.building.floors.size <= max_live_floors {
+  studio.shape
+} else {
+  studio.kept.shape
+}
+
+live times = timetable.of(@timed_shape, studio.building)
 live totals = @times.totals()
 
 live origins = List.filled_by(studio.building.floors.size, floor => {

@@ -1,5 +1,6 @@
 import test_tabs { css, open_tab }
 import ./chart { summary }
+import ./editor { pull }
 
 with test_tabs
 
@@ -29,4 +30,21 @@ test "the times follow the shape" {
 
   // At 1 m/s, the start and the stop lose 1 s and 1.254 s.
   expect tab.texts(css(".matrix [aria-pressed=true]")) == ["27.64"]
+}
+
+test "the times follow a drag as it goes, or in a tall building once it ends" {
+  tab = open_tab("/")
+  chosen = css(".matrix [aria-pressed=true]")
+  pull(tab, "starting", "plateau", 0.0, 0.5 / 1.44)
+
+  // At 0.5 m/s², the start loses 2.75 s in place of 1.75 s.
+  expect tab.texts(chosen) == ["15.12"]
+  tab.press("escape")
+  tab.pointer_up()
+
+  for _ in 0..5 { tab.click("Add a floor on top") }
+  pull(tab, "starting", "plateau", 0.0, 0.5 / 1.44)
+  expect tab.texts(chosen) == ["14.12"] and summary(tab)[0] == "15.119 s"
+  tab.pointer_up()
+  expect tab.texts(chosen) == ["15.12"]
 }
