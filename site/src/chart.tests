@@ -62,7 +62,7 @@ test "a short hop says what it gave up, and turning it around takes the same tim
   tab = open_tab("/")
   tab.type("To", "D")
   down = summary(tab)
-  expect down[1..] == ["1,150 mm", "0.68 m/s", "Peaks lowered too"]
+  expect down[1..] == ["1,150 mm", "0.68 m/s", "No plateau left"]
   expect points(tab, ".lane.height .trace.starting")[0] == "0,0"
 
   tab.type("To", "G")

@@ -49,3 +49,13 @@ test "it is for the most extreme shapes too" {
     check_cutoff(shape, 999_999, 1_000_000)
   }
 }
+
+test "waiting never brings the nearest stop back" (
+  shape: Shape,
+  distance: Distance,
+  a: u16,
+  b: u16,
+) {
+  going = trip.plan(shape, distance)
+  expect nearest_stop(going, min(a, b)) <= nearest_stop(going, max(a, b)) <= distance
+}

@@ -100,3 +100,28 @@ test "a short trip's trimmed curves are drawn inside the full ones" {
   expect tab.attribute(css(".stopping .trimmed"), "d")
     == "M0,0 14.681,55.535 33.124,55.535 57.605,0"
 }
+
+test "a touch that the browser takes away leaves the curve as it was" {
+  tab = test_tabs.open_blank_tab()
+  tab.add_touch_screen()
+  tab.visit("/")
+  tab.finger_down("Starting plateau", 10.0, 5.0)
+  tab.finger_move("Starting plateau", 10.0, 45.0)
+  expect parts(tab, "Starting")[1] != "1.00"
+  tab.cancel_touch()
+  expect parts(tab, "Starting")[1] == "1.00" and tab.is_disabled("Undo")
+}
+
+test "a ramp can be dragged by its line, as well as by its handle" {
+  tab = open_tab("/")
+  plot = css(".starting .plot")
+  box = tab.bounding_box(plot)
+
+  // The middle of the first ramp is at 0.5 s and 0.5 m/s².
+  y = box.height * (1.0 - 0.5 / 1.44)
+  tab.point_at(plot, box.width * 0.5 / 5.449, y)
+  tab.pointer_down()
+  tab.point_at(plot, box.width * 1.5 / 5.449, y)
+  tab.pointer_up()
+  expect parts(tab, "Starting") == ["0.50", "1.00", "1.00"]
+}

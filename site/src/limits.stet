@@ -64,6 +64,7 @@ pub view LimitFields() {
           on.change={set(limit, value)}
           // A slider that ends where it began sends no change.
           on.pointerup={studio.keep_preview()}
+          on.pointercancel={studio.drop_preview()}
         />
       </div>
     }

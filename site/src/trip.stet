@@ -115,7 +115,7 @@ pub fn Trip.duration(self) -> Int {
 pub table Kind | label: Str {
   full         | "Reaches full speed"
   short        | "Plateaus trimmed"
-  hop          | "Peaks lowered too"
+  hop          | "No plateau left"
 }
 
 pub fn Trip.kind(self) -> Kind {
