@@ -29,7 +29,7 @@ html { background: var(--sidebar) }
 .top p { margin: 0; color: var(--muted-foreground) }
 .toolbar { display: flex; flex-wrap: wrap; gap: 2px }
 
-main { display: grid; grid-template-columns: 264px minmax(0, 1fr); gap: 12px; min-width: 0 }
+main { display: grid; grid-template-columns: 276px minmax(0, 1fr); gap: 12px; min-width: 0 }
 main > * { grid-column: 2 }
 
 .panel {
@@ -284,6 +284,7 @@ circle.playhead { stroke-width: 2 }
   .app { padding-inline: 8px }
   .panel { padding-inline: 12px }
   .shaper, .limits { grid-template-columns: minmax(0, 1fr) }
+  .summary { column-gap: 12px }
   .chart .key { margin-left: 0 }
   .lane { grid-template-columns: minmax(0, 1fr); gap: 8px }
   .lane .plot { margin-left: 36px }

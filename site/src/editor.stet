@@ -162,7 +162,7 @@ view Plot(side: Side) {
         middle = @fitted.handle(:plateau)
         <text
           class="trimmed-name"
-          x={@seconds.at(middle.time)}
+          x="{max(@seconds.percent(middle.time), 10.0)}%"
           y={@down.at(0.0)}
           dy={if side == :starting { "-5" } else { "13" }}
         >
@@ -190,7 +190,7 @@ view OutOfBounds(side: Side) {
     <path class="limit" d={axis.line(@seconds, @down, @border)}/>
   </Stretched>
   <text class="limit-name" x="100%" dx="-6" y={@down.at(1.1 * @limit)}>
-    "limit {studio.shape.limits.acceleration} m/s²"
+    "limits: {studio.shape.limits.acceleration} m/s², {studio.shape.limits.jerk} m/s³"
   </text>
 }
 

@@ -19,7 +19,7 @@ test "a new rise moves the floors above, and the trip lands on the new height" {
 
 test "a new height moves one floor, and changes the rises on each side" {
   tab = open_tab("/")
-  enter(tab, "Height of M in mm", "8000")
+  enter(tab, "Height of M in mm", "8,000")
   expect (tab.value("Rise to M in mm"), tab.value("Rise to 1 in mm")) == ("4150", "3455")
   expect summary(tab)[1] == "25,385 mm"
 }

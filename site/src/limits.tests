@@ -10,7 +10,10 @@ test "lowering a limit brings the curves under it" {
   tab.type("Acceleration limit", "0.9")
   expect parts(tab, "Starting") == ["0.70", "0.90", "0.70"]
   expect parts(tab, "Stopping") == ["0.70", "0.80", "0.60"]
-  expect tab.texts(css(".limit-name")) == ["limit 0.90 m/s²", "limit 0.90 m/s²"]
+  expect tab.texts(css(".limit-name")) == List.filled(2, "limits: 0.90 m/s², 0.70 m/s³")
+
+  // The border of the shading climbs for 0.9 / 0.7 s, in a plot that's 5.672 s across.
+  expect tab.attribute(css(".starting path.limit"), "d") == "M0,100 22.668,16.667 100,16.667"
 }
 
 test "a slider that dips and comes back leaves the curves alone" {
