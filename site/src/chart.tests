@@ -106,3 +106,26 @@ test "after a call, the chart keeps its scale and shows the trip that was given 
   expect points(tab, ".lane.height .trace.stopping").last() == "70.305,41.284"
   expect tab.texts(css(".cutoff.gone text")) == ["M", "1"]
 }
+
+fn place(tab: BrowserTab, selector: Str, name: Str) -> Text {
+  tab.attribute(css(selector), name) else panic("it has no such attribute")
+}
+
+test "the limits, the playhead and the marks are each where they belong" {
+  tab = open_tab("/")
+  expect tab.texts(css(".lane:not(.height) .value")) == ["2.50", "1.20", "−1.20", "1.60", "−1.60"]
+
+  tab.type("Clock", "2000")
+  tab.click("Call at 1")
+  tab.type("Clock", "2100")
+  expect place(tab, ".call line", "x1") == "14.165%"
+
+  // The speed is 1.6 of 2.5 m/s, and the acceleration is 1 of 1.2 m/s².
+  expect place(tab, ".speed circle.playhead", "cx") == "14.874%"
+  expect place(tab, ".speed circle.playhead", "cy") == "36%"
+  expect place(tab, ".acceleration circle.playhead", "cy") == "8.333%"
+
+  // M's last moment is 0.711 m into 25.385 m.
+  expect place(tab, ".cutoff circle", "cy") == "97.199%"
+  expect points(tab, ".lane.speed .abandoned").has("24.789,0")
+}

@@ -116,3 +116,12 @@ test "the orange stretch runs from the car to the nearest stop" {
   expect tab.bounding_box(css(".committed")).y.is_near(floor_3, 0.6)
   expect bottom(tab, ".committed").is_near(bottom(tab, ".car"), 0.6)
 }
+
+test "a button is level with its floor, unless its neighbors are too close" {
+  tab = open_tab("/")
+  levels = tab.bounding_boxes(css(".slab")).map(box => box.y)
+  button = tab.bounding_box("Call at 7")
+  expect (button.y + button.height / 2.0).is_near(levels[10], 0.6)
+  (upper, lower) = (tab.bounding_box("Call at G"), tab.bounding_box("Call at D"))
+  expect upper.y + upper.height <= lower.y
+}
