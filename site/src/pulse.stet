@@ -86,8 +86,6 @@ fn where_ramps_meet(curve: Curve, speed: TopSpeed) -> Int {
   claim result > 0 and result * result >= speed
 
   (build, ease) = (curve.build.units, curve.ease.units)
-  proof mul_monotonic(build + ease, build * ease, speed)
   square = (speed * build * ease).ceil_div(build + ease)
-  prove square >= speed
   (square - 1).isqrt() + 1
 }

@@ -66,6 +66,8 @@ fn fit(shape: Shape, distance: Distance, most: Push) -> Trip {
   var too_long: Push = most
   while best.push() + 1 < too_long {
     invariant best.shape == shape and best.distance == distance
+
+    // The answer is always between a push that fits and one that doesn't.
     invariant best.push() < too_long <= most and is_too_long(shape, distance, too_long)
     decreases too_long - best.push()
 

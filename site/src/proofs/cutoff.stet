@@ -52,7 +52,4 @@ pub proof fn alike_earlier(a: Trip, b: Trip, until: Int, earlier: Int) {
   cruises_at_pace(a.profile, until)
   cruises_at_pace(a.profile, earlier)
   cruises_at_pace(b.profile, until)
-  cruises_at_pace(b.profile, earlier)
-  mul_monotonic(earlier, until, a.profile.pace())
-  mul_monotonic(earlier, until, b.profile.pace())
 }

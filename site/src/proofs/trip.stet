@@ -13,14 +13,11 @@ proof fn least_push_fits(shape: Shape, distance: Distance) {
   peak = pulse.starting_peak(shape.starting, start)
   prove start.build == 1 and start.hold == 0 and peak <= 1000 and start.ease <= 100
   prove peak * start.gain() <= 101_000
-  prove profile.for_push(shape, 1) is not none
   if profile.for_push(shape, 1) is some(fitted) {
     reach_is_physical(fitted, 0)
     prove fitted.speed <= 101_000
     prove fitted.stop.hold <= 51_000
-    prove fitted.peak * fitted.start.travel() <= 21_000_000
     slow_reach_is_short(fitted)
-    mul_monotonic(min_distance, distance, fitted.millimeter())
   }
 }
 
@@ -30,10 +27,10 @@ proof fn slow_reach_is_short(fitted: Profile) {
   claim fitted.reach() <= min_distance * fitted.millimeter()
 
   (stop, scale) = (fitted.stop, fitted.scale())
+
+  // A stop covers no more than cruising for as long would.
   prove 0 <= stop.reversed().travel() <= 3 * stop.duration() * scale
-  mul_monotonic(stop.duration(), 111_000, scale)
   mul_monotonic(fitted.speed, 101_000, stop.reversed().travel())
-  mul_monotonic(fitted.peak * fitted.start.travel(), 21_000_000, scale)
 }
 
 // The curves are inside the limits, so a profile that follows them is too.
@@ -43,11 +40,9 @@ proof fn following_keeps_limits(shape: Shape, fitted: Profile) {
 
   (limits, scale) = (shape.limits, fitted.scale())
   prove physics.after_start(fitted).speed == fitted.speed * scale
-  mul_monotonic(fitted.speed, limits.speed.units * 2_000_000, scale)
   under_is_comfortable(fitted.start, shape.starting, fitted.peak, 1, limits)
-  mul_monotonic(fitted.peak, limits.acceleration.units * 1000, scale)
-  mul_monotonic(fitted.peak, limits.jerk.units * fitted.start.build, scale)
-  mul_monotonic(fitted.peak, limits.jerk.units * fitted.start.ease, scale)
+
+  // The stop's peak is a fraction, so its limits are scaled to match.
   under_is_comfortable(fitted.stop, shape.stopping, fitted.speed, scale, limits)
 }
 
@@ -60,10 +55,6 @@ proof fn under_is_comfortable(
 ) {
   require per >= 1, timing.is_under(curve, peak, per), curve.is_within(limits)
   claim physics.is_comfortable(timing, peak, per, limits)
-
-  mul_monotonic(curve.plateau.units, limits.acceleration.units, per)
-  mul_monotonic(curve.build.units, limits.jerk.units, timing.build * per)
-  mul_monotonic(curve.ease.units, limits.jerk.units, timing.ease * per)
 }
 
 // Even the slowest cruise takes a time that fits in an Int.
@@ -71,9 +62,5 @@ proof fn cruise_time_is_bounded(fitted: Profile, distance: Distance, cruise: Int
   require 0 <= cruise == distance * fitted.millimeter() - fitted.reach()
   claim fitted.pace() > 0 and 0 <= cruise / fitted.pace() <= max_distance * pulse.length_units
 
-  prove fitted.reach() >= 0
-
   mul_monotonic(distance, max_distance, fitted.scale())
-  mul_monotonic(1, fitted.speed, fitted.scale())
-  prove cruise <= max_distance * pulse.length_units * fitted.pace()
 }
