@@ -21,7 +21,7 @@ These are proved, for every shape and building that the page accepts.
 2. **No trip exceeds the speed, acceleration or jerk limit,** however much it's shortened. Nor is it higher or steeper than the drawn curves.
 3. **A late call is accepted only if the car can stop there within the limits.** The car changes to a trip that keeps rules 1 and 2, and that is the same motion as the old one up to the moment of the call. A refused call changes nothing.
 4. **The last moment is the last one.** A call at a floor on the way is accepted at any time up to it. A millisecond later, the drawn curves no longer fit a stop at that floor.
-5. **There's always a trip.** Planning one never fails or hangs, and staying on the starting ramp or plateau for a millisecond longer would overshoot or break the speed limit.
+5. **There's always a trip.** Planning one never fails or hangs, and staying on the starting ramp or plateau for a millisecond longer would overshoot, break the speed limit or pass the planner's cap of 250 s. That no shape reaches the cap is only tested.
 6. **The curves stay inside the limits, and the floors stay in order,** with different names. A saved design or a file is checked against this as it's read.
 
 The claims are in site/src/trip.stet, cutoff.stet, ride.stet, shape.stet and building.stet. They rest on physics.stet, a short statement of the laws of motion. Acceleration is straight between a curve's corners, so that file states the limits at the corners.
@@ -31,6 +31,7 @@ The rest is only tested:
 - The trip times, and that a stop is no slower than its curve needs. They're compared with hand-worked answers, and for symmetrical shapes with the textbook's formulas.
 - All that's drawn or played back, which uses floating point. Tests add up that motion for generated and extreme shapes, and check that it lands and keeps the limits.
 - How far a refused call would overshoot, and that waiting longer never brings a floor back into reach.
+- That a press reaches the ride as a call with the right floor and time.
 - Dragging, editing floors, saving, undo, the tables and the downloads. Page tests read back their figures and drawings.
 
 Run `stet prove --thorough`, and then `stet test --thorough --scripts`.
