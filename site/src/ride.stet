@@ -31,10 +31,24 @@ pub fn Ride.direction(self) -> Int {
   if @from < @to { 1 } else { -1 }
 }
 
-pub fn Ride.passes(self, floor: Size) -> Bool { @from < floor < @to or @to < floor < @from }
+pub fn Ride.passes(self, floor: Size) -> Bool {
+  claim result == (floor < @building.floors.size and 0 < @distance_to(floor) < @trip.distance)
+
+  @from < floor < @to or @to < floor < @from
+}
+
+// How far a floor is from where the car set off.
+pub spec fn Ride.distance_to(self, floor: Size) -> Int {
+  require floor < @building.floors.size
+
+  (@building.floors[floor].height - @building.floors[@from].height) * @direction()
+}
 
 // The floors between the two ends, in the order that the car meets them.
 pub fn Ride.floors_passed(self) -> List<Size> {
+  claim result.size == (@to - @from).abs() - 1
+  claim every index, floor in result { floor == @from + @direction() * (index + 1) }
+
   var floors = List<Size>()
   for floor in min(@from, @to) + 1..max(@from, @to) { floors.push(floor) }
   if @to < @from { floors.reverse() }
@@ -46,6 +60,8 @@ pub fn Ride.last_call(self, floor: Size) -> Int {
   require @passes(floor)
   claim never panics
   claim terminates
+  claim result >= 1 and cutoff.move_alike(@trip, @trip_to(floor), result)
+  claim cutoff.is_too_late(@trip, @distance_to(floor), result + 1)
 
   cutoff.last_call(@trip, @building.distance(@from, floor))
 }
@@ -53,6 +69,9 @@ pub fn Ride.last_call(self, floor: Size) -> Int {
 // The trip that the car takes if it's stopped at a floor that it would have passed.
 pub fn Ride.trip_to(self, floor: Size) -> Trip {
   require @passes(floor)
+  claim never panics
+  claim terminates
+  claim result.shape == @trip.shape and result.distance == @distance_to(floor)
 
   @trip.cut_short(@building.distance(@from, floor))
 }
@@ -61,12 +80,19 @@ pub fn Ride.trip_to(self, floor: Size) -> Trip {
 pub data Cutoff { key floor: Size, time: Int, trip: Trip }
 
 pub fn Ride.cutoffs(self) -> List<Cutoff> {
+  claim result.map(it => it.floor) == @floors_passed()
+  claim every it in result {
+    @passes(it.floor) and it.time == @last_call(it.floor) and it.trip == @trip_to(it.floor)
+  }
+
   @floors_passed().map(floor => Cutoff { floor, time: @last_call(floor), trip: @trip_to(floor) })
 }
 
 // Hears a call, so many milliseconds after the car set off.
 pub fn Ride.call(edit self, floor: Size, time: Size) -> Answer {
   claim (result is :accepted) == (old @passes(floor) and time <= old @last_call(floor))
+  claim (result is :not_on_the_way) == not old @passes(floor)
+  claim if result is :too_late(by) { by == time - old @last_call(floor) }
   claim if result is not :accepted { identical(self, old self) }
 
   // An accepted call changes nothing that the car has already done. The rest is a Trip with the
