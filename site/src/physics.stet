@@ -77,3 +77,10 @@ pub spec fn cruised_by(profile: Profile, time: Int) -> Int {
   Pulse { build, hold, ease } = profile.start
   3 * after_start(profile).speed * (time - build - hold - ease)
 }
+
+// Whether the car is at rest at the end of its trip by this time, which needs it to have finished
+// cruising a whole stop earlier.
+pub spec fn has_arrived(profile: Profile, cruise: Int, time: Int) -> Bool {
+  Pulse { build, hold, ease } = profile.stop
+  cruised_by(profile, time - build - hold - ease) >= cruise
+}

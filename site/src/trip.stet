@@ -102,6 +102,7 @@ pub fn Trip.push(self) -> Push { @profile.push() }
 // The last whole millisecond at which the car hasn't begun to brake.
 pub fn Trip.brakes_at(self) -> Int {
   claim never panics
+  claim physics.cruised_by(@profile, result) <= @cruise < physics.cruised_by(@profile, result + 1)
 
   proof cruise_time_is_bounded(@profile, @distance, @cruise)
   @profile.start.duration() + Int(@cruise / @profile.pace())
@@ -109,6 +110,15 @@ pub fn Trip.brakes_at(self) -> Int {
 
 // The time from floor to floor, rounded up to a millisecond.
 pub fn Trip.duration(self) -> Int {
+  claim never panics
+  claim physics.has_arrived(@profile, @cruise, result)
+  claim not physics.has_arrived(@profile, @cruise, result - 1)
+
+  // No time that's given would need the car to go faster than its limit.
+  claim 100 * @distance <= @shape.limits.speed.units * result by {
+    arriving_takes_time(self, result)
+  }
+
   part_millisecond = if @cruise % @profile.pace() > 0 { 1 } else { 0 }
   @brakes_at() + part_millisecond + @profile.stop.duration()
 }

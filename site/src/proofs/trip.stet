@@ -64,3 +64,19 @@ proof fn cruise_time_is_bounded(fitted: Profile, distance: Distance, cruise: Int
 
   mul_monotonic(distance, max_distance, fitted.scale())
 }
+
+// Starting and stopping cover no more than cruising for as long would.
+proof fn arriving_takes_time(going: Trip, time: Int) {
+  require physics.has_arrived(going.profile, going.cruise, time)
+  claim 100 * going.distance <= going.shape.limits.speed.units * time
+
+  (fitted, scale) = (going.profile, going.profile.scale())
+  (start, stop, limit) = (fitted.start, fitted.stop, going.shape.limits.speed.units * 2_000_000)
+  mul_monotonic(start.travel(), 3 * start.duration() * start.gain(), fitted.peak * scale)
+  mul_monotonic(stop.reversed().travel(), 3 * stop.duration() * scale, fitted.speed)
+  prove fitted.reach() <= fitted.pace() * (start.duration() + stop.duration())
+  prove going.cruise <= fitted.pace() * (time - start.duration() - stop.duration())
+  prove going.distance * pulse.length_units * scale <= 3 * fitted.speed * time * scale
+  prove going.distance * pulse.length_units <= 3 * fitted.speed * time
+  mul_monotonic(fitted.speed, limit, time)
+}
