@@ -1,5 +1,5 @@
 // A start, and the stop that takes off exactly the speed that it gave.
-import ./pulse { Pulse, Push, TopSpeed, length_units, speed_units }
+import ./pulse { Pulse, Push, TopSpeed, length_units }
 import ./shape { Shape }
 
 pub type Peak = Int where 1 <= it <= 3 * pulse.acceleration_units
@@ -13,10 +13,10 @@ pub fn for_push(shape: Shape, push: Push) -> Profile? {
   claim never panics
   claim if result is some(profile) { profile.push() == push and profile.follows(shape) }
 
-  start = pulse.starting(shape.starting, push)
+  start = pulse.starting(shape.starting, shape.limits.speed, push)
   peak = pulse.starting_peak(shape.starting, start)
   speed = peak * start.gain()
-  if speed > shape.limits.speed.units * (speed_units / 100) { return none }
+  if speed > pulse.speed_of(shape.limits.speed) { return none }
   Profile { start, peak, speed, stop: pulse.stopping(shape.stopping, speed) }
 }
 

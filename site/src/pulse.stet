@@ -2,7 +2,9 @@
 //
 // Planning uses whole numbers, so that a trip can land exactly. Time is in milliseconds and jerk is
 // in cm/s³, and the other units are what integrating those gives, with the fractions cleared.
-import ./shape { Curve }
+import ./shape { Curve, Speed }
+
+part proofs/pulse
 
 pub const acceleration_units = 100_000  // In 1 m/s².
 pub const speed_units = 200_000_000     // In 1 m/s.
@@ -39,6 +41,8 @@ pub fn Pulse.reversed(self) -> Pulse { Pulse { build: @ease, hold: @hold, ease: 
 
 pub fn plateau_of(curve: Curve) -> Int { curve.plateau.units * (acceleration_units / 100) }
 
+pub fn speed_of(limit: Speed) -> Int { limit.units * (speed_units / 100) }
+
 // Whether a pulse whose peak is `peak / per` is nowhere higher or steeper than the curve.
 pub spec fn Pulse.is_under(self, curve: Curve, peak: Int, per: Int) -> Bool {
   0 < peak <= curve.plateau.units * 1000 * per
@@ -48,14 +52,42 @@ pub spec fn Pulse.is_under(self, curve: Curve, peak: Int, per: Int) -> Bool {
 
 // The start that eases off after `push`. Its first ramp is exactly as steep as the curve's, so all
 // starts are the same until one of them eases off. Late calls depend on that.
-pub fn starting(curve: Curve, push: Push) -> Pulse {
+pub fn starting(curve: Curve, limit: Speed, push: Push) -> Pulse {
   claim never panics
   claim result.build + result.hold == push
+  claim ramps_alone(curve, result.build) <= speed_of(limit)
   claim result.is_under(curve, starting_peak(curve, result), 1)
 
-  build = min(push, plateau_of(curve) / curve.build.units)
+  build = min(push, longest_build(curve, limit))
+  proof longer_ramps_give_more(curve, build, longest_build(curve, limit))
   peak = build * curve.build.units
   Pulse { build, hold: push - build, ease: peak.ceil_div(curve.ease.units) }
+}
+
+// The first ramp climbs to the plateau, or else as high as it can without making the car pass the
+// speed limit. Holding there adds speed in far smaller steps than climbing on would, which is how
+// even a very steep start gets close to the limit.
+fn longest_build(curve: Curve, limit: Speed) -> Ramp {
+  claim never panics
+  claim result * curve.build.units <= plateau_of(curve)
+  claim ramps_alone(curve, result) <= speed_of(limit)
+  claim (result + 1) * curve.build.units > plateau_of(curve)
+    or ramps_alone(curve, result + 1) > speed_of(limit)
+
+  (build, ease) = (curve.build.units, curve.ease.units)
+  to_plateau = plateau_of(curve) / build
+  if ramps_alone(curve, to_plateau) <= speed_of(limit) { return to_plateau }
+
+  // Rounding up the ramp out can make this one millisecond too long.
+  to_apex = (speed_of(limit) * ease / (build * (build + ease))).isqrt()
+  proof apex_is_near(curve, speed_of(limit), to_apex, to_plateau)
+  if ramps_alone(curve, to_apex) <= speed_of(limit) { to_apex } else { to_apex - 1 }
+}
+
+// The speed that a start gives if it climbs for this long, and then eases off at once.
+fn ramps_alone(curve: Curve, build: Milliseconds) -> Int {
+  peak = build * curve.build.units
+  peak * (build + peak.ceil_div(curve.ease.units))
 }
 
 pub fn starting_peak(curve: Curve, start: Pulse) -> Int { start.build * curve.build.units }

@@ -1,13 +1,20 @@
 const lopsided = Curve { build: 2, plateau: 1, ease: 0.5 }
 
 test "a long push climbs to the plateau and stays there" {
-  expect starting(lopsided, 1500) == Pulse { build: 500, hold: 1000, ease: 2000 }
+  expect starting(lopsided, 2, 1500) == Pulse { build: 500, hold: 1000, ease: 2000 }
 }
 
 test "a short push has no plateau and a lower peak, on the same slopes" {
-  start = starting(lopsided, 200)
+  start = starting(lopsided, 2, 200)
   expect start == Pulse { build: 200, hold: 0, ease: 800 }
   expect starting_peak(lopsided, start) == 40_000
+}
+
+test "a low speed limit ends the climb below the plateau" {
+  // The two ramps alone give 0.2 m/s after a climb of 200 ms.
+  expect starting(lopsided, 0.2, 200) == Pulse { build: 200, hold: 0, ease: 800 }
+  expect starting(lopsided, 0.2, 201) == Pulse { build: 200, hold: 1, ease: 800 }
+  expect starting(lopsided, 0.21, 300) == Pulse { build: 204, hold: 96, ease: 816 }
 }
 
 test "a stop loses its plateau first, and then its peak" {

@@ -18,6 +18,14 @@ pub const lopsided = Shape {
   stopping: Curve { build: 0.5, plateau: 0.5, ease: 0.25 },
 }
 
+// The start never gets to its plateau, and one more millisecond of its steep ramp in would add an
+// eighth to its speed.
+pub const abrupt = Shape {
+  limits: Limits { speed: 0.1, acceleration: 3, jerk: 10 },
+  starting: Curve { build: 9.64, plateau: 0.19, ease: 0.1 },
+  stopping: Curve { build: 7.81, plateau: 2.68, ease: 0.1 },
+}
+
 // The gentlest and the harshest curves, and the most lopsided ones.
 pub fn extreme_shapes() -> List<Shape> {
   jerks: List<shape.Jerk> = [0.1, 10]

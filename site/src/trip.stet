@@ -131,6 +131,18 @@ pub table Kind | label: Str {
 }
 
 pub fn Trip.kind(self) -> Kind {
-  if @push() == max_push or profile.for_push(@shape, @push() + 1) is none { return :full }
+  claim never panics
+
+  // Full speed is as close to the limit as whole milliseconds get, since one more at the peak
+  // acceleration would pass it. That's within 3 mm/s, and within 1%.
+  spec limit = @shape.limits.speed.units * 2_000_000
+  claim (result == :full) == (@profile.speed + 2 * @profile.peak > limit)
+  claim if result == :full { limit - @profile.speed < min(600_000, limit / 100) }
+  claim (result == :hop) == (result != :full and @profile.start.hold + @profile.stop.hold == 0)
+
+  proof cap_is_too_fast(@shape)
+  proof next_push_is_faster(@shape, @profile)
+  proof last_step_is_small(@shape, @profile)
+  if profile.for_push(@shape, @push() + 1) is none { return :full }
   if @profile.start.hold > 0 or @profile.stop.hold > 0 { :short } else { :hop }
 }

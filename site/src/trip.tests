@@ -1,4 +1,4 @@
-import ./samples { even, lopsided }
+import ./samples { abrupt, even, lopsided }
 
 test "a long trip cruises at full speed" {
   trip = plan(even, 10_000)
@@ -29,6 +29,16 @@ test "the start and the stop each follow their own curve" {
 
   // The start covers 2.96875 m in 2.75 s, and the stop 5.0625 m in 5.5 s.
   expect trip.duration() == 14_235
+}
+
+test "a start that's too steep to end on the speed limit holds its peak until it gets there" {
+  trip = plan(abrupt, 31_385)
+  expect trip.kind() == :full
+  expect trip.profile.start == pulse.Pulse { build: 14, hold: 58, ease: 1350 }
+
+  // At 0.09987 m/s the distance takes 314.257 s, and the start and the stop lose 0.480 and 0.943 s.
+  // The drawn curves take 315.272 s, and without the hold it would be 342.348 s.
+  expect (trip.profile.speed, trip.duration()) == (19_974_080, 315_680)
 }
 
 // The textbook's time for a trip whose ramps all have one jerk, and whose plateaus are alike.

@@ -9,7 +9,7 @@ pub proof fn reach_is_physical(fitted: Profile, cruise: Int) {
 proof fn least_push_fits(shape: Shape, distance: Distance) {
   claim not is_too_long(shape, distance, 1)
 
-  start = pulse.starting(shape.starting, 1)
+  start = pulse.starting(shape.starting, shape.limits.speed, 1)
   peak = pulse.starting_peak(shape.starting, start)
   prove start.build == 1 and start.hold == 0 and peak <= 1000 and start.ease <= 100
   prove peak * start.gain() <= 101_000
@@ -79,4 +79,50 @@ proof fn arriving_takes_time(going: Trip, time: Int) {
   prove going.distance * pulse.length_units * scale <= 3 * fitted.speed * time * scale
   prove going.distance * pulse.length_units <= 3 * fitted.speed * time
   mul_monotonic(fitted.speed, limit, time)
+}
+
+// The planner's cap never trims a trip, since the speed limit always comes first.
+proof fn cap_is_too_fast(shape: Shape) {
+  claim profile.for_push(shape, max_push) is none
+
+  start = pulse.starting(shape.starting, shape.limits.speed, max_push)
+  peak = pulse.starting_peak(shape.starting, start)
+  higher = peak + shape.starting.build.units
+  mul_monotonic(470_000, start.gain(), peak)
+  if higher <= pulse.plateau_of(shape.starting) {
+    ramps = start.build + 1 + higher.ceil_div(shape.starting.ease.units)
+    prove higher <= 2 * peak and ramps <= 60_000
+    mul_monotonic(ramps, 60_000, higher)
+    prove higher * ramps > pulse.speed_of(shape.limits.speed)
+  }
+}
+
+// A start that's still climbing can climb for one more millisecond. Any other adds its peak.
+proof fn next_push_is_faster(shape: Shape, fitted: Profile) {
+  require 1 <= fitted.push() < max_push, profile.for_push(shape, fitted.push()) == fitted
+  claim (profile.for_push(shape, fitted.push() + 1) is none)
+    == (fitted.speed + 2 * fitted.peak > pulse.speed_of(shape.limits.speed))
+
+  (curve, limit) = (shape.starting, shape.limits.speed)
+  next = pulse.starting(curve, limit, fitted.push() + 1)
+  if next.hold == 0 {
+    prove next.build == fitted.start.build + 1 and fitted.start.hold == 0
+    prove next.ease >= fitted.start.ease
+    prove fitted.speed + 2 * fitted.peak <= pulse.starting_peak(curve, next) * next.gain()
+  } else {
+    prove next == pulse.Pulse { ..fitted.start, hold: fitted.start.hold + 1 }
+  }
+}
+
+// Even the steepest ramps take 200 ms to give the lowest speed.
+proof fn last_step_is_small(shape: Shape, fitted: Profile) {
+  spec limit = pulse.speed_of(shape.limits.speed)
+
+  require fitted.follows(shape), fitted.speed <= limit
+
+  claim 2 * fitted.peak <= limit / 100
+
+  prove fitted.peak <= 500 * fitted.start.gain()
+  mul_monotonic(fitted.peak, 500 * fitted.start.gain(), fitted.peak)
+  if fitted.peak > 100_000 { mul_monotonic(100_000, fitted.peak, fitted.peak) }
 }
