@@ -2,6 +2,7 @@
 //
 // All trips set off alike. So a car can change to the trip to a nearer floor, without its
 // passengers feeling anything, for as long as those two trips are still the same.
+import ./curves
 import ./physics
 import ./profile { Profile }
 import ./trip { Distance, Trip }
@@ -18,9 +19,11 @@ pub spec fn move_alike(a: Trip, b: Trip, until: Int) -> Bool {
 // Whether a car that's first told to stop at this time can't stop within the distance, by easing
 // off or braking at once along the drawn curves.
 pub spec fn is_too_late(going: Trip, distance: Distance, time: Int) -> Bool {
-  if time <= going.push() { return trip.is_too_long(going.shape, distance, time) }
-  cruised = max(0, physics.cruised_by(going.profile, time))
-  physics.after_trip(going.profile, cruised).distance > physics.millimeters(going.profile, distance)
+  if time <= curves.push_of(going.profile) {
+    return curves.is_too_long(going.shape, distance, time)
+  }
+
+  physics.overshoots(going.profile, max(0, physics.cruised_by(going.profile, time)), distance)
 }
 
 // The last millisecond at which a call can stop the car at this distance.

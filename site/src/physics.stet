@@ -22,6 +22,10 @@ pub spec fn Car.after_pulse(self, pulse: Pulse, peak: Int) -> Car {
 
 pub spec fn at_rest(distance: Int) -> Car { Car { distance, speed: 0, acceleration: 0 } }
 
+pub spec fn speed_change(pulse: Pulse, peak: Int) -> Int {
+  at_rest(0).after_pulse(pulse, peak).speed
+}
+
 // From here on, everything is multiplied by the profile's scale too.
 pub spec fn after_start(profile: Profile) -> Car {
   at_rest(0).after_pulse(profile.start, profile.peak * profile.scale())
@@ -35,6 +39,10 @@ pub spec fn after_trip(profile: Profile, cruise: Int) -> Car {
 
 pub spec fn millimeters(profile: Profile, count: Int) -> Int {
   count * 600_000_000 * profile.scale()
+}
+
+pub spec fn overshoots(profile: Profile, cruise: Int, distance: Int) -> Bool {
+  after_trip(profile, cruise).distance > millimeters(profile, distance)
 }
 
 // Acceleration is straight between a pulse's corners, so it's greatest on the plateau, and jerk is

@@ -1,4 +1,5 @@
 // A start, and the stop that takes off exactly the speed that it gave.
+import ./curves
 import ./pulse { Pulse, Push, TopSpeed, length_units }
 import ./shape { Shape }
 
@@ -11,16 +12,29 @@ pub data Profile { start: Pulse, peak: Peak, speed: TopSpeed, stop: Pulse }
 // Returns none if pushing for so long would take the car over the speed limit.
 pub fn for_push(shape: Shape, push: Push) -> Profile? {
   claim never panics
-  claim if result is some(profile) { profile.push() == push and profile.follows(shape) }
+  claim if result is some(profile) { profile.push() == push and profile.is_under(shape) }
 
-  start = pulse.starting(shape.starting, shape.limits.speed, push)
+  // It finds the one profile that follows the curves, whenever there is one.
+  claim if result is some(profile) { curves.are_followed(shape, profile) }
+  claim every other: Profile {
+    if curves.are_followed(shape, other) and curves.push_of(other) == push { result == other }
+  } by {
+    if curves.are_followed(shape, other) and curves.push_of(other) == push {
+      start = pulse.starting(shape, push)
+      peak = pulse.starting_peak(shape.starting, start)
+      curves.starts_grow(shape, start, peak, other.start, other.peak)
+      if result is some(profile) { curves.one_profile_per_push(shape, profile, other) }
+    }
+  }
+
+  start = pulse.starting(shape, push)
   peak = pulse.starting_peak(shape.starting, start)
   speed = peak * start.gain()
-  if speed > pulse.speed_of(shape.limits.speed) { return none }
+  if speed > pulse.full_speed(shape) { return none }
   Profile { start, peak, speed, stop: pulse.stopping(shape.stopping, speed) }
 }
 
-pub spec fn Profile.follows(self, shape: Shape) -> Bool {
+pub spec fn Profile.is_under(self, shape: Shape) -> Bool {
   @start.is_under(shape.starting, @peak, 1) and @stop.is_under(shape.stopping, @speed, @scale())
 }
 

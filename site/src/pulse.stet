@@ -2,7 +2,9 @@
 //
 // Planning uses whole numbers, so that a trip can land exactly. Time is in milliseconds and jerk is
 // in cm/s³, and the other units are what integrating those gives, with the fractions cleared.
-import ./shape { Curve, Speed }
+import ./arithmetic
+import ./curves
+import ./shape { Curve, Shape }
 
 part proofs/pulse
 
@@ -41,7 +43,7 @@ pub fn Pulse.reversed(self) -> Pulse { Pulse { build: @ease, hold: @hold, ease: 
 
 pub fn plateau_of(curve: Curve) -> Int { curve.plateau.units * (acceleration_units / 100) }
 
-pub fn speed_of(limit: Speed) -> Int { limit.units * (speed_units / 100) }
+pub fn full_speed(shape: Shape) -> Int { shape.limits.speed.units * (speed_units / 100) }
 
 // Whether a pulse whose peak is `peak / per` is nowhere higher or steeper than the curve.
 pub spec fn Pulse.is_under(self, curve: Curve, peak: Int, per: Int) -> Bool {
@@ -52,36 +54,37 @@ pub spec fn Pulse.is_under(self, curve: Curve, peak: Int, per: Int) -> Bool {
 
 // The start that eases off after `push`. Its first ramp is exactly as steep as the curve's, so all
 // starts are the same until one of them eases off. Late calls depend on that.
-pub fn starting(curve: Curve, limit: Speed, push: Push) -> Pulse {
+pub fn starting(shape: Shape, push: Push) -> Pulse {
   claim never panics
   claim result.build + result.hold == push
-  claim ramps_alone(curve, result.build) <= speed_of(limit)
-  claim result.is_under(curve, starting_peak(curve, result), 1)
+  claim result.is_under(shape.starting, starting_peak(shape.starting, result), 1)
+  claim curves.is_drawn_start(shape, result, starting_peak(shape.starting, result))
 
-  build = min(push, longest_build(curve, limit))
-  proof longer_ramps_give_more(curve, build, longest_build(curve, limit))
-  peak = build * curve.build.units
-  Pulse { build, hold: push - build, ease: peak.ceil_div(curve.ease.units) }
+  build = min(push, longest_build(shape))
+  proof curves.can_climb_less(shape, build, longest_build(shape))
+  peak = build * shape.starting.build.units
+  Pulse { build, hold: push - build, ease: peak.ceil_div(shape.starting.ease.units) }
 }
 
 // The first ramp climbs to the plateau, or else as high as it can without making the car pass the
 // speed limit. Holding there adds speed in far smaller steps than climbing on would, which is how
 // even a very steep start gets close to the limit.
-fn longest_build(curve: Curve, limit: Speed) -> Ramp {
+fn longest_build(shape: Shape) -> Ramp {
   claim never panics
-  claim result * curve.build.units <= plateau_of(curve)
-  claim ramps_alone(curve, result) <= speed_of(limit)
-  claim (result + 1) * curve.build.units > plateau_of(curve)
-    or ramps_alone(curve, result + 1) > speed_of(limit)
+  claim curves.can_climb(shape, result) and not curves.can_climb(shape, result + 1)
 
+  (curve, limit) = (shape.starting, full_speed(shape))
   (build, ease) = (curve.build.units, curve.ease.units)
   to_plateau = plateau_of(curve) / build
-  if ramps_alone(curve, to_plateau) <= speed_of(limit) { return to_plateau }
+  if ramps_alone(curve, to_plateau) <= limit { return to_plateau }
 
   // Rounding up the ramp out can make this one millisecond too long.
-  to_apex = (speed_of(limit) * ease / (build * (build + ease))).isqrt()
-  proof apex_is_near(curve, speed_of(limit), to_apex, to_plateau)
-  if ramps_alone(curve, to_apex) <= speed_of(limit) { to_apex } else { to_apex - 1 }
+  to_apex = (limit * ease / (build * (build + ease))).isqrt()
+  proof apex_is_near(curve, limit, to_apex, to_plateau)
+  proof climbing_gives(shape, to_apex - 1)
+  proof climbing_gives(shape, to_apex)
+  proof climbing_gives(shape, to_apex + 1)
+  if ramps_alone(curve, to_apex) <= limit { to_apex } else { to_apex - 1 }
 }
 
 // The speed that a start gives if it climbs for this long, and then eases off at once.
@@ -97,6 +100,7 @@ pub fn starting_peak(curve: Curve, start: Pulse) -> Int { start.build * curve.bu
 pub fn stopping(curve: Curve, speed: TopSpeed) -> Pulse {
   claim never panics
   claim result.is_under(curve, speed, result.gain())
+  claim curves.is_drawn_stop(curve, result, speed)
 
   (build_jerk, ease_jerk) = (curve.build.units, curve.ease.units)
   peak = min(plateau_of(curve), where_ramps_meet(curve, speed))
@@ -109,15 +113,21 @@ pub fn stopping(curve: Curve, speed: TopSpeed) -> Pulse {
   proof mul_monotonic(peak, build_jerk * build, gain)
   proof mul_monotonic(peak, ease_jerk * ease, gain)
 
-  Pulse { build, hold, ease }
+  stop = Pulse { build, hold, ease }
+  proof stop_is_drawn(curve, speed, where_ramps_meet(curve, speed), stop)
+  stop
 }
 
 // The peak at which the two ramps alone would take off this speed, rounded up.
 fn where_ramps_meet(curve: Curve, speed: TopSpeed) -> Int {
   claim never panics
   claim result > 0 and result * result >= speed
+  claim is_apex(curve, speed, result)
 
   (build, ease) = (curve.build.units, curve.ease.units)
   square = (speed * build * ease).ceil_div(build + ease)
-  (square - 1).isqrt() + 1
+  below = (square - 1).isqrt()
+  proof mul_monotonic(below * below, square - 1, build + ease)
+  proof mul_monotonic(square, (below + 1) * (below + 1), build + ease)
+  below + 1
 }

@@ -1,20 +1,25 @@
 const lopsided = Curve { build: 2, plateau: 1, ease: 0.5 }
 
+fn limited_to(speed: shape.Speed) -> Shape {
+  limits = shape.Limits { speed, acceleration: 1, jerk: 2 }
+  Shape { limits, starting: lopsided, stopping: lopsided }
+}
+
 test "a long push climbs to the plateau and stays there" {
-  expect starting(lopsided, 2, 1500) == Pulse { build: 500, hold: 1000, ease: 2000 }
+  expect starting(limited_to(2), 1500) == Pulse { build: 500, hold: 1000, ease: 2000 }
 }
 
 test "a short push has no plateau and a lower peak, on the same slopes" {
-  start = starting(lopsided, 2, 200)
+  start = starting(limited_to(2), 200)
   expect start == Pulse { build: 200, hold: 0, ease: 800 }
   expect starting_peak(lopsided, start) == 40_000
 }
 
 test "a low speed limit ends the climb below the plateau" {
   // The two ramps alone give 0.2 m/s after a climb of 200 ms.
-  expect starting(lopsided, 0.2, 200) == Pulse { build: 200, hold: 0, ease: 800 }
-  expect starting(lopsided, 0.2, 201) == Pulse { build: 200, hold: 1, ease: 800 }
-  expect starting(lopsided, 0.21, 300) == Pulse { build: 204, hold: 96, ease: 816 }
+  expect starting(limited_to(0.2), 200) == Pulse { build: 200, hold: 0, ease: 800 }
+  expect starting(limited_to(0.2), 201) == Pulse { build: 200, hold: 1, ease: 800 }
+  expect starting(limited_to(0.21), 300) == Pulse { build: 204, hold: 96, ease: 816 }
 }
 
 test "a stop loses its plateau first, and then its peak" {

@@ -1,4 +1,5 @@
 // Fits the shape to one distance.
+import ./curves { is_too_long }
 import ./physics
 import ./profile { Profile }
 import ./pulse { Push, max_push }
@@ -26,17 +27,11 @@ pub type Trip {
     == physics.at_rest(physics.millimeters(@profile, @distance))
   // No trip exceeds the speed, acceleration or jerk limit.
   claim physics.keeps_limits(@profile, @shape.limits)
-  // Every trip is the drawn shape, trimmed.
-  claim 1 <= @profile.push() <= max_push and profile.for_push(@shape, @profile.push()) == @profile
+  // Every trip is the drawn shape, trimmed. It's no higher or steeper, and no gentler than rounding
+  // to milliseconds makes it.
+  claim @profile.is_under(@shape) and curves.are_followed(@shape, @profile)
+  claim @profile.push() < max_push
   claim @cruise == @distance * @profile.millimeter() - @profile.reach()
-
-// Whether pushing for this long would break the speed limit, or carry the car past the distance
-// even if it didn't cruise at all.
-pub spec fn is_too_long(shape: Shape, distance: Distance, push: Int) -> Bool {
-  if not 1 <= push <= max_push { return push > max_push }
-  fitted = profile.for_push(shape, push) else return true
-  physics.after_trip(fitted, 0).distance > physics.millimeters(fitted, distance)
-}
 
 fn attempt(shape: Shape, distance: Distance, push: Push) -> Trip? {
   claim never panics
@@ -49,6 +44,7 @@ fn attempt(shape: Shape, distance: Distance, push: Push) -> Trip? {
 
   proof reach_is_physical(fitted, cruise)
   proof following_keeps_limits(shape, fitted)
+  proof cap_is_too_fast(shape)
   Trip { shape, distance, profile: fitted, cruise }
 }
 
@@ -135,12 +131,11 @@ pub fn Trip.kind(self) -> Kind {
 
   // Full speed is as close to the limit as whole milliseconds get, since one more at the peak
   // acceleration would pass it. That's within 3 mm/s, and within 1%.
-  spec limit = @shape.limits.speed.units * 2_000_000
+  spec limit = curves.speed_limit(@shape)
   claim (result == :full) == (@profile.speed + 2 * @profile.peak > limit)
   claim if result == :full { limit - @profile.speed < min(600_000, limit / 100) }
   claim (result == :hop) == (result != :full and @profile.start.hold + @profile.stop.hold == 0)
 
-  proof cap_is_too_fast(@shape)
   proof next_push_is_faster(@shape, @profile)
   proof last_step_is_small(@shape, @profile)
   if profile.for_push(@shape, @push() + 1) is none { return :full }

@@ -6,6 +6,7 @@ proof fn alike_while_pushing(going: Trip, nearer: Trip) {
   claim move_alike(going, nearer, nearer.push())
 
   (a, b, jerk) = (going.profile, nearer.profile, going.shape.starting.build.units)
+  curves.starts_grow(going.shape, b.start, b.peak, a.start, a.peak)
   prove a.peak == a.start.build * jerk and b.peak == b.start.build * jerk
   prove b.start.build == min(a.start.build, b.push())
   prove every time in 0..=b.push() { physics.accelerate_alike(a, b, time) } by {
@@ -30,7 +31,7 @@ proof fn alike_until_braking(going: Trip, nearer: Trip) {
   claim is_too_late(going, nearer.distance, nearer.brakes_at() + 1)
 
   (fitted, time) = (going.profile, nearer.brakes_at())
-  prove nearer.profile == fitted
+  curves.one_profile_per_push(going.shape, nearer.profile, fitted)
   mul_monotonic(nearer.distance, going.distance, fitted.millimeter())
   prove nearer.cruise <= going.cruise
   cruises_at_pace(fitted, time)

@@ -11,6 +11,12 @@ proof fn ramps_alone_is_near(curve: Curve, time: Milliseconds) {
   mul_monotonic(peak.ceil_div(ease) * ease, peak + build + ease, peak)
 }
 
+proof fn climbing_gives(shape: Shape, time: Milliseconds) {
+  claim curves.can_climb(shape, time)
+    == (time * shape.starting.build.units <= plateau_of(shape.starting)
+      and ramps_alone(shape.starting, time) <= full_speed(shape))
+}
+
 proof fn apex_is_near(curve: Curve, limit: TopSpeed, to_apex: Int, too_long: Ramp) {
   spec (build, ease) = (curve.build.units, curve.ease.units)
 
@@ -35,13 +41,45 @@ proof fn apex_is_near(curve: Curve, limit: TopSpeed, to_apex: Int, too_long: Ram
   mul_monotonic(to_apex * (to_apex - 1), to_apex * to_apex, steepness)
 }
 
-proof fn longer_ramps_give_more(curve: Curve, shorter: Ramp, longer: Ramp) {
-  require shorter <= longer
-  claim ramps_alone(curve, shorter) <= ramps_alone(curve, longer)
+spec fn is_apex(curve: Curve, speed: Int, level: Int) -> Bool {
+  (build, ease) = (curve.build.units, curve.ease.units)
+  (level - 1) * (level - 1) * (build + ease)
+    < speed * build * ease
+    <= level * level * (build + ease)
+}
 
-  (low, high, ease) = (shorter * curve.build.units, longer * curve.build.units, curve.ease.units)
-  mul_monotonic(shorter, longer, curve.build.units)
-  prove low.ceil_div(ease) <= high.ceil_div(ease)
-  mul_monotonic(low, high, shorter + low.ceil_div(ease))
-  mul_monotonic(shorter + low.ceil_div(ease), longer + high.ceil_div(ease), high)
+proof fn stop_is_drawn(curve: Curve, speed: TopSpeed, apex: Int, stop: Pulse) {
+  spec peak = min(plateau_of(curve), apex)
+
+  require apex > 0, is_apex(curve, speed, apex)
+  require stop.build == peak.ceil_div(curve.build.units),
+    stop.ease == peak.ceil_div(curve.ease.units)
+  require stop.hold == max(0, (speed.ceil_div(peak) - stop.build - stop.ease).ceil_div(2))
+
+  claim curves.is_drawn_stop(curve, stop, speed)
+
+  ramp_is_drawn(curve, speed, apex, curve.build.units, stop.build)
+  ramp_is_drawn(curve, speed, apex, curve.ease.units, stop.ease)
+  mul_monotonic(speed.ceil_div(peak), stop.gain(), peak)
+  mul_monotonic(peak, plateau_of(curve), stop.gain())
+  if apex < plateau_of(curve) {
+    curves.ramps_take_off(curve, stop, speed, apex)
+    prove stop.hold == 0
+  } else if stop.hold > 0 {
+    mul_monotonic(stop.gain() - 2, speed.ceil_div(peak) - 1, peak)
+  }
+}
+
+proof fn ramp_is_drawn(curve: Curve, speed: Int, apex: Int, jerk: Int, time: Int) {
+  require apex > 0, is_apex(curve, speed, apex), jerk > 0, time >= 1
+  require (time - 1) * jerk < min(plateau_of(curve), apex) <= time * jerk
+  claim curves.is_drawn_ramp(curve, speed, jerk, time)
+
+  (low, high, both) = ((time - 1) * jerk, time * jerk, curve.build.units + curve.ease.units)
+  arithmetic.products_grow(low, low, apex - 1, apex - 1)
+  mul_monotonic(low * low, (apex - 1) * (apex - 1), both)
+  if apex <= high {
+    arithmetic.products_grow(apex, apex, high, high)
+    mul_monotonic(apex * apex, high * high, both)
+  }
 }

@@ -9,7 +9,7 @@ pub proof fn reach_is_physical(fitted: Profile, cruise: Int) {
 proof fn least_push_fits(shape: Shape, distance: Distance) {
   claim not is_too_long(shape, distance, 1)
 
-  start = pulse.starting(shape.starting, shape.limits.speed, 1)
+  start = pulse.starting(shape, 1)
   peak = pulse.starting_peak(shape.starting, start)
   prove start.build == 1 and start.hold == 0 and peak <= 1000 and start.ease <= 100
   prove peak * start.gain() <= 101_000
@@ -35,7 +35,7 @@ proof fn slow_reach_is_short(fitted: Profile) {
 
 // The curves are inside the limits, so a profile that follows them is too.
 proof fn following_keeps_limits(shape: Shape, fitted: Profile) {
-  require fitted.follows(shape), fitted.speed <= shape.limits.speed.units * 2_000_000
+  require fitted.is_under(shape), fitted.speed <= shape.limits.speed.units * 2_000_000
   claim physics.keeps_limits(fitted, shape.limits)
 
   (limits, scale) = (shape.limits, fitted.scale())
@@ -85,7 +85,7 @@ proof fn arriving_takes_time(going: Trip, time: Int) {
 proof fn cap_is_too_fast(shape: Shape) {
   claim profile.for_push(shape, max_push) is none
 
-  start = pulse.starting(shape.starting, shape.limits.speed, max_push)
+  start = pulse.starting(shape, max_push)
   peak = pulse.starting_peak(shape.starting, start)
   higher = peak + shape.starting.build.units
   mul_monotonic(470_000, start.gain(), peak)
@@ -93,32 +93,26 @@ proof fn cap_is_too_fast(shape: Shape) {
     ramps = start.build + 1 + higher.ceil_div(shape.starting.ease.units)
     prove higher <= 2 * peak and ramps <= 60_000
     mul_monotonic(ramps, 60_000, higher)
-    prove higher * ramps > pulse.speed_of(shape.limits.speed)
+    prove higher * ramps > pulse.full_speed(shape)
   }
 }
 
-// A start that's still climbing can climb for one more millisecond. Any other adds its peak.
 proof fn next_push_is_faster(shape: Shape, fitted: Profile) {
-  require 1 <= fitted.push() < max_push, profile.for_push(shape, fitted.push()) == fitted
+  require fitted.push() < max_push, curves.are_followed(shape, fitted)
   claim (profile.for_push(shape, fitted.push() + 1) is none)
-    == (fitted.speed + 2 * fitted.peak > pulse.speed_of(shape.limits.speed))
+    == (fitted.speed + 2 * fitted.peak > curves.speed_limit(shape))
 
-  (curve, limit) = (shape.starting, shape.limits.speed)
-  next = pulse.starting(curve, limit, fitted.push() + 1)
-  if next.hold == 0 {
-    prove next.build == fitted.start.build + 1 and fitted.start.hold == 0
-    prove next.ease >= fitted.start.ease
-    prove fitted.speed + 2 * fitted.peak <= pulse.starting_peak(curve, next) * next.gain()
-  } else {
-    prove next == pulse.Pulse { ..fitted.start, hold: fitted.start.hold + 1 }
-  }
+  next = pulse.starting(shape, fitted.push() + 1)
+  peak = pulse.starting_peak(shape.starting, next)
+  curves.one_more_millisecond(shape, fitted, next, peak)
+  prove physics.speed_change(next, peak) == peak * next.gain()
 }
 
 // Even the steepest ramps take 200 ms to give the lowest speed.
 proof fn last_step_is_small(shape: Shape, fitted: Profile) {
-  spec limit = pulse.speed_of(shape.limits.speed)
+  spec limit = pulse.full_speed(shape)
 
-  require fitted.follows(shape), fitted.speed <= limit
+  require fitted.is_under(shape), fitted.speed <= limit
 
   claim 2 * fitted.peak <= limit / 100
 
