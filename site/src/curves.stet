@@ -6,6 +6,7 @@ import ./physics
 import ./profile { Profile }
 import ./pulse { Pulse }
 import ./shape { Curve, Shape }
+import ./trip
 
 part proofs/curves
 
@@ -63,11 +64,11 @@ pub spec fn are_followed(shape: Shape, fitted: Profile) -> Bool {
 // The time at which the start begins to ease off.
 pub spec fn push_of(fitted: Profile) -> Int { fitted.start.build + fitted.start.hold }
 
-// Whether no car that follows the curves and pushes for this long can stop within the distance,
-// even if it doesn't cruise at all. None can if that push breaks the speed limit.
+// Whether no car that follows the curves and pushes for this long or longer can stop within the
+// distance, even if it doesn't cruise at all. None can if that push breaks the speed limit.
 pub spec fn is_too_long(shape: Shape, distance: Int, push: Int) -> Bool {
   every fitted: Profile {
-    if are_followed(shape, fitted) and push_of(fitted) == push {
+    if are_followed(shape, fitted) and push_of(fitted) >= push {
       physics.overshoots(fitted, 0, distance)
     }
   }

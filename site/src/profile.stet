@@ -17,13 +17,17 @@ pub fn for_push(shape: Shape, push: Push) -> Profile? {
   // It finds the one profile that follows the curves, whenever there is one.
   claim if result is some(profile) { curves.are_followed(shape, profile) }
   claim every other: Profile {
-    if curves.are_followed(shape, other) and curves.push_of(other) == push { result == other }
+    if curves.are_followed(shape, other) and curves.push_of(other) >= push {
+      result is not none and (curves.push_of(other) > push or result == other)
+    }
   } by {
-    if curves.are_followed(shape, other) and curves.push_of(other) == push {
+    if curves.are_followed(shape, other) and curves.push_of(other) >= push {
       start = pulse.starting(shape, push)
       peak = pulse.starting_peak(shape.starting, start)
       curves.starts_grow(shape, start, peak, other.start, other.peak)
-      if result is some(profile) { curves.one_profile_per_push(shape, profile, other) }
+      if result is some(profile) and curves.push_of(other) == push {
+        curves.one_profile_per_push(shape, profile, other)
+      }
     }
   }
 

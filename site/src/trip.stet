@@ -31,29 +31,27 @@ pub type Trip {
   // to milliseconds makes it.
   claim @profile.is_under(@shape) and curves.are_followed(@shape, @profile)
   claim @profile.push() < max_push
+  // It's trimmed no more than it has to be.
+  claim is_too_long(@shape, @distance, curves.push_of(@profile) + 1)
   claim @cruise == @distance * @profile.millimeter() - @profile.reach()
 
-fn attempt(shape: Shape, distance: Distance, push: Push) -> Trip? {
+fn attempt(shape: Shape, distance: Distance, push: Push) -> Profile? {
   claim never panics
   claim (result is none) == is_too_long(shape, distance, push)
+  claim if result is some(fitted) { fitted.push() == push and fits(shape, distance, fitted) }
 
   fitted = try profile.for_push(shape, push)
-  cruise = distance * fitted.millimeter() - fitted.reach()
   proof reach_is_physical(fitted, 0)
-  if cruise < 0 { return none }
-
-  proof reach_is_physical(fitted, cruise)
-  proof following_keeps_limits(shape, fitted)
-  proof cap_is_too_fast(shape)
-  Trip { shape, distance, profile: fitted, cruise }
+  proof overshooting_is_too_long(shape, distance, fitted)
+  if fitted.reach() > distance * fitted.millimeter() { none } else { fitted }
 }
 
 // Searches for the longest push that fits, up to `most`.
-fn fit(shape: Shape, distance: Distance, most: Push) -> Trip {
+fn longest_fit(shape: Shape, distance: Distance, most: Push) -> Profile {
+  proved require is_too_long(shape, distance, most + 1)
   claim never panics
   claim terminates
-  claim result.shape == shape and result.distance == distance and result.push() <= most
-  claim result.push() == most or is_too_long(shape, distance, result.push() + 1)
+  claim fits(shape, distance, result) and is_too_long(shape, distance, result.push() + 1)
 
   if attempt(shape, distance, most) is some(untrimmed) { return untrimmed }
 
@@ -61,10 +59,9 @@ fn fit(shape: Shape, distance: Distance, most: Push) -> Trip {
   var best = attempt(shape, distance, 1) else panic("a push of 1 ms fits any distance")
   var too_long: Push = most
   while best.push() + 1 < too_long {
-    invariant best.shape == shape and best.distance == distance
-
     // The answer is always between a push that fits and one that doesn't.
-    invariant best.push() < too_long <= most and is_too_long(shape, distance, too_long)
+    invariant fits(shape, distance, best)
+    invariant best.push() < too_long and is_too_long(shape, distance, too_long)
     decreases too_long - best.push()
 
     push = (best.push() + too_long) / 2
@@ -74,22 +71,41 @@ fn fit(shape: Shape, distance: Distance, most: Push) -> Trip {
   best
 }
 
+fn fit(shape: Shape, distance: Distance, most: Push) -> Trip {
+  proved require is_too_long(shape, distance, most + 1)
+  claim never panics
+  claim terminates
+  claim result.shape == shape and result.distance == distance
+
+  fitted = longest_fit(shape, distance, most)
+  cruise = distance * fitted.millimeter() - fitted.reach()
+  proof reach_is_physical(fitted, cruise)
+  proof following_keeps_limits(shape, fitted)
+  proof curves.push_is_under_cap(shape, fitted)
+  Trip { shape, distance, profile: fitted, cruise }
+}
+
 pub fn plan(shape: Shape, distance: Distance) -> Trip {
   claim never panics
   claim terminates
   claim result.shape == shape and result.distance == distance
 
-  // It's trimmed no more than it has to be.
-  claim is_too_long(shape, distance, result.push() + 1)
-
+  proof cap_is_too_long(shape, distance)
   fit(shape, distance, max_push)
 }
 
-// The trip to a nearer floor that begins just as this one does.
+// The trip to a nearer floor, which begins just as this one does. It's the one that `plan` gives,
+// but most are found without a search.
 pub fn Trip.cut_short(self, distance: Distance) -> Trip {
+  require distance <= @distance
+  claim never panics
+  claim terminates
   claim result.shape == @shape and result.distance == distance and result.push() <= @push()
-  claim result.push() == @push() or is_too_long(@shape, distance, result.push() + 1)
+  claim result == plan(@shape, distance) by {
+    one_trip_per_distance(result, plan(@shape, distance))
+  }
 
+  proof too_long_for_less(@shape, @distance, distance, @push() + 1)
   fit(@shape, distance, @push())
 }
 

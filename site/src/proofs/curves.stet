@@ -31,6 +31,7 @@ pub proof fn can_climb_less(shape: Shape, shorter: Int, longer: Int) {
 pub proof fn stops_grow(curve: Curve, a: Pulse, a_speed: Int, b: Pulse, b_speed: Int) {
   require is_drawn_stop(curve, a, a_speed), is_drawn_stop(curve, b, b_speed), a_speed <= b_speed
   claim a.build <= b.build and a.hold <= b.hold and a.ease <= b.ease
+  claim a.hold == 0 or (a.build == b.build and a.ease == b.ease)
 
   ramps_grow(curve, curve.build.units, a.build, a_speed, b.build, b_speed)
   ramps_grow(curve, curve.ease.units, a.ease, a_speed, b.ease, b_speed)
@@ -111,5 +112,90 @@ pub proof fn one_more_millisecond(shape: Shape, fitted: Profile, next: Pulse, pe
     prove next.build == fitted.start.build and peak == fitted.peak
     prove next.ease == fitted.start.ease
     prove physics.speed_change(next, peak) == fitted.speed + 2 * fitted.peak
+  }
+}
+
+// Rounding never lets a longer push stop sooner. That's why a search by halves finds the longest.
+pub proof fn longer_push_goes_further(shape: Shape, a: Profile, b: Profile, distance: Int) {
+  require are_followed(shape, a), are_followed(shape, b), push_of(a) <= push_of(b)
+  require physics.overshoots(a, 0, distance)
+  claim physics.overshoots(b, 0, distance)
+
+  starts_grow(shape, a.start, a.peak, b.start, b.peak)
+  stops_grow(shape.stopping, a.stop, a.speed, b.stop, b.speed)
+  trip.reach_is_physical(a, 0)
+  trip.reach_is_physical(b, 0)
+  longer_start_goes_further(a.start, b.start)
+  products_grow(a.peak, a.start.travel(), b.peak, b.start.travel())
+  longer_stop_goes_further(a.stop, b.stop)
+
+  (a_stop, b_stop) = (a.stop.reversed().travel(), b.stop.reversed().travel())
+  products_grow(a.speed, a_stop * b.scale(), b.speed, b_stop * a.scale())
+  fractions_grow(
+    distance * 600_000_000 - a.peak * a.start.travel(),
+    distance * 600_000_000 - b.peak * b.start.travel(),
+    a.speed * a_stop,
+    a.scale(),
+    b.speed * b_stop,
+    b.scale(),
+  )
+}
+
+proof fn fractions_grow(room: Int, less_room: Int, a: Int, a_per: Int, b: Int, b_per: Int) {
+  require a_per > 0, b_per > 0, a * b_per <= b * a_per, less_room <= room, room * a_per < a
+  claim less_room * b_per < b
+
+  mul_monotonic(less_room, room, a_per * b_per)
+  mul_monotonic(room * a_per + 1, a, b_per)
+}
+
+proof fn longer_start_goes_further(a: Pulse, b: Pulse) {
+  require a.build <= b.build, a.hold <= b.hold, a.ease <= b.ease
+  claim 0 <= a.travel() <= b.travel()
+
+  products_grow(a.build, a.build, b.build, b.build)
+  products_grow(a.hold, a.build + a.hold, b.hold, b.build + b.hold)
+  products_grow(
+    a.ease,
+    3 * a.build + 6 * a.hold + 2 * a.ease,
+    b.ease,
+    3 * b.build + 6 * b.hold + 2 * b.ease,
+  )
+}
+
+// These are the lengths of two stops from one speed, with their denominators cleared.
+proof fn longer_stop_goes_further(a: Pulse, b: Pulse) {
+  require a.build <= b.build, a.hold <= b.hold, a.ease <= b.ease
+  require a.hold == 0 or (a.build == b.build and a.ease == b.ease)
+  claim 0 <= a.reversed().travel() * b.gain() <= b.reversed().travel() * a.gain()
+
+  (a_ramps, b_ramps) = (2 * a.build + a.ease, 2 * b.build + b.ease)
+  prove a.reversed().travel() == a_ramps * a.gain() + a.hold * (a_ramps + 3 * a.hold)
+  prove b.reversed().travel() == b_ramps * b.gain() + b.hold * (b_ramps + 3 * b.hold)
+  mul_nonnegative(a.reversed().travel(), b.gain())
+  if a.hold == 0 {
+    mul_monotonic(a_ramps, b_ramps, a.gain() * b.gain())
+    mul_nonnegative(b.hold * (b_ramps + 3 * b.hold), a.gain())
+  } else {
+    rest = (a.build + a.ease) * (a_ramps + 3 * (a.hold + b.hold)) + 6 * a.hold * b.hold
+    mul_monotonic(a.hold, b.hold, rest)
+  }
+}
+
+// The planner's cap never trims a trip, since the speed limit always comes first.
+pub proof fn push_is_under_cap(shape: Shape, fitted: Profile) {
+  require are_followed(shape, fitted)
+  claim push_of(fitted) < pulse.max_push
+
+  (start, peak) = (fitted.start, fitted.peak)
+  if push_of(fitted) >= pulse.max_push {
+    higher = (start.build + 1) * shape.starting.build.units
+    mul_monotonic(470_000, start.gain(), peak)
+    if higher <= plateau(shape.starting) {
+      ramps = start.build + 1 + higher.ceil_div(shape.starting.ease.units)
+      prove higher <= 2 * peak and ramps <= 60_000
+      mul_monotonic(ramps, 60_000, higher)
+      prove higher * ramps > speed_limit(shape)
+    }
   }
 }

@@ -5,6 +5,66 @@ pub proof fn reach_is_physical(fitted: Profile, cruise: Int) {
   claim physics.after_trip(fitted, cruise) == physics.at_rest(fitted.reach() + cruise)
 }
 
+spec fn fits(shape: Shape, distance: Distance, fitted: Profile) -> Bool {
+  fitted.is_under(shape)
+    and curves.are_followed(shape, fitted)
+    and fitted.reach() <= distance * fitted.millimeter()
+}
+
+pub proof fn overshooting_is_too_long(shape: Shape, distance: Int, fitted: Profile) {
+  require curves.are_followed(shape, fitted)
+  claim is_too_long(shape, distance, fitted.push()) == physics.overshoots(fitted, 0, distance)
+
+  if physics.overshoots(fitted, 0, distance) {
+    prove every other: Profile {
+      if curves.are_followed(shape, other) and curves.push_of(other) >= fitted.push() {
+        physics.overshoots(other, 0, distance)
+      }
+    } by {
+      if curves.are_followed(shape, other) and curves.push_of(other) >= fitted.push() {
+        curves.longer_push_goes_further(shape, fitted, other, distance)
+      }
+    }
+  }
+}
+
+proof fn cap_is_too_long(shape: Shape, distance: Distance) {
+  claim is_too_long(shape, distance, max_push + 1)
+
+  prove every other: Profile {
+    if curves.are_followed(shape, other) { curves.push_of(other) < max_push }
+  } by {
+    if curves.are_followed(shape, other) { curves.push_is_under_cap(shape, other) }
+  }
+}
+
+proof fn too_long_for_less(shape: Shape, distance: Distance, less: Distance, push: Int) {
+  require is_too_long(shape, distance, push), less <= distance
+  claim is_too_long(shape, less, push)
+
+  prove every other: Profile {
+    physics.millimeters(other, less) <= physics.millimeters(other, distance)
+  } by {
+    mul_monotonic(less, distance, other.scale())
+  }
+}
+
+proof fn one_trip_per_distance(a: Trip, b: Trip) {
+  require a.shape == b.shape, a.distance == b.distance
+  claim a == b
+
+  never_overshoots(a)
+  never_overshoots(b)
+  prove curves.push_of(a.profile) == curves.push_of(b.profile)
+  curves.one_profile_per_push(a.shape, a.profile, b.profile)
+}
+
+pub proof fn never_overshoots(going: Trip) {
+  claim not physics.overshoots(going.profile, 0, going.distance)
+
+  reach_is_physical(going.profile, 0)
+}
+
 // A push of 1 ms gives so little speed that the car stops within any distance.
 proof fn least_push_fits(shape: Shape, distance: Distance) {
   claim not is_too_long(shape, distance, 1)
@@ -79,22 +139,6 @@ proof fn arriving_takes_time(going: Trip, time: Int) {
   prove going.distance * pulse.length_units * scale <= 3 * fitted.speed * time * scale
   prove going.distance * pulse.length_units <= 3 * fitted.speed * time
   mul_monotonic(fitted.speed, limit, time)
-}
-
-// The planner's cap never trims a trip, since the speed limit always comes first.
-proof fn cap_is_too_fast(shape: Shape) {
-  claim profile.for_push(shape, max_push) is none
-
-  start = pulse.starting(shape, max_push)
-  peak = pulse.starting_peak(shape.starting, start)
-  higher = peak + shape.starting.build.units
-  mul_monotonic(470_000, start.gain(), peak)
-  if higher <= pulse.plateau_of(shape.starting) {
-    ramps = start.build + 1 + higher.ceil_div(shape.starting.ease.units)
-    prove higher <= 2 * peak and ramps <= 60_000
-    mul_monotonic(ramps, 60_000, higher)
-    prove higher * ramps > pulse.full_speed(shape)
-  }
 }
 
 proof fn next_push_is_faster(shape: Shape, fitted: Profile) {
