@@ -32,7 +32,9 @@ pub fn last_call(going: Trip, distance: Distance) -> Int {
   claim never panics
   claim terminates
   claim result >= 1 and move_alike(going, going.cut_short(distance), result)
-  claim is_too_late(going, distance, result + 1)
+  claim every time: Int { is_too_late(going, distance, time) == (time > result) } by {
+    too_late_after(going, going.cut_short(distance), result, time)
+  }
 
   nearer = going.cut_short(distance)
   if nearer.push() < going.push() {
@@ -47,9 +49,22 @@ pub fn last_call(going: Trip, distance: Distance) -> Int {
 // The nearest distance at which the car could stop if it were told to at this time, rounded up to a
 // millimeter.
 pub fn nearest_stop(going: Trip, time: Size) -> Int {
+  claim never panics
+  claim 0 <= result <= going.distance
+  claim every distance in trip.min_distance..going.distance {
+    (distance < result) == is_too_late(going, distance, time)
+  } by {
+    too_late_is_short_of(going, distance, time, result)
+  }
+
   if time == 0 { return 0 }
   fitted = profile.for_push(going.shape, min(time, going.push()))
     else panic("a shorter push gives less speed")
   cruised = min(max(0, time - going.profile.start.duration()) * fitted.pace(), going.cruise)
-  Int((fitted.reach() + cruised + fitted.millimeter() - 1) / fitted.millimeter())
+  proof shorter_push_fits(going, fitted)
+  length = fitted.reach() + cruised
+  prove 0 <= length <= going.distance * fitted.millimeter()
+  nearest = (length + fitted.millimeter() - 1) / fitted.millimeter()
+  proof rounds_up(length, fitted.millimeter(), nearest, going.distance)
+  Int(nearest)
 }

@@ -61,7 +61,9 @@ pub fn Ride.last_call(self, floor: Size) -> Int {
   claim never panics
   claim terminates
   claim result >= 1 and cutoff.move_alike(@trip, @trip_to(floor), result)
-  claim cutoff.is_too_late(@trip, @distance_to(floor), result + 1)
+  claim every time: Int {
+    cutoff.is_too_late(@trip, @distance_to(floor), time) == (time > result)
+  }
 
   cutoff.last_call(@trip, @building.distance(@from, floor))
 }
@@ -71,7 +73,7 @@ pub fn Ride.trip_to(self, floor: Size) -> Trip {
   require @passes(floor)
   claim never panics
   claim terminates
-  claim result.shape == @trip.shape and result.distance == @distance_to(floor)
+  claim result == trip.plan(@trip.shape, @distance_to(floor))
 
   @trip.cut_short(@building.distance(@from, floor))
 }
@@ -90,7 +92,11 @@ pub fn Ride.cutoffs(self) -> List<Cutoff> {
 
 // Hears a call, so many milliseconds after the car set off.
 pub fn Ride.call(edit self, floor: Size, time: Size) -> Answer {
+  claim never panics
+  claim terminates
   claim (result is :accepted) == (old @passes(floor) and time <= old @last_call(floor))
+  claim (result is :too_late(_))
+    == (old @passes(floor) and cutoff.is_too_late(old @trip, old @distance_to(floor), time))
   claim (result is :not_on_the_way) == not old @passes(floor)
   claim if result is :too_late(by) { by == time - old @last_call(floor) }
   claim if result is not :accepted { identical(self, old self) }

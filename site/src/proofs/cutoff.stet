@@ -28,7 +28,6 @@ proof fn alike_until_braking(going: Trip, nearer: Trip) {
   require nearer.shape == going.shape, nearer.push() == going.push()
   require nearer.distance < going.distance
   claim nearer.brakes_at() >= 1 and move_alike(going, nearer, nearer.brakes_at())
-  claim is_too_late(going, nearer.distance, nearer.brakes_at() + 1)
 
   (fitted, time) = (going.profile, nearer.brakes_at())
   curves.one_profile_per_push(going.shape, nearer.profile, fitted)
@@ -37,7 +36,94 @@ proof fn alike_until_braking(going: Trip, nearer: Trip) {
   cruises_at_pace(fitted, time)
   cruises_at_pace(fitted, time + 1)
   prove physics.cruised_by(fitted, time) <= nearer.cruise < physics.cruised_by(fitted, time + 1)
-  trip.reach_is_physical(fitted, physics.cruised_by(fitted, time + 1))
+}
+
+// A floor is in reach until its own trip would ease off, or brake if it eases off with this one.
+proof fn too_late_after(going: Trip, nearer: Trip, last: Int, time: Int) {
+  require nearer.shape == going.shape, nearer.push() <= going.push()
+  require last == if nearer.push() < going.push() { nearer.push() } else { nearer.brakes_at() }
+  claim is_too_late(going, nearer.distance, time) == (time > last)
+
+  fitted = going.profile
+  trip.never_overshoots(nearer)
+  trip.reach_is_physical(fitted, 0)
+  trip.reach_is_physical(fitted, max(0, physics.cruised_by(fitted, time)))
+  if nearer.push() < going.push() {
+    prove physics.overshoots(fitted, 0, nearer.distance)
+  } else {
+    curves.one_profile_per_push(going.shape, nearer.profile, fitted)
+    cruises_at_pace(fitted, time)
+    cruises_at_pace(fitted, last)
+    cruises_at_pace(fitted, last + 1)
+    prove last >= fitted.start.duration()
+    if time <= last {
+      mul_monotonic(time, last, fitted.pace())
+    } else {
+      mul_monotonic(last + 1, time, fitted.pace())
+    }
+  }
+}
+
+proof fn shorter_push_fits(going: Trip, fitted: Profile) {
+  require curves.are_followed(going.shape, fitted), fitted.push() <= going.push()
+  claim 0 <= fitted.reach() <= going.distance * fitted.millimeter()
+  claim fitted.push() < going.push() or fitted == going.profile
+
+  trip.never_overshoots(going)
+  trip.overshooting_is_too_long(going.shape, going.distance, fitted)
+  trip.reach_is_physical(fitted, 0)
+  if fitted.push() == going.push() {
+    curves.one_profile_per_push(going.shape, fitted, going.profile)
+  }
+}
+
+proof fn rounds_up(length: Int, unit: Int, rounded: Int, most: Int) {
+  require unit > 0, 0 <= length <= most * unit, rounded == (length + unit - 1) / unit
+  claim 0 <= rounded <= most and (rounded - 1) * unit < length <= rounded * unit
+}
+
+// `nearest` is where a stop that's begun at this time ends, rounded up.
+spec fn is_nearest(going: Trip, fitted: Profile, time: Int, nearest: Int) -> Bool {
+  cruised = min(max(0, time - going.profile.start.duration()) * fitted.pace(), going.cruise)
+  (nearest - 1) * fitted.millimeter() < fitted.reach() + cruised <= nearest * fitted.millimeter()
+}
+
+proof fn too_late_is_short_of(going: Trip, distance: Distance, time: Size, nearest: Int) {
+  require distance < going.distance
+  require if time == 0 {
+    nearest == 0
+  } else {
+    profile.for_push(going.shape, min(time, going.push())) is some(fitted)
+      and is_nearest(going, fitted, time, nearest)
+  }
+
+  claim (distance < nearest) == is_too_late(going, distance, time)
+
+  if time == 0 {
+    trip.never_overshoots(going.cut_short(distance))
+  } else if profile.for_push(going.shape, min(time, going.push())) is some(fitted) {
+    shorter_push_fits(going, fitted)
+    trip.overshooting_is_too_long(going.shape, distance, fitted)
+    cruises_at_pace(fitted, time)
+    trip.reach_is_physical(fitted, 0)
+    trip.reach_is_physical(fitted, max(0, physics.cruised_by(fitted, time)))
+    cruised = max(0, time - going.profile.start.duration()) * fitted.pace()
+    if time <= going.push() {
+      prove cruised == 0
+    } else {
+      prove fitted == going.profile
+      prove cruised == max(0, physics.cruised_by(fitted, time))
+    }
+
+    prove is_too_late(going, distance, time)
+      == (fitted.reach() + cruised > distance * fitted.millimeter())
+    mul_monotonic(distance + 1, going.distance, fitted.millimeter())
+    if distance < nearest {
+      mul_monotonic(distance, nearest - 1, fitted.millimeter())
+    } else {
+      mul_monotonic(nearest, distance, fitted.millimeter())
+    }
+  }
 }
 
 proof fn cruises_at_pace(fitted: Profile, time: Int) {
