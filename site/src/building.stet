@@ -35,8 +35,17 @@ fn are_distinct(lower: Floor, upper: Floor) -> Bool {
   lower.height + min_distance <= upper.height and lower.name != upper.name
 }
 
+spec fn is_building(floors: [Floor]) -> Bool {
+  2 <= floors.size <= 40 and floors[0].height == 0 and every upper, floor in floors {
+    is_name(floor.name) and every below in floors[..upper] {
+      below.height + 100 <= floor.height and below.name != floor.name
+    }
+  }
+}
+
 // Every change comes through here.
 pub fn of(floors: [Floor]) -> Building fails Refusal {
+  claim succeeds == is_building(floors)
   claim if succeeds { result.floors == floors }
 
   if floors.size < 2 { fail Refusal.too_few }
@@ -75,6 +84,14 @@ fn height_of(millimeters: Int) -> Height {
 
 // Moves one floor, and leaves the others where they are.
 pub fn Building.with_height(self, index: Size, millimeters: Int) -> Building {
+  require index < @floors.size
+  claim if succeeds {
+    result.floors.size == @floors.size and every at, floor in result.floors {
+      floor.name == @floors[at].name
+        and floor.height == if at == index { millimeters } else { @floors[at].height }
+    }
+  }
+
   var floors = @floors
   floors[index].height = height_of(millimeters)
   of(floors)
@@ -82,6 +99,14 @@ pub fn Building.with_height(self, index: Size, millimeters: Int) -> Building {
 
 // Makes one story taller or shorter, which moves all the floors above it.
 pub fn Building.with_rise(self, index: Size, millimeters: Int) -> Building {
+  require index < @floors.size
+  claim if succeeds {
+    result.floors.size == @floors.size and every at, floor in result.floors {
+      floor.name == @floors[at].name
+        and result.rise(at) == if at == index { Distance.of(millimeters) } else { @rise(at) }
+    }
+  }
+
   before = @rise(index) else fail Refusal.lowest_is_zero
   change = height_of(millimeters) - before
   var floors = @floors
@@ -106,6 +131,14 @@ pub fn Building.with_new_top(self) -> Building {
 
 // The car no longer stops at this floor. The others stay as far apart as they were.
 pub fn Building.without(self, index: Size) -> Building {
+  require index < @floors.size
+  spec kept = @floors[..index] + @floors[index + 1..]
+  claim if succeeds {
+    result.floors.size == kept.size and every at, floor in result.floors {
+      floor.name == kept[at].name and floor.height == kept[at].height - kept[0].height
+    }
+  }
+
   var floors = @floors
   _ = floors.remove(index)
   lowest = floors[0].height

@@ -10,8 +10,36 @@ pub data Verdict { call: Call, answer: Answer, before: Ride }
 
 pub data Outcome { ride: Ride, verdicts: List<Verdict> }
 
+spec fn Verdict.is_right(self) -> Bool {
+  Call { floor, time } = @call
+  if not @before.passes(floor) { return @answer == :not_on_the_way }
+  late = time - @before.last_call(floor)
+  if @answer is :too_late(by) { by == late > 0 } else { @answer == :accepted and late <= 0 }
+}
+
+spec fn destination(planned: Ride, verdicts: [Verdict]) -> Int {
+  last = verdicts.last() else return planned.to
+  if last.answer == :accepted { last.call.floor } else { last.before.to }
+}
+
+spec fn is_same_journey(a: Ride, b: Ride) -> Bool {
+  a.building == b.building and a.from == b.from and a.trip.shape == b.trip.shape
+}
+
 // Only the calls are kept, and not their answers. So if the shape changes, they're judged afresh.
 pub fn replay(planned: Ride, calls: [Call]) -> Outcome {
+  // Each call at a floor that's there gets an answer, from the ride that the calls before it left.
+  claim result.verdicts.map(it => it.call)
+    == calls.filter(it => it.floor < planned.building.floors.size)
+  claim every index, verdict in result.verdicts {
+    verdict.is_right()
+      and is_same_journey(verdict.before, planned)
+      and verdict.before.to == destination(planned, result.verdicts[..index])
+  }
+
+  claim is_same_journey(result.ride, planned)
+    and result.ride.to == destination(planned, result.verdicts)
+
   var going = planned, verdicts = List<Verdict>()
   for call in calls {
     if call.floor >= going.building.floors.size { continue }

@@ -1,14 +1,27 @@
 // The trip between every pair of floors.
 import ./building { Building }
 import ./shape { Shape }
-import ./trip { Kind }
+import ./trip { Distance, Kind }
 
 pub data Entry { duration: Int, kind: Kind }
 
 // A trip is the same up and down, so each floor has entries only for the floors below it.
 pub type Timetable { rows: List<List<Entry>> }
 
+spec fn entry_for(shape: Shape, distance: Distance) -> Entry {
+  planned = trip.plan(shape, distance)
+  Entry { duration: planned.duration(), kind: planned.kind() }
+}
+
 pub fn of(shape: Shape, building: Building) -> Timetable {
+  claim never panics
+  claim every from in 0..building.floors.size {
+    every to in 0..building.floors.size {
+      result.between(from, to)
+        == if from == to { none } else { some(entry_for(shape, building.distance(from, to))) }
+    }
+  }
+
   // Most trips only cruise for less than the longest one does, and this finds those without a
   // search.
   longest = trip.plan(shape, building.distance(0, building.top()))
