@@ -1,3 +1,4 @@
+import ./ideal
 import ./samples { abrupt, even, lopsided }
 
 test "a long trip cruises at full speed" {
@@ -59,6 +60,8 @@ test "trip times are the textbook's" (limits: Limits, distance: Distance) {
     F64(limits.acceleration.units) / 100.0,
     F64(limits.jerk.units) / 100.0,
   )
+
+  expect ideal.ideal_seconds(trip.shape, distance).is_near(best, 1e-6)
 
   // Whole milliseconds cost a little, and most where a ramp lasts only a few of them.
   seconds = F64(trip.duration()) / 1000.0
