@@ -52,6 +52,20 @@ pub live car = @path.at(F64(@now) / 1000.0)
 pub live car_height = @current.height_after(@car.distance * 1000.0)
 pub live nearest_stop = @current.height_after(F64(cutoff.nearest_stop(@current.trip, @now)))
 
+// These are checked after every event of every page test, since no proof covers the handlers.
+tested claim @current.trip.shape == studio.shape and @current.building == studio.building
+
+tested claim if @has_arrived {
+  @car.speed == 0.0 and @car_height.is_near(F64(studio.building.floors[@current.to].height), 1e-6)
+}
+
+// A call that came before an earlier one would change what the car had already done.
+tested claim every later in 1..@calls_made.size {
+  @calls_made[later - 1].time <= @calls_made[later].time
+}
+
+tested claim every verdict in @verdicts { verdict.call.time <= @clock }
+
 pub fn choose(from: Size, to: Size) {
   @chosen = (end_at(from), end_at(to))
   start_over()

@@ -1,5 +1,7 @@
 import test_tabs { BrowserTab, css, open_tab, wait }
 import ./chart { readings, summary }
+import ./figures
+import ./floors { enter }
 
 with test_tabs
 
@@ -77,6 +79,45 @@ test "a call that's a millisecond late is refused" {
   expect advice(tab)
     == "Refused. The call at 3 was 0.001 s late, so the car would overshoot by 2 mm."
   expect summary(tab)[1] == "25,385 mm"
+}
+
+// Floor 3 is 10,480 mm below 6. The start and the stop cover 4,375 and 4,944.4 mm, so the car can
+// cruise for 464.2 ms.
+test "going down, a floor is measured from the top" {
+  tab = open_tab("/")
+  tab.click("6 to G")
+  call(tab, "3", 3965)
+  expect advice(tab).starts_with("Refused. The call at 3 was 0.001 s late")
+  call(tab, "3", 3964)
+  expect advice(tab) == "Accepted. The call at 3 came with 0.000 s to spare."
+  tab.type("Clock", "14000")
+  expect readings(tab)[..2] == ["18,755 mm", "0.00 m/s"] and summary(tab)[0] == "8.157 s"
+}
+
+test "a call to a running car is judged at the time on the clock" {
+  tab = open_tab("/")
+  tab.set_frame_rate(10)
+  tab.click("Run")
+  wait(5s)
+  time = tab.value("Clock").to_int() else panic("the clock is a number")
+  tab.click("Call at 2")
+  expect advice(tab).starts_with("Refused. The call at 2 was {figures.seconds(time - 4274)} s late")
+  tab.click("Call at 3")
+  expect advice(tab)
+    == "Accepted. The call at 3 came with {figures.seconds(5734 - time)} s to spare."
+  wait(6s)
+  expect readings(tab) == ["18,755 mm", "0.00 m/s", "0.00 m/s²", "0.00 m/s³", "9.927 s"]
+}
+
+test "a call is judged again when its floor moves" {
+  tab = open_tab("/")
+  call(tab, "3", 5734)
+  enter(tab, "Height of 3 in mm", "18754")
+  expect advice(tab)
+    == "Refused. The call at 3 was 0.001 s late, so the car would overshoot by 1 mm."
+  enter(tab, "Height of 3 in mm", "18756")
+  tab.type("Clock", "14000")
+  expect readings(tab)[0] == "18,756 mm"
 }
 
 test "other calls get an answer too" {
