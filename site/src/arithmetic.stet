@@ -3,9 +3,6 @@
 pub proof fn products_grow(a: Int, b: Int, larger_a: Int, larger_b: Int) {
   require 0 <= a <= larger_a, 0 <= b <= larger_b
   claim a * b <= larger_a * larger_b
-
-  mul_monotonic(a, larger_a, b)
-  mul_monotonic(b, larger_b, larger_a)
 }
 
 pub proof fn cancel(a: Int, b: Int, factor: Int) {

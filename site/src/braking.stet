@@ -50,7 +50,6 @@ pub proof fn no_stop_is_much_shorter(shape: Shape, fitted: Profile, rival: Rival
   (stop, scale) = (fitted.stop, fitted.scale())
   lag = stop.reversed().travel() - 6 * scale
   prove planned - allowance == fitted.speed * lag
-  prove rival.length(speed) == speed * travel(rival.build, rival.hold, rival.ease)
   rival_lags_too(shape.stopping, stop, fitted.speed, rival)
   scale_by_speed(
     fitted.speed,

@@ -64,7 +64,5 @@ pub fn nearest_stop(going: Trip, time: Size) -> Int {
   proof shorter_push_fits(going, fitted)
   length = fitted.reach() + cruised
   prove 0 <= length <= going.distance * fitted.millimeter()
-  nearest = (length + fitted.millimeter() - 1) / fitted.millimeter()
-  proof rounds_up(length, fitted.millimeter(), nearest, going.distance)
-  Int(nearest)
+  Int((length + fitted.millimeter() - 1) / fitted.millimeter())
 }

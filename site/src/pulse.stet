@@ -126,8 +126,5 @@ fn where_ramps_meet(curve: Curve, speed: TopSpeed) -> Int {
 
   (build, ease) = (curve.build.units, curve.ease.units)
   square = (speed * build * ease).ceil_div(build + ease)
-  below = (square - 1).isqrt()
-  proof mul_monotonic(below * below, square - 1, build + ease)
-  proof mul_monotonic(square, (below + 1) * (below + 1), build + ease)
-  below + 1
+  (square - 1).isqrt() + 1
 }

@@ -59,8 +59,9 @@ fn longest_fit(shape: Shape, distance: Distance, most: Push) -> Profile {
   var best = attempt(shape, distance, 1) else panic("a push of 1 ms fits any distance")
   var too_long: Push = most
   while best.push() + 1 < too_long {
-    // The answer is always between a push that fits and one that doesn't.
     invariant fits(shape, distance, best)
+
+    // The answer is always between a push that fits and one that doesn't.
     invariant best.push() < too_long and is_too_long(shape, distance, too_long)
     decreases too_long - best.push()
 

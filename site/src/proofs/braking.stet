@@ -17,24 +17,18 @@ proof fn rival_lags_too(curve: Curve, stop: Pulse, speed: Int, rival: Rival) {
 
   (build, hold, ease, less) = (stop.build - 1, stop.hold, stop.ease - 1, stop.gain() - 2)
   prove gain == rival.build + 2 * rival.hold + rival.ease
-  prove length >= 0
   lag = stop.reversed().travel() - 6 * stop.gain()
-  if less == 0 {
-    mul_monotonic(lag, 0, ticks * gain)
-  } else {
+  if less > 0 {
     shorter_ramps_are_too_steep(curve, stop, speed)
     steeper(curve.build.units, build * less, speed, ticks * ticks, rival.build * gain)
     steeper(curve.ease.units, ease * less, speed, ticks * ticks, rival.ease * gain)
     if hold > 0 {
       steeper(curves.plateau(curve), less, speed, ticks * ticks, ticks * gain)
-      cancel(less * ticks, gain, ticks)
-    } else {
-      mul_monotonic(rival.build + rival.ease, gain, gain)
-      if gain < less * ticks {
-        products_grow(gain + 1, gain + 1, less * ticks, less * ticks)
-      }
+    } else if gain < less * ticks {
+      products_grow(gain + 1, gain + 1, less * ticks, less * ticks)
     }
 
+    // A rival's peak is no higher than the harsh stop's.
     prove less * ticks <= gain
     harsher_is_shorter(
       build * ticks,
@@ -50,16 +44,12 @@ proof fn rival_lags_too(curve: Curve, stop: Pulse, speed: Int, rival: Rival) {
     prove lag * less <= harsh * stop.gain() by { rounding_costs_little(build, hold, ease) }
     mul_monotonic(lag * less, harsh * stop.gain(), ticks * gain)
     mul_monotonic(harsh * ticks * gain, length * less, stop.gain())
-    cancel(lag * ticks * gain, length * stop.gain(), less)
   }
 }
 
 proof fn steeper(slope: Int, harsh: Int, speed: Int, scale: Int, rival: Int) {
   require slope > 0, scale >= 0, slope * harsh <= speed, speed * scale <= slope * rival
   claim harsh * scale <= rival
-
-  mul_monotonic(slope * harsh, speed, scale)
-  cancel(harsh * scale, rival, slope)
 }
 
 proof fn shorter_ramps_are_too_steep(curve: Curve, stop: Pulse, speed: Int) {
@@ -74,14 +64,10 @@ proof fn shorter_ramps_are_too_steep(curve: Curve, stop: Pulse, speed: Int) {
   if stop.hold > 0 {
     mul_monotonic(level, curves.plateau(curve), less)
   } else {
-    mul_monotonic((stop.build - 1) * build, level, level * ease)
-    mul_monotonic((stop.ease - 1) * ease, level, level * build)
     cancel(level * less, speed, build * ease)
   }
 
   prove level * less <= speed
-  mul_monotonic((stop.build - 1) * build, level, less)
-  mul_monotonic((stop.ease - 1) * ease, level, less)
 }
 
 proof fn rounding_costs_little(build: Int, hold: Int, ease: Int) {
@@ -91,9 +77,6 @@ proof fn rounding_costs_little(build: Int, hold: Int, ease: Int) {
 
   claim (travel(build + 1, hold, ease + 1) - 6 * (gain + 2)) * gain
     <= travel(build, hold, ease) * (gain + 2)
-
-  mul_nonnegative(hold, 2 * build + ease + 3 * hold)
-  mul_monotonic(hold, gain + 2, gain)
 }
 
 // From one speed, a stop that's at least as high and as steep is no longer. A stop's peak is
@@ -115,10 +98,6 @@ proof fn harsher_is_shorter(
 
   (x, y, soft_x, soft_y) = (build * gain, ease * gain, soft_build * soft, soft_ease * soft)
   (length, soft_length) = (travel(build, hold, ease), travel(soft_build, soft_hold, soft_ease))
-  prove 4 * length * gain * gain == by_slopes(gain, x, y)
-  prove 4 * soft_length * soft * soft == by_slopes(soft, soft_x, soft_y)
-  mul_monotonic(soft_build, soft, soft)
-  mul_monotonic(build + ease, gain, gain)
   gentler_is_longer(soft, x, y, soft_x, soft_y)
   lower_is_longer(gain, soft, x, y)
   squares_cancel(length, soft_length, gain, soft, by_slopes(gain, x, y), by_slopes(soft, x, y))
@@ -128,10 +107,6 @@ proof fn squares_cancel(length: Int, soft_length: Int, gain: Int, soft: Int, low
   require gain > 0, soft > 0, low == 4 * length * gain * gain, high <= 4 * soft_length * soft * soft
   require low * soft * soft * soft <= high * gain * gain * gain
   claim length * soft <= soft_length * gain
-
-  mul_monotonic(high, 4 * soft_length * soft * soft, gain * gain * gain)
-  cancel(length * soft * soft * soft, soft_length * gain * soft * soft, 4 * gain * gain)
-  cancel(length * soft, soft_length * gain, soft * soft)
 }
 
 // This is `4 × travel × gain²`, where x and y are each ramp's time, multiplied by the gain.
@@ -142,9 +117,6 @@ spec fn by_slopes(gain: Int, x: Int, y: Int) -> Int {
 proof fn gentler_is_longer(gain: Int, x: Int, y: Int, soft_x: Int, soft_y: Int) {
   require 0 <= x <= soft_x <= gain * gain, 0 <= y <= soft_y
   claim by_slopes(gain, x, y) <= by_slopes(gain, soft_x, soft_y)
-
-  products_grow(y, y, soft_y, soft_y)
-  mul_nonnegative(soft_x - x, 6 * gain * gain - soft_x - x)
 }
 
 proof fn lower_is_longer(gain: Int, soft: Int, x: Int, y: Int) {
@@ -153,21 +125,15 @@ proof fn lower_is_longer(gain: Int, soft: Int, x: Int, y: Int) {
 
   (both, spread) = (gain * soft, soft * soft + gain * soft + gain * gain)
   slack = 3 * both * both * both - 6 * x * both * both - (y * y - x * x) * spread
-  mul_monotonic(gain, soft, gain)
-  mul_monotonic(gain, soft, soft)
   if y <= x {
     mul_nonnegative(soft - gain, soft - gain)
     products_grow(y, y, x, x)
-    mul_monotonic(3 * both, spread, x * x - y * y)
     products_grow(y, y, both - x, both - x)
-    mul_monotonic(y * y, (both - x) * (both - x), both)
   } else {
-    products_grow(x + y, spread, gain * gain, 3 * soft * soft)
     mul_monotonic((x + y) * spread, 3 * both * both, y - x)
     mul_monotonic(x + y, both, both * both)
   }
 
-  prove slack >= 0
   mul_nonnegative(soft - gain, slack)
 }
 
@@ -184,7 +150,4 @@ proof fn scale_by_speed(
   require speed >= 0, lag * ticks * gain <= rival_lag * scale
   require length == speed * lag, rival_length == speed * ticks * ticks * rival_lag
   claim length * ticks * ticks * ticks * gain <= rival_length * scale
-
-  mul_nonnegative(speed, ticks * ticks)
-  mul_monotonic(lag * ticks * gain, rival_lag * scale, speed * ticks * ticks)
 }

@@ -10,9 +10,6 @@ pub proof fn starts_grow(shape: Shape, a: Pulse, a_peak: Int, b: Pulse, b_peak: 
 
   if a.build < b.build { can_climb_less(shape, a.build + 1, b.build) }
   if b.build < a.build { can_climb_less(shape, b.build + 1, a.build) }
-  prove a.build <= b.build and a.hold <= b.hold
-  mul_monotonic(a.build, b.build, shape.starting.build.units)
-  prove a.ease <= b.ease
   products_grow(a_peak, a.gain(), b_peak, b.gain())
 }
 
@@ -22,8 +19,6 @@ pub proof fn can_climb_less(shape: Shape, shorter: Int, longer: Int) {
 
   (build, ease) = (shape.starting.build.units, shape.starting.ease.units)
   (low, high) = (shorter * build, longer * build)
-  mul_monotonic(shorter, longer, build)
-  prove low.ceil_div(ease) <= high.ceil_div(ease)
   products_grow(low, shorter + low.ceil_div(ease), high, longer + high.ceil_div(ease))
 }
 
@@ -49,7 +44,6 @@ proof fn ramps_grow(curve: Curve, jerk: Int, a: Int, a_speed: Int, b: Int, b_spe
   (build, ease) = (curve.build.units, curve.ease.units)
   if b < a {
     (low, high) = (b * jerk, (a - 1) * jerk)
-    mul_monotonic(b, a - 1, jerk)
     products_grow(low, low, high, high)
     mul_monotonic(low * low, high * high, build + ease)
     mul_monotonic(a_speed, b_speed, build * ease)
@@ -81,8 +75,6 @@ pub proof fn ramps_take_off(curve: Curve, stop: Pulse, speed: Int, level: Int) {
   claim speed <= level * (stop.build + stop.ease)
 
   mul_monotonic(level, stop.build * build, level * ease)
-  mul_monotonic(level, stop.ease * ease, level * build)
-  cancel(speed, level * (stop.build + stop.ease), build * ease)
 }
 
 pub proof fn one_profile_per_push(shape: Shape, a: Profile, b: Profile) {
@@ -105,13 +97,11 @@ pub proof fn one_more_millisecond(shape: Shape, fitted: Profile, next: Pulse, pe
   starts_grow(shape, fitted.start, fitted.peak, next, peak)
   if next.hold == 0 {
     prove next.ease == peak.ceil_div(shape.starting.ease.units)
-    prove physics.speed_change(next, peak) <= speed_limit(shape)
     mul_monotonic(fitted.start.build + 1, next.build, shape.starting.build.units)
     prove fitted.speed + 2 * fitted.peak <= physics.speed_change(next, peak)
   } else {
     prove next.build == fitted.start.build and peak == fitted.peak
     prove next.ease == fitted.start.ease
-    prove physics.speed_change(next, peak) == fitted.speed + 2 * fitted.peak
   }
 }
 
@@ -126,11 +116,9 @@ pub proof fn longer_push_goes_further(shape: Shape, a: Profile, b: Profile, dist
   trip.reach_is_physical(a, 0)
   trip.reach_is_physical(b, 0)
   longer_start_goes_further(a.start, b.start)
-  products_grow(a.peak, a.start.travel(), b.peak, b.start.travel())
   longer_stop_goes_further(a.stop, b.stop)
 
   (a_stop, b_stop) = (a.stop.reversed().travel(), b.stop.reversed().travel())
-  products_grow(a.speed, a_stop * b.scale(), b.speed, b_stop * a.scale())
   fractions_grow(
     distance * 600_000_000 - a.peak * a.start.travel(),
     distance * 600_000_000 - b.peak * b.start.travel(),
@@ -144,23 +132,11 @@ pub proof fn longer_push_goes_further(shape: Shape, a: Profile, b: Profile, dist
 proof fn fractions_grow(room: Int, less_room: Int, a: Int, a_per: Int, b: Int, b_per: Int) {
   require a_per > 0, b_per > 0, a * b_per <= b * a_per, less_room <= room, room * a_per < a
   claim less_room * b_per < b
-
-  mul_monotonic(less_room, room, a_per * b_per)
-  mul_monotonic(room * a_per + 1, a, b_per)
 }
 
 proof fn longer_start_goes_further(a: Pulse, b: Pulse) {
   require a.build <= b.build, a.hold <= b.hold, a.ease <= b.ease
   claim 0 <= a.travel() <= b.travel()
-
-  products_grow(a.build, a.build, b.build, b.build)
-  products_grow(a.hold, a.build + a.hold, b.hold, b.build + b.hold)
-  products_grow(
-    a.ease,
-    3 * a.build + 6 * a.hold + 2 * a.ease,
-    b.ease,
-    3 * b.build + 6 * b.hold + 2 * b.ease,
-  )
 }
 
 // These are the lengths of two stops from one speed, with their denominators cleared.
@@ -171,11 +147,9 @@ proof fn longer_stop_goes_further(a: Pulse, b: Pulse) {
 
   (a_ramps, b_ramps) = (2 * a.build + a.ease, 2 * b.build + b.ease)
   prove a.reversed().travel() == a_ramps * a.gain() + a.hold * (a_ramps + 3 * a.hold)
-  prove b.reversed().travel() == b_ramps * b.gain() + b.hold * (b_ramps + 3 * b.hold)
   mul_nonnegative(a.reversed().travel(), b.gain())
   if a.hold == 0 {
     mul_monotonic(a_ramps, b_ramps, a.gain() * b.gain())
-    mul_nonnegative(b.hold * (b_ramps + 3 * b.hold), a.gain())
   } else {
     rest = (a.build + a.ease) * (a_ramps + 3 * (a.hold + b.hold)) + 6 * a.hold * b.hold
     mul_monotonic(a.hold, b.hold, rest)

@@ -5,22 +5,9 @@ proof fn alike_while_pushing(going: Trip, nearer: Trip) {
   require nearer.shape == going.shape, nearer.push() < going.push()
   claim move_alike(going, nearer, nearer.push())
 
-  (a, b, jerk) = (going.profile, nearer.profile, going.shape.starting.build.units)
+  (a, b) = (going.profile, nearer.profile)
   curves.starts_grow(going.shape, b.start, b.peak, a.start, a.peak)
-  prove a.peak == a.start.build * jerk and b.peak == b.start.build * jerk
-  prove b.start.build == min(a.start.build, b.push())
-  prove every time in 0..=b.push() { physics.accelerate_alike(a, b, time) } by {
-    same_first_ramp(a, b, jerk, time)
-  }
-
-  cruises_at_pace(a, b.push())
-  cruises_at_pace(b, b.push())
-}
-
-proof fn same_first_ramp(a: Profile, b: Profile, jerk: Int, time: Int) {
-  require a.peak == a.start.build * jerk, b.peak == b.start.build * jerk
-  require b.start.build == min(a.start.build, b.push()), time <= b.push() <= a.push()
-  claim physics.accelerate_alike(a, b, time)
+  prove every time in 0..=b.push() { physics.accelerate_alike(a, b, time) }
 }
 
 // Trips that have the same push differ only in how far they cruise.
@@ -29,13 +16,9 @@ proof fn alike_until_braking(going: Trip, nearer: Trip) {
   require nearer.distance < going.distance
   claim nearer.brakes_at() >= 1 and move_alike(going, nearer, nearer.brakes_at())
 
-  (fitted, time) = (going.profile, nearer.brakes_at())
+  fitted = going.profile
   curves.one_profile_per_push(going.shape, nearer.profile, fitted)
   mul_monotonic(nearer.distance, going.distance, fitted.millimeter())
-  prove nearer.cruise <= going.cruise
-  cruises_at_pace(fitted, time)
-  cruises_at_pace(fitted, time + 1)
-  prove physics.cruised_by(fitted, time) <= nearer.cruise < physics.cruised_by(fitted, time + 1)
 }
 
 // A floor is in reach until its own trip would ease off, or brake if it eases off with this one.
@@ -48,19 +31,11 @@ proof fn too_late_after(going: Trip, nearer: Trip, last: Int, time: Int) {
   trip.never_overshoots(nearer)
   trip.reach_is_physical(fitted, 0)
   trip.reach_is_physical(fitted, max(0, physics.cruised_by(fitted, time)))
-  if nearer.push() < going.push() {
-    prove physics.overshoots(fitted, 0, nearer.distance)
-  } else {
+  if nearer.push() == going.push() {
     curves.one_profile_per_push(going.shape, nearer.profile, fitted)
-    cruises_at_pace(fitted, time)
     cruises_at_pace(fitted, last)
     cruises_at_pace(fitted, last + 1)
-    prove last >= fitted.start.duration()
-    if time <= last {
-      mul_monotonic(time, last, fitted.pace())
-    } else {
-      mul_monotonic(last + 1, time, fitted.pace())
-    }
+    if time > last { mul_monotonic(last + 1, time, fitted.pace()) }
   }
 }
 
@@ -75,11 +50,6 @@ proof fn shorter_push_fits(going: Trip, fitted: Profile) {
   if fitted.push() == going.push() {
     curves.one_profile_per_push(going.shape, fitted, going.profile)
   }
-}
-
-proof fn rounds_up(length: Int, unit: Int, rounded: Int, most: Int) {
-  require unit > 0, 0 <= length <= most * unit, rounded == (length + unit - 1) / unit
-  claim 0 <= rounded <= most and (rounded - 1) * unit < length <= rounded * unit
 }
 
 // `nearest` is where a stop that's begun at this time ends, rounded up.
@@ -102,15 +72,11 @@ proof fn too_late_is_short_of(going: Trip, distance: Distance, time: Size, neare
   if time == 0 {
     trip.never_overshoots(going.cut_short(distance))
   } else if profile.for_push(going.shape, min(time, going.push())) is some(fitted) {
-    shorter_push_fits(going, fitted)
     trip.overshooting_is_too_long(going.shape, distance, fitted)
     cruises_at_pace(fitted, time)
-    trip.reach_is_physical(fitted, 0)
     trip.reach_is_physical(fitted, max(0, physics.cruised_by(fitted, time)))
     cruised = max(0, time - going.profile.start.duration()) * fitted.pace()
-    if time <= going.push() {
-      prove cruised == 0
-    } else {
+    if time > going.push() {
       prove fitted == going.profile
       prove cruised == max(0, physics.cruised_by(fitted, time))
     }
@@ -118,11 +84,6 @@ proof fn too_late_is_short_of(going: Trip, distance: Distance, time: Size, neare
     prove is_too_late(going, distance, time)
       == (fitted.reach() + cruised > distance * fitted.millimeter())
     mul_monotonic(distance + 1, going.distance, fitted.millimeter())
-    if distance < nearest {
-      mul_monotonic(distance, nearest - 1, fitted.millimeter())
-    } else {
-      mul_monotonic(nearest, distance, fitted.millimeter())
-    }
   }
 }
 

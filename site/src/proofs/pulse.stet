@@ -5,10 +5,6 @@ proof fn ramps_alone_is_near(curve: Curve, time: Milliseconds) {
   spec (build, ease) = (curve.build.units, curve.ease.units)
   claim time * time * build * (build + ease) <= ramps_alone(curve, time) * ease
   claim ramps_alone(curve, time) * ease <= time * (time + 1) * build * (build + ease)
-
-  peak = time * build
-  mul_monotonic(peak, peak.ceil_div(ease) * ease, peak)
-  mul_monotonic(peak.ceil_div(ease) * ease, peak + build + ease, peak)
 }
 
 proof fn climbing_gives(shape: Shape, time: Milliseconds) {
@@ -31,14 +27,10 @@ proof fn apex_is_near(curve: Curve, limit: TopSpeed, to_apex: Int, too_long: Ram
   prove square * steepness <= limit * ease < (square + 1) * steepness
   mul_monotonic(to_apex * to_apex, square, steepness)
   mul_monotonic(square + 1, (to_apex + 1) * (to_apex + 1), steepness)
-  prove steepness <= 101_000 * ease
-  prove square >= 4
   ramps_alone_is_near(curve, too_long)
   prove to_apex * to_apex < too_long * (too_long + 1)
-  prove 2 <= to_apex <= too_long
   ramps_alone_is_near(curve, to_apex - 1)
   ramps_alone_is_near(curve, to_apex + 1)
-  mul_monotonic(to_apex * (to_apex - 1), to_apex * to_apex, steepness)
 }
 
 spec fn is_apex(curve: Curve, speed: Int, level: Int) -> Bool {
@@ -61,7 +53,6 @@ proof fn stop_is_drawn(curve: Curve, speed: TopSpeed, apex: Int, stop: Pulse) {
   ramp_is_drawn(curve, speed, apex, curve.build.units, stop.build)
   ramp_is_drawn(curve, speed, apex, curve.ease.units, stop.ease)
   mul_monotonic(speed.ceil_div(peak), stop.gain(), peak)
-  mul_monotonic(peak, plateau_of(curve), stop.gain())
   if apex < plateau_of(curve) {
     curves.ramps_take_off(curve, stop, speed, apex)
     prove stop.hold == 0
@@ -75,11 +66,7 @@ proof fn ramp_is_drawn(curve: Curve, speed: Int, apex: Int, jerk: Int, time: Int
   require (time - 1) * jerk < min(plateau_of(curve), apex) <= time * jerk
   claim curves.is_drawn_ramp(curve, speed, jerk, time)
 
-  (low, high, both) = ((time - 1) * jerk, time * jerk, curve.build.units + curve.ease.units)
+  (low, high) = ((time - 1) * jerk, time * jerk)
   arithmetic.products_grow(low, low, apex - 1, apex - 1)
-  mul_monotonic(low * low, (apex - 1) * (apex - 1), both)
-  if apex <= high {
-    arithmetic.products_grow(apex, apex, high, high)
-    mul_monotonic(apex * apex, high * high, both)
-  }
+  if apex <= high { arithmetic.products_grow(apex, apex, high, high) }
 }

@@ -41,12 +41,6 @@ proof fn cap_is_too_long(shape: Shape, distance: Distance) {
 proof fn too_long_for_less(shape: Shape, distance: Distance, less: Distance, push: Int) {
   require is_too_long(shape, distance, push), less <= distance
   claim is_too_long(shape, less, push)
-
-  prove every other: Profile {
-    physics.millimeters(other, less) <= physics.millimeters(other, distance)
-  } by {
-    mul_monotonic(less, distance, other.scale())
-  }
 }
 
 proof fn one_trip_per_distance(a: Trip, b: Trip) {
@@ -61,8 +55,6 @@ proof fn one_trip_per_distance(a: Trip, b: Trip) {
 
 pub proof fn never_overshoots(going: Trip) {
   claim not physics.overshoots(going.profile, 0, going.distance)
-
-  reach_is_physical(going.profile, 0)
 }
 
 // A push of 1 ms gives so little speed that the car stops within any distance.
@@ -133,11 +125,9 @@ proof fn arriving_takes_time(going: Trip, time: Int) {
   (fitted, scale) = (going.profile, going.profile.scale())
   (start, stop, limit) = (fitted.start, fitted.stop, going.shape.limits.speed.units * 2_000_000)
   mul_monotonic(start.travel(), 3 * start.duration() * start.gain(), fitted.peak * scale)
-  mul_monotonic(stop.reversed().travel(), 3 * stop.duration() * scale, fitted.speed)
   prove fitted.reach() <= fitted.pace() * (start.duration() + stop.duration())
   prove going.cruise <= fitted.pace() * (time - start.duration() - stop.duration())
   prove going.distance * pulse.length_units * scale <= 3 * fitted.speed * time * scale
-  prove going.distance * pulse.length_units <= 3 * fitted.speed * time
   mul_monotonic(fitted.speed, limit, time)
 }
 
@@ -149,7 +139,6 @@ proof fn next_push_is_faster(shape: Shape, fitted: Profile) {
   next = pulse.starting(shape, fitted.push() + 1)
   peak = pulse.starting_peak(shape.starting, next)
   curves.one_more_millisecond(shape, fitted, next, peak)
-  prove physics.speed_change(next, peak) == peak * next.gain()
 }
 
 // Even the steepest ramps take 200 ms to give the lowest speed.
@@ -159,8 +148,4 @@ proof fn last_step_is_small(shape: Shape, fitted: Profile) {
   require fitted.is_under(shape), fitted.speed <= limit
 
   claim 2 * fitted.peak <= limit / 100
-
-  prove fitted.peak <= 500 * fitted.start.gain()
-  mul_monotonic(fitted.peak, 500 * fitted.start.gain(), fitted.peak)
-  if fitted.peak > 100_000 { mul_monotonic(100_000, fitted.peak, fitted.peak) }
 }
