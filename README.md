@@ -19,20 +19,23 @@ These are proved, for every shape and building that the page accepts.
 
 1. **Every trip ends at rest at its floor's exact height.** Its ramps, plateaus and cruise, added up by the laws of motion, come to exactly that many millimeters, with no speed or acceleration left. This uses exact fractions, and has no tolerance.
 2. **No trip exceeds the speed, acceleration or jerk limit,** however much it's shortened. Nor is it higher or steeper than the drawn curves.
-3. **A late call is accepted only if the car can stop there within the limits.** The car changes to a trip that keeps rules 1 and 2, and that is the same motion as the old one up to the moment of the call. A refused call changes nothing.
-4. **The last moment is the last one.** A call at a floor on the way is accepted at any time up to it. A millisecond later, the drawn curves no longer fit a stop at that floor.
-5. **There's always a trip.** Planning one never fails or hangs, and staying on the starting ramp or plateau for a millisecond longer would overshoot, break the speed limit or pass the planner's cap of 250 s. That no shape reaches the cap is only tested.
-6. **The curves stay inside the limits, and the floors stay in order,** with different names. A saved design or a file is checked against this as it's read.
+3. **A late call is accepted only if the car can stop there within the limits.** The car changes to the trip that it would have been given for that floor, which keeps rules 1 and 2, and is the same motion as the old one up to the moment of the call. A refused call changes nothing. Several calls are answered in turn, each by the ride that the one before it left.
+4. **The last moment is the last one.** A call at a floor on the way is accepted at any time up to it. At every later time, easing off and braking along the drawn curves would overshoot. Every floor that's passed has its last moment listed, and a refusal says exactly how late the call was. The nearest place that the car can stop is right to the millimeter, from 100 mm on.
+5. **There's always a trip, and it's trimmed no more than it has to be.** Planning one never fails or hangs. Staying on the starting ramp or plateau for any more milliseconds would overshoot or break the speed limit.
+6. **A trip follows the drawn curves to the millisecond,** which is what rules 4 and 5 mean by them. A start climbs at the drawn slope, and holds only when one more millisecond would pass the plateau or force the car over the speed limit. Its ramp out, and both ramps of a stop, last as long as the drawn slopes need, rounded up. A stop holds for no longer than its plateau needs. No other two ramps and a hold under the stopping curve, however finely they're timed, stop the car sooner by more than it cruises in 2 ms.
+7. **A trip's time is the first whole millisecond at which it has arrived.** The table of times has that of each pair's own trip. "Reaches full speed" means that one more millisecond at the peak acceleration would pass the speed limit, which is within 3 mm/s and within 1% of it.
+8. **The curves stay inside the limits, and the floors stay in order,** with different names. Changing a height or a rise, or removing a floor, gives just the heights that were asked for, unless it's refused.
 
-The claims are in site/src/trip.stet, cutoff.stet, ride.stet, shape.stet and building.stet. They rest on physics.stet, a short statement of the laws of motion. Acceleration is straight between a curve's corners, so that file states the limits at the corners.
+The claims are in site/src: trip, cutoff, ride, calls, braking, timetable, shape and building. They rest on two short files that a reader has to agree with. physics.stet states the laws of motion, and curves.stet states rule 6. Acceleration is straight between a curve's corners, so the limits are stated at the corners. The proofs stop at whole numbers, and don't cover the text or the drawing that's made from them.
+
+A saved design or a file is checked against rule 8's limits, order and names at run time, as it's read.
 
 The rest is only tested:
 
-- The trip times, and that a stop is no slower than its curve needs. They're compared with hand-worked answers, and for symmetrical shapes with the textbook's formulas.
+- How much whole milliseconds add to a trip's time. Times and last moments are compared with a model of the drawn curves that has no rounding, for generated and extreme shapes, and with hand-worked answers. The model is compared with the textbook's formulas.
 - All that's drawn or played back, which uses floating point. Tests add up that motion for generated and extreme shapes, and check that it lands and keeps the limits.
-- How far a refused call would overshoot, and that waiting longer never brings a floor back into reach.
-- That a press reaches the ride as a call with the right floor and time.
-- Dragging, editing floors, saving, undo, the tables and the downloads. Page tests read back their figures and drawings.
+- That a press reaches the ride as a call with the right floor and time. After every event in a page test, playback.stet's tested claims check that the ride is for the design on show, that calls are in order, and that a car that has arrived is at its floor.
+- Dragging, the fields, naming and adding floors, saving, undo, the totals, and how the tables and downloads are written. Page tests read back their figures and drawings.
 
 Run `stet prove --thorough`, and then `stet test --thorough --scripts`.
 
@@ -42,7 +45,8 @@ Run `stet prove --thorough`, and then `stet test --thorough --scripts`.
 - **A short trip** loses its cruise first, then its plateaus, and then the height of its peaks. The ramps keep their slopes.
 - **An accepted call ends the trip** at that floor. Another call can stop the car sooner, but can't send it further. Winding the clock back takes a call back, and changing the shape judges it again.
 - **Up and down are alike.** Speed, acceleration and jerk are measured the way that the car is going. Times are for motion alone, with no doors or leveling.
-- **Ramps and plateaus last whole milliseconds,** rounded toward a gentler ride, and a cruise of any length makes up the distance. So even a hop may cruise for an instant, and full speed can be just under the limit. That's by a few mm/s, or by more if the start's ramp in is many times steeper than its ramp out. Trip times are rounded up to a millisecond, and last moments down.
+- **Ramps and plateaus last whole milliseconds,** rounded toward a gentler ride, and a cruise of any length makes up the distance. So even a hop may cruise for an instant, and a start that's drawn with no plateau may hold its peak briefly to get to full speed. Trip times are rounded up to a millisecond, and last moments down.
+- **That rounding makes a trip a little slower than the drawn curves.** Every trip in the examples is within 20 ms of them. It costs most when the starting ramp in lasts only 10 or 20 ms, since one millisecond is then a large part of it. The worst that a search found is 10%: a hop of 110 mm that takes 2.568 s in place of 2.339 s.
 - **Lowering a limit** lowers any part of a curve that was above it.
 - **The ranges** are 0.1 to 20 m/s, 0.1 to 3 m/s² and 0.1 to 10 m/s³, in steps of 0.01. A building has 2 to 40 floors, at least 100 mm apart and within 1 km. With more than 16, the table of times updates when a drag ends.
 
@@ -52,8 +56,9 @@ It's all in site/src.
 
 | For | Files |
 |-|-|
-| Planning, in whole numbers | shape, pulse, profile, trip, cutoff, building, ride, and physics and proofs/ for their claims |
-| Other plain functions | motion, calls, timetable, reports, design, outline, lanes, axis, figures |
+| Planning, in whole numbers | shape, pulse, profile, trip, cutoff, building, ride, calls, timetable |
+| What its claims mean, and their proofs | physics, curves, braking, arithmetic, proofs/ |
+| Other plain functions | motion, reports, design, outline, lanes, axis, figures |
 | The page's state | studio has the design, and playback has the trip that's on show |
 | Views | app, toolbar, editor, limits, controls, chart, marks, drawing, shaft, matrix, deadlines, floors |
 
