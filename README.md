@@ -22,8 +22,8 @@ These are proved, for every shape and building that the page accepts.
 3. **A late call is accepted only if the car can stop there within the limits.** The car changes to the trip that it would have been given for that floor, which keeps rules 1 and 2, and is the same motion as the old one up to the moment of the call. A refused call changes nothing. Several calls are answered in turn, each by the ride that the one before it left.
 4. **The last moment is the last one.** A call at a floor on the way is accepted at any time up to it. At every later time, easing off and braking along the drawn curves would overshoot. Every floor that's passed has its last moment listed, and a refusal says exactly how late the call was. The nearest place that the car can stop is right to the millimeter, from 100 mm on.
 5. **There's always a trip, and it's trimmed no more than it has to be.** Planning one never fails or hangs. Staying on the starting ramp or plateau for any more milliseconds would overshoot or break the speed limit.
-6. **A trip follows the drawn curves to the millisecond,** which is what rules 4 and 5 mean by them. A start climbs at the drawn slope, and holds only when one more millisecond would pass the plateau or force the car over the speed limit. Its ramp out, and both ramps of a stop, last as long as the drawn slopes need, rounded up. A stop holds for no longer than its plateau needs. No other two ramps and a hold under the stopping curve, however finely they're timed, stop the car sooner by more than it cruises in 2 ms.
-7. **A trip's time is the first whole millisecond at which it has arrived.** The table of times has that of each pair's own trip. "Reaches full speed" means that one more millisecond at the peak acceleration would pass the speed limit, which is within 3 mm/s and within 1% of it.
+6. **A trip follows the drawn curves to the millisecond,** which is what rules 4 and 5 mean by them. A start climbs at the drawn slope, and holds only when one more millisecond of climbing would pass the plateau or force the car over the speed limit. Its ramp out, and both ramps of a stop, last as long as the drawn slopes need, rounded up. A stop holds for no longer than its plateau needs. No other two ramps and a hold under the stopping curve, however finely they're timed, stop the car sooner by more than it cruises in 2 ms.
+7. **A trip's time is the first whole millisecond at which it has arrived.** The table of times has that of each pair's own trip. "Reaches full speed" means that one more millisecond at the peak acceleration would pass the speed limit. Such a trip cruises within 3 mm/s of the limit, and within 1% of it.
 8. **The curves stay inside the limits, and the floors stay in order,** with different names. Changing a height or a rise, or removing a floor, gives just the heights that were asked for, unless it's refused.
 
 The claims are in site/src: trip, cutoff, ride, calls, braking, timetable, shape and building. They rest on two short files that a reader has to agree with. physics.stet states the laws of motion, and curves.stet states rule 6. Acceleration is straight between a curve's corners, so the limits are stated at the corners. The proofs stop at whole numbers, and don't cover the text or the drawing that's made from them.
