@@ -125,3 +125,16 @@ test "a ramp can be dragged by its line, as well as by its handle" {
   tab.pointer_up()
   expect parts(tab, "Starting") == ["0.50", "1.00", "1.00"]
 }
+
+test "pulling on a plateau that the ramps don't reach never makes it gentler" {
+  tab = open_tab("/")
+  tab.type("Speed limit", "0.5")
+
+  // The ramp's handle covers the middle of the plateau's, so this takes it by its end.
+  tab.point_at("Stopping plateau", 1.0, 6.0)
+  tab.pointer_down()
+  tab.point_at("Stopping plateau", 1.0, 26.0)
+  expect tab.count(css(".stopping .plateau.held")) == 1
+  tab.pointer_up()
+  expect parts(tab, "Stopping") == ["1.00", "0.80", "0.60"]
+}
