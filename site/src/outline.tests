@@ -28,7 +28,25 @@ test "a drag stops at the limits" {
     == 1.2
 }
 
-test "a ramp that's held still keeps its slope" (drawn: Shape, side: Side) {
-  expect dragged(drawn, side, :build, sideways(0.0)) == drawn
-  expect dragged(drawn, side, :ease, sideways(0.0)) == drawn
+test "a handle that's held still changes nothing" (drawn: Shape, side: Side, part: Part) {
+  expect dragged(drawn, side, part, sideways(0.0)) == drawn
+}
+
+// In hundredths of a second or of a m/s².
+type Pull = Int where -300 <= it <= 300
+
+test "a drag changes a number only the way that it pulls, and only if the handle moves" (
+  drawn: Shape,
+  side: Side,
+  part: Part,
+  time: Pull,
+  height: Pull,
+) {
+  after = dragged(drawn, side, part, Point { time: F64(time) / 100.0, height: F64(height) / 100.0 })
+  if handle_of(after, side, part) == handle_of(drawn, side, part) { expect after == drawn }
+
+  // A ramp that's pulled to the right gets longer, so it has less jerk.
+  pull = if part == :plateau { Int(height) } else { -time }
+  change = (value(after.curve(side), part) - value(drawn.curve(side), part)).units
+  expect change == 0 or change * pull > 0
 }
