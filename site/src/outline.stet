@@ -88,7 +88,7 @@ pub fn with_value(drawn: Shape, side: Side, part: Part, wanted: Hundredths) -> S
 // The shape in which a part's handle has moved as nearly as it can by so much. Ramps move sideways,
 // and the plateau moves up and down.
 pub fn dragged(drawn: Shape, side: Side, part: Part, by: Point) -> Shape {
-  from = handle_of(drawn, side, part)
+  (from, before) = (handle_of(drawn, side, part), value(drawn.curve(side), part))
   choices = List.filled_by(most(drawn.limits, part).units - least.units + 1, step => {
     with_value(drawn, side, part, Hundredths.units(least.units + step))
   })
@@ -101,7 +101,8 @@ pub fn dragged(drawn: Shape, side: Side, part: Part, by: Point) -> Shape {
       to.time - from.time - by.time
     }
 
-    miss.abs()
+    // Plateaus that the ramps don't reach are all drawn alike, so a tie goes to the least change.
+    (miss.abs(), (value(choice.curve(side), part) - before).units.abs())
   })
 
   nearest else panic("no limit is below the least value")
