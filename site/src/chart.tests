@@ -1,4 +1,5 @@
 import test_tabs { BrowserTab, css, open_tab, wait }
+import ./floors { enter }
 
 with test_tabs
 
@@ -56,6 +57,18 @@ test "the car runs in real time, and stops at its floor's exact height" {
   expect readings(tab) == ["29,235 mm", "0.00 m/s", "0.00 m/s²", "0.00 m/s³", "14.119 s"]
   tab.click("Replay")
   expect readings(tab)[0] == "3,850 mm"
+}
+
+// The start and the stop each take 3 s and 3 m, which leaves exactly 12 ms of cruising.
+test "a car that arrives on a whole millisecond is at rest" {
+  tab = open_tab("/")
+  enter(tab, "Speed limit in m/s", "2")
+  enter(tab, "Stopping plateau in m/s²", "1")
+  enter(tab, "Stopping ramp out in m/s³", "1")
+  enter(tab, "Rise to M in mm", "6024")
+  tab.type("To", "M")
+  tab.type("Clock", "6012")
+  expect readings(tab) == ["9,874 mm", "0.00 m/s", "0.00 m/s²", "0.00 m/s³", "6.012 s"]
 }
 
 test "a short hop says what it gave up, and turning it around takes the same time" {
