@@ -50,6 +50,10 @@ fn check_rules(shape: Shape, distance: trip.Distance) {
   expect end.speed.abs() < 1e-9 and end.acceleration.abs() < 1e-9
   expect -1e-6 < F64(planned.duration()) - end.time * 1000.0 < 1.0
 
+  // Playback stops at the trip's time, so that's when the car has to be at rest, with no tolerance.
+  arrival = F64(planned.duration()) / 1000.0
+  expect motion.at(arrival) == Sample { time: arrival, distance: F64(distance) / 1000.0 }
+
   for sample in motion.trace() {
     expect -1e-9 <= sample.speed <= F64(shape.limits.speed.units) / 100.0 + 1e-9
     expect sample.acceleration.abs() <= F64(shape.limits.acceleration.units) / 100.0 + 1e-9
@@ -67,5 +71,12 @@ test "what's drawn lands on the floor and keeps the limits" (
 test "so do the most extreme trips" {
   for shape in samples.extreme_shapes() {
     for distance in [100, 101, 3333, 999_999, 1_000_000] { check_rules(shape, distance) }
+  }
+}
+
+// Rounding up a trip's time hides a small error, except where there's nothing to round.
+test "so do trips that take a whole number of milliseconds" {
+  for shape in [even, lopsided] {
+    for distance in 20_000..20_500 { check_rules(shape, distance) }
   }
 }

@@ -56,7 +56,8 @@ pub live nearest_stop = @current.height_after(F64(cutoff.nearest_stop(@current.t
 tested claim @current.trip.shape == studio.shape and @current.building == studio.building
 
 tested claim if @has_arrived {
-  @car.speed == 0.0 and @car_height.is_near(F64(studio.building.floors[@current.to].height), 1e-6)
+  (@car.speed, @car.acceleration, @car.jerk) == (0.0, 0.0, 0.0)
+    and @car_height.is_near(F64(studio.building.floors[@current.to].height), 1e-6)
 }
 
 // A call that came before an earlier one would change what the car had already done.
