@@ -27,10 +27,11 @@ pub data Leg { from: Sample, seconds: F64 }
 
 pub fn Leg.end(self) -> Sample { @from.after(@seconds) }
 
-pub type Motion { pub readonly legs: List<Leg>, meters: F64 }
+pub type Motion { pub readonly legs: List<Leg>, meters: F64, arrival: F64 }
 
 pub fn of(trip: Trip) -> Motion {
-  var motion = Motion { legs: [], meters: F64(trip.distance) / 1000.0 }
+  (meters, arrival) = (F64(trip.distance) / 1000.0, F64(trip.duration()) / 1000.0)
+  var motion = Motion { legs: [], meters, arrival }
   motion.add_pulse(trip.profile.start, peak_acceleration(trip))
   motion.add_leg(F64(trip.cruise) / F64(trip.profile.pace()), 0.0, 0.0)
   motion.add_pulse(trip.profile.stop, -peak_braking(trip))
@@ -63,7 +64,8 @@ fn Motion.add_leg(edit self, milliseconds: F64, from: F64, to: F64) {
 
 fn Motion.end(self) -> Sample { @legs.last()?.end() else Sample {} }
 
-pub fn Motion.seconds(self) -> F64 { @end().time }
+// In floating point, the legs can add up to a hair more than the trip's time.
+pub fn Motion.seconds(self) -> F64 { min(@end().time, @arrival) }
 
 pub fn Motion.peak_jerk(self) -> F64 { @legs.map(leg => leg.from.jerk.abs()).max() else 0.0 }
 
