@@ -56,6 +56,14 @@ test "removing a floor keeps the trip between the same two, and forgets its call
   expect tab.is_visible("From G to 6") and summary(tab)[1] == "25,385 mm"
 }
 
+test "renaming an end of the trip keeps the trip, even after the floors have shifted" {
+  tab = open_tab("/")
+  tab.click("Remove B")
+  enter(tab, "Name of 6", "Six")
+  expect tab.texts(css(".deadlines header p")) == ["From G to Six"]
+  expect summary(tab)[1] == "25,385 mm"
+}
+
 test "floors can be removed from under a moving car, down to the last two" {
   tab = open_tab("/")
   for name in "8 7 6 5 4 3 2 1 M G D".split(' ') {
