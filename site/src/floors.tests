@@ -1,3 +1,4 @@
+import random
 import test_tabs { BrowserTab, css, open_tab }
 import ./chart { summary }
 
@@ -62,6 +63,48 @@ test "renaming an end of the trip keeps the trip, even after the floors have shi
   enter(tab, "Name of 6", "Six")
   expect tab.texts(css(".deadlines header p")) == ["From G to Six"]
   expect summary(tab)[1] == "25,385 mm"
+}
+
+// The model knows each floor by a number that no edit changes.
+data Known { id: Int, name: Text }
+
+fn ends(tab: BrowserTab, floors: [Known]) -> List<Int> {
+  ["From", "To"].map(field => floors[tab.value(field).to_int() else panic("it's a place")].id)
+}
+
+test "no run of edits changes the trip while both of its floors are still there" {
+  set_time_limit(120s)
+  tab = open_tab("/")
+  var floors = List<Known>(), earlier = List<List<Known>>(), rng = random.new(1)
+  for id, name in "B D G M 1 2 3 4 5 6 7 8".split(' ').list() { floors.push(Known { id, name }) }
+
+  for step in 0..40 {
+    before = ends(tab, floors)
+
+    // Half of the edits are to an end of the trip, since those are the ones that can lose it.
+    id = if rng.below(2) == 0 { before[rng.below(2)] } else { floors[rng.below(floors.size)].id }
+    place = floors.find_where(floor => floor.id == id) else panic("the floor is there")
+    kind = rng.below(5)
+    if kind == 0 and earlier.pop() is some(undone) {
+      tab.click("Undo")
+      floors = undone
+    } else if kind <= 2 and floors.size > 3 {
+      earlier.push(floors)
+      tab.click("Remove {floors[place].name}")
+      _ = floors.remove(place)
+    } else {
+      // A name that has fallen free is the likeliest to be mistaken for the floor that had it.
+      name = ["G", "6", "n{step}"].first_where(free => floors.all(floor => floor.name != free))
+        else panic("the last is new")
+      earlier.push(floors)
+      enter(tab, "Name of {floors[place].name}", name)
+      floors[place].name = name
+    }
+
+    if before.all(end => floors.any(floor => floor.id == end)) {
+      expect ends(tab, floors) == before
+    }
+  }
 }
 
 test "floors can be removed from under a moving car, down to the last two" {
