@@ -112,6 +112,13 @@ pub fn toggle() {
 
 pub fn set_rate(choice: Rate) { @rate = choice }
 
+// An end outlasts a change to its name or its place but not to both, so each edit refreshes it.
+task follow_ends {
+  restart on studio.building
+
+  @chosen = (end_at(@route.0), end_at(@route.1))
+}
+
 // Calls know their floors by place in the list, which changes when floors come and go.
 task forget_calls {
   restart on studio.building.floors.size
