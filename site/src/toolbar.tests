@@ -45,6 +45,15 @@ test "an example replaces the design, until that's undone" {
   expect tab.is_visible("From B to 8") and tab.is_visible("Call at Mezz")
 }
 
+test "one press on an example doesn't cost the engineer their design" {
+  tab = open_tab("/")
+  enter(tab, "Name of M", "Mezz")
+  tab.click("Examples")
+  tab.click("Tower, with an express zone")
+  tab.reload()
+  expect tab.is_visible("Call at Mezz")
+}
+
 test "two tabs share the design, and neither can undo the other's work" {
   (first, second) = (open_tab("/"), open_tab("/"))
   enter(first, "Rise to M in mm", "5000")
