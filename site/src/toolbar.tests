@@ -1,5 +1,7 @@
+import json
 import test_tabs { BrowserTab, css, open_tab }
 import ./chart { summary }
+import ./design { Example }
 import ./editor { parts, pull }
 import ./floors { enter }
 
@@ -91,4 +93,43 @@ test "a downloaded design opens in another browser, and a damaged one doesn't" {
   expect other.value("Rise to M in mm") == "4620"
   choose_file(other, "ride.json", file)
   expect other.value("Rise to M in mm") == "5001"
+}
+
+// Opens each example from its menu, and then one from a file.
+fn open_another(tab: BrowserTab, way: Int) -> Design {
+  if Example.all.get(way) is some(example) {
+    tab.click("Examples")
+    tab.click(example.label)
+    return example.design()
+  }
+
+  choose_file(tab, "tower.json", json.encode(Example.tower.design()))
+  Example.tower.design()
+}
+
+fn saved_design(tab: BrowserTab) -> Design? {
+  json.try_decode<Design>(try tab.stored(:local, "elevator-ride"))
+}
+
+test "however another design is opened, the engineer's own stays saved until they agree" {
+  set_time_limit(120s)
+  tab = open_tab("/")
+  for way in 0..=Example.all.size {
+    // Their work is on the curves one time, and on the floors the next.
+    if way % 2 == 0 {
+      enter(tab, "Starting plateau in m/s²", "0.33")
+    } else {
+      tab.click("Remove G")
+    }
+
+    own = saved_design(tab) else panic("nothing was saved")
+    _ = open_another(tab, way)
+    expect saved_design(tab) == own
+    tab.click("Cancel")
+    expect saved_design(tab) == own
+
+    other = open_another(tab, way)
+    tab.click("Replace")
+    expect saved_design(tab) == other
+  }
 }
