@@ -2,8 +2,9 @@
 // through the functions here.
 import storage
 import extra/undo
+import widgets/dialog
 import ./building { Building }
-import ./design { Design }
+import ./design { Design, Example }
 import ./shape { Shape }
 
 var history = undo.History<Design>.new()
@@ -32,7 +33,25 @@ pub fn set_shape(drawn: Shape) { set_design(Design { ..@kept, shape: drawn }) }
 
 pub fn set_building(changed: Building) { set_design(Design { ..@kept, building: changed }) }
 
-pub fn set_design(changed: Design) {
+// This is the only way to replace the whole design. Undo doesn't outlast a reload, so it asks before
+// replacing anything but an example, and returns false if the answer is no.
+pub fn replace_design(other: Design) -> Bool {
+  is_own_work = Example.all.all(example => example.design() != @kept)
+  if is_own_work and not await agrees_to_replace() { return false }
+  set_design(other)
+  true
+}
+
+fn agrees_to_replace() -> Bool {
+  await dialog.confirm(
+    "Replace your design?",
+    detail: "Undo can bring it back only until the page is reloaded. To keep it, download it first.",
+    accept: "Replace",
+    is_destructive: true,
+  )
+}
+
+fn set_design(changed: Design) {
   @draft = none
   if changed == @kept { return }
   @history.record(@kept)

@@ -34,9 +34,10 @@ fn run(command: Command) {
   }
 }
 
-fn open(opened: Design) {
-  studio.set_design(opened)
-  playback.choose(0, studio.building.top())
+action open(opened: Design) {
+  queue if running
+
+  if await studio.replace_design(opened) { playback.choose(0, studio.building.top()) }
 }
 
 action open_file(file: File) {

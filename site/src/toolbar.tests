@@ -42,6 +42,7 @@ test "an example replaces the design, until that's undone" {
   enter(tab, "Name of M", "Mezz")
   tab.click("Examples")
   tab.click("Tower, with an express zone")
+  tab.click("Replace")
   expect tab.is_visible("From P to Sky") and summary(tab)[1..3] == ["202,675 mm", "7.00 m/s"]
   tab.click("Undo")
   expect tab.is_visible("From B to 8") and tab.is_visible("Call at Mezz")
