@@ -38,3 +38,15 @@ test "a limit that's out of range is held at the end of it, and words are ignore
   tab.press("tab")
   expect tab.value("Speed limit in m/s") == "0.10"
 }
+
+test "Escape gives up a slider's drag, even if the pointer moves before it's let go" {
+  tab = open_tab("/")
+  tab.point_at("Jerk limit", 35.0, 8.0)
+  tab.pointer_down()
+  tab.point_at("Jerk limit", 1.0, 8.0)
+  tab.press("escape")
+  tab.point_at("Jerk limit", 2.0, 8.0)
+  tab.pointer_up()
+  expect parts(tab, "Starting") == ["1.00", "1.00", "1.00"]
+  expect tab.value("Jerk limit in m/s³") == "1.60"
+}
