@@ -54,6 +54,8 @@ pub view LimitFields() {
           </span>
         </label>
         <input
+          // The browser's own drag can only be ended by replacing the slider.
+          key={studio.drags_given_up}
           type="range"
           aria-label="{limit.label} limit"
           min="{outline.least}"

@@ -11,6 +11,7 @@ var history = undo.History<Design>.new()
 
 // The shape that a drag has got to. It shows everywhere, but isn't kept until the drag ends.
 var draft: Shape? = none
+pub var drags_given_up = 0
 
 // Undo is forgotten when another tab saves, since it would erase that tab's work.
 live store = storage.slot("elevator-ride", design.office, on.outside_change: @history.clear())
@@ -23,7 +24,10 @@ pub live can_redo = @history.can_redo()
 
 pub fn preview(drawn: Shape) { @draft = drawn }
 
-pub fn drop_preview() { @draft = none }
+pub fn drop_preview() {
+  if @draft is not none { @drags_given_up += 1 }
+  @draft = none
+}
 
 pub fn keep_preview() {
   if @draft is some(drawn) { set_shape(drawn) }
