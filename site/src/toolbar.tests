@@ -15,13 +15,16 @@ test "the design is still there after a reload" {
   expect parts(tab, "Starting")[1] == "0.70" and tab.value("Height of M in mm") == "8851"
 }
 
-test "a saved design that breaks a rule is set aside" {
+const unreadable = "Your saved design couldn't be read, so this is an example."
+
+test "a saved design that breaks a rule is set aside, and the page says so" {
   tab = open_tab("/")
   enter(tab, "Starting plateau in m/s²", "0.7")
   saved = tab.stored(:local, "elevator-ride") else panic("nothing was saved")
   tab.store(:local, "elevator-ride", saved.replace("0.70", "2.70"))
   tab.reload()
   expect parts(tab, "Starting")[1] == "1.00"
+  expect tab.is_visible(unreadable)
 }
 
 test "a whole drag is one step to undo" {
