@@ -27,6 +27,23 @@ test "a saved design that breaks a rule is set aside, and the page says so" {
   expect tab.is_visible(unreadable)
 }
 
+test "whatever has been saved, the page either shows it or says that it couldn't" {
+  good = json.encode(Example.hospital.design())
+  damaged = [
+    "null", Text(good[..good.size / 2]), good.replace("floors", "stories"),
+    good.replace("4150", "-1"), good.replace("ICU", "ER"), good.replace("1.60", "99"),
+  ]
+
+  tab = open_tab("/")
+  expect not tab.is_visible(unreadable)
+  for text in damaged[..] + [good] {
+    tab.store(:local, "elevator-ride", text)
+    tab.reload()
+    expect (tab.is_visible("Call at Heli"), tab.is_visible(unreadable))
+      == (text == good, text != good)
+  }
+}
+
 test "a whole drag is one step to undo" {
   tab = open_tab("/")
   pull(tab, "starting", "build", 0.1, 0.0)
