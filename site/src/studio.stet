@@ -3,6 +3,7 @@
 import storage
 import extra/undo
 import widgets/dialog
+import widgets/toasts
 import ./building { Building }
 import ./design { Design, Example }
 import ./shape { Shape }
@@ -21,6 +22,12 @@ pub live shape = @draft else @kept.shape
 pub live building = @kept.building
 pub live can_undo = @history.can_undo()
 pub live can_redo = @history.can_redo()
+
+task report_unreadable {
+  run while @store.is_unreadable
+
+  toasts.show("Your saved design couldn't be read, so this is an example.", kind: :error, duration: 0s)
+}
 
 pub fn preview(drawn: Shape) { @draft = drawn }
 
