@@ -26,6 +26,11 @@ test "each floor has a short name of its own" {
   expect house().with_name(1, "Lobby") fails Refusal.bad_name
 }
 
+test "a space that comes with a pasted name doesn't make it another name" {
+  expect house().with_name(1, "G\u{a0}") fails Refusal.name_taken
+  expect house().with_name(1, "\u{3000}Roof\u{feff}").floors[1].name == "Roof"
+}
+
 test "a new top floor repeats the story below it" {
   expect house().with_new_top().floors[6] == Floor { name: "5", height: 30_000 }
   expect house().with_name(0, "5").with_new_top().floors[6].name == "6"
