@@ -1,5 +1,6 @@
 // The floors that the car serves. Heights are whole millimeters above the lowest floor.
 import json { Json }
+import unicode
 import ./trip { Distance, max_distance, min_distance }
 
 pub const max_floors = 40
@@ -116,7 +117,7 @@ pub fn Building.with_rise(self, index: Size, millimeters: Int) -> Building {
 
 pub fn Building.with_name(self, index: Size, name: Str) -> Building {
   var floors = @floors
-  floors[index].name = name.trim()
+  floors[index].name = unicode.trim(name)
   of(floors)
 }
 
