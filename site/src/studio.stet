@@ -26,7 +26,11 @@ pub live can_redo = @history.can_redo()
 task report_unreadable {
   run while @store.is_unreadable
 
-  toasts.show("Your saved design couldn't be read, so this is an example.", kind: :error, duration: 0s)
+  toasts.show(
+    "Your saved design couldn't be read, so this is an example.",
+    kind: :error,
+    duration: 0s,
+  )
 }
 
 pub fn preview(drawn: Shape) { @draft = drawn }
@@ -44,8 +48,8 @@ pub fn set_shape(drawn: Shape) { set_design(Design { ..@kept, shape: drawn }) }
 
 pub fn set_building(changed: Building) { set_design(Design { ..@kept, building: changed }) }
 
-// This is the only way to replace the whole design. Undo doesn't outlast a reload, so it asks before
-// replacing anything but an example, and returns false if the answer is no.
+// This is the only way to replace the whole design. Undo doesn't outlast a reload, so it asks
+// before replacing anything but an example, and returns false if the answer is no.
 pub fn replace_design(other: Design) -> Bool {
   is_own_work = Example.all.all(example => example.design() != @kept)
   if is_own_work and not await agrees_to_replace() { return false }
