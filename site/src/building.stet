@@ -86,6 +86,14 @@ fn height_of(millimeters: Int) -> Height {
 // Moves one floor, and leaves the others where they are.
 pub fn Building.with_height(self, index: Size, millimeters: Int) -> Building {
   require index < @floors.size
+  claim succeeds
+    == if index == 0 {
+      millimeters == 0
+    } else {
+      @floors[index - 1].height + 100 <= millimeters
+        and millimeters <= if index == @top() { 1_000_000 } else { @floors[index + 1].height - 100 }
+    }
+
   claim if succeeds {
     result.floors.size == @floors.size and every at, floor in result.floors {
       floor.name == @floors[at].name
@@ -101,6 +109,11 @@ pub fn Building.with_height(self, index: Size, millimeters: Int) -> Building {
 // Makes one story taller or shorter, which moves all the floors above it.
 pub fn Building.with_rise(self, index: Size, millimeters: Int) -> Building {
   require index < @floors.size
+  claim succeeds
+    == (index > 0
+      and 100 <= millimeters
+      and @floors[index - 1].height + millimeters + @floors[@top()].height - @floors[index].height
+        <= 1_000_000)
   claim if succeeds {
     result.floors.size == @floors.size and every at, floor in result.floors {
       floor.name == @floors[at].name
@@ -116,6 +129,13 @@ pub fn Building.with_rise(self, index: Size, millimeters: Int) -> Building {
 }
 
 pub fn Building.with_name(self, index: Size, name: Str) -> Building {
+  require index < @floors.size
+  claim if succeeds {
+    result.floors.size == @floors.size and every at, floor in result.floors {
+      floor.height == @floors[at].height and (at == index or floor.name == @floors[at].name)
+    }
+  }
+
   var floors = @floors
   floors[index].name = unicode.trim(name)
   of(floors)
@@ -123,6 +143,10 @@ pub fn Building.with_name(self, index: Size, name: Str) -> Building {
 
 // Repeats the top story, and names the new floor by the next number that's free.
 pub fn Building.with_new_top(self) -> Building {
+  claim if succeeds {
+    result.floors.size == @floors.size + 1 and result.floors[..@floors.size] == @floors[..]
+  }
+
   top = @floors[@top()]
   var number = if top.name.to_int() is some(last) and last < 9000 { last + 1 } else { @floors.size }
   while @floors.any(floor => floor.name == "{number}") { number += 1 }
@@ -133,6 +157,7 @@ pub fn Building.with_new_top(self) -> Building {
 // The car no longer stops at this floor. The others stay as far apart as they were.
 pub fn Building.without(self, index: Size) -> Building {
   require index < @floors.size
+  claim succeeds == (@floors.size > 2)
   spec kept = @floors[..index] + @floors[index + 1..]
   claim if succeeds {
     result.floors.size == kept.size and every at, floor in result.floors {

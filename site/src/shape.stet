@@ -39,6 +39,13 @@ fn Curve.held_to(self, limits: Limits) -> Curve {
   }
 }
 
+// Whether each part is what was wanted, or else is at the limit that it would have passed.
+spec fn Curve.is_nearest_to(self, wanted: Curve, limits: Limits) -> Bool {
+  (@build == wanted.build or @build == limits.jerk < wanted.build)
+    and (@plateau == wanted.plateau or @plateau == limits.acceleration < wanted.plateau)
+    and (@ease == wanted.ease or @ease == limits.jerk < wanted.ease)
+}
+
 pub fn Shape.curve(self, side: Side) -> Curve {
   match side {
     :starting => @starting
@@ -48,7 +55,7 @@ pub fn Shape.curve(self, side: Side) -> Curve {
 
 pub fn Shape.with_curve(self, side: Side, curve: Curve) -> Shape {
   claim result.limits == @limits
-  claim if curve.is_within(@limits) { result.curve(side) == curve }
+  claim result.curve(side).is_nearest_to(curve, @limits)
   claim every other: Side { other == side or result.curve(other) == @curve(other) }
 
   match side {
@@ -59,9 +66,7 @@ pub fn Shape.with_curve(self, side: Side, curve: Curve) -> Shape {
 
 pub fn Shape.with_limits(self, limits: Limits) -> Shape {
   claim result.limits == limits
-  claim every side: Side {
-    if @curve(side).is_within(limits) { result.curve(side) == @curve(side) }
-  }
+  claim every side: Side { result.curve(side).is_nearest_to(@curve(side), limits) }
 
   Shape { limits, starting: @starting.held_to(limits), stopping: @stopping.held_to(limits) }
 }
