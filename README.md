@@ -5,13 +5,21 @@ Drag an elevator's acceleration ramps, and see the trip between every pair of fl
     stet run --watch    # serves it at http://127.0.0.1:8080
     stet release        # writes the site to site/dist
 
+## Questions for the owner
+
+1. **May a late stop be harsher than the drawn curve?** The brief accepts a call only if the car can stop within the limits. The page also keeps to the drawn curves, so it refuses some calls that the limits would allow. In the office block at full speed, braking at the limits would take calls 0.56 s later, and passengers would feel that stop.
+2. **Should last moments allow for the controller's reaction?** They allow nothing now. At 2.5 m/s, each 100 ms of delay is 250 mm.
+3. **Are whole milliseconds fine enough?** With very lopsided ramps, a tiny hop can be 10% slower than the drawn curves, and a farther floor can be reached sooner: 140 mm in 2.761 s, and 141 mm in 2.543 s. Landings and limits aren't affected. A cure needs a finer time step throughout the planner.
+4. **Are 40 floors and names of 4 characters enough?** The brief sets neither limit. More floors would need a table of times that's drawn a part at a time.
+5. **Should heights be measured from a fixed level?** They're measured from the lowest floor, so a basement can't be negative, and removing the lowest floor changes every height. Floors are added only on top, so a new mezzanine means retyping the floors above it.
+
 ## Using it
 
-- **Shape the ride.** Drag the ramps and the plateau of the starting and stopping curves, move their handles with the arrow keys, or type the numbers. A ramp's slope is its jerk. The area under a curve is the top speed, so a higher plateau is a shorter one. Escape gives up a drag.
-- **Enter the floors** in millimeters, by height or by the rise from the floor below.
+- **Shape the ride.** Drag the ramps and the plateau of the starting and stopping curves, move their handles with the arrow keys, or type the numbers. A ramp's slope is its jerk. The area under a curve is the top speed, so a higher plateau is a shorter one. Escape gives up a drag, there or on a limit's slider.
+- **Enter the floors** in millimeters, by height or by the rise from the floor below. The trip on show stays between the same two floors while they're both there.
 - **Pick a trip** from the table of times, and run it or drag across its chart.
 - **Make a late call** by pressing a floor while the car is moving or paused on its way. Each floor shows the last moment at which that works.
-- **Download** every trip time and every last moment as CSV, or the design itself. The design is also saved in the browser, and changes can be undone until the page is reloaded.
+- **Download** every trip time and every last moment as CSV, or the design itself. The design is also saved in the browser, and changes can be undone until the page is reloaded or another tab makes one. The page asks before an example or a file replaces your own design, and says so if the saved one can't be read.
 
 ## The rules
 
@@ -24,7 +32,7 @@ These are proved, for every shape and building that the page accepts.
 5. **There's always a trip, and it's trimmed no more than it has to be.** Planning one never fails or hangs. Staying on the starting ramp or plateau for any more milliseconds would overshoot or break the speed limit.
 6. **A trip follows the drawn curves to the millisecond,** which is what rules 4 and 5 mean by them. A start climbs at the drawn slope, and holds only when one more millisecond of climbing would pass the plateau or force the car over the speed limit. Its ramp out, and both ramps of a stop, last as long as the drawn slopes need, rounded up. A stop holds for no longer than its plateau needs. No other two ramps and a hold under the stopping curve, however finely they're timed, stop the car sooner by more than it cruises in 2 ms.
 7. **A trip's time is the first whole millisecond at which it has arrived.** The table of times has that of each pair's own trip. "Reaches full speed" means that one more millisecond at the peak acceleration would pass the speed limit. Such a trip cruises within 3 mm/s of the limit, and within 1% of it.
-8. **The curves stay inside the limits, and the floors stay in order,** with different names. Changing a height or a rise, or removing a floor, gives just the heights that were asked for, unless it's refused.
+8. **The curves stay inside the limits, and the floors stay in order,** with different names. A part of a curve that would be over a limit is held at it, and the other parts are kept. Changing a height or a rise gives just the heights that were asked for, and removing a floor keeps the distances between the others. Those are refused only if floors would be out of order, under 100 mm apart or over 1 km high, if the lowest wouldn't be at 0, or if just one would be left. Naming or adding a floor moves no floor.
 
 The claims are in site/src: trip, cutoff, ride, calls, braking, timetable, shape and building. They rest on two short files that a reader has to agree with. physics.stet states the laws of motion, and curves.stet states rule 6. Acceleration is straight between a curve's corners, so the limits are stated at the corners. The proofs stop at whole numbers, and don't cover the text or the drawing that's made from them.
 
@@ -34,8 +42,8 @@ The rest is only tested:
 
 - How much whole milliseconds add to a trip's time. Times and last moments are compared with a model of the drawn curves that has no rounding, for generated and extreme shapes, and with hand-worked answers. The model is compared with the textbook's formulas.
 - All that's drawn or played back, which uses floating point. Tests add up that motion for generated and extreme shapes, and check that it lands and keeps the limits.
-- That a press reaches the ride as a call with the right floor and time. After every event in a page test, playback.stet's tested claims check that the ride is for the design on show, that calls are in order, and that a car that has arrived is at its floor.
-- Dragging, the fields, naming and adding floors, saving, undo, the totals, and how the tables and downloads are written. Page tests read back their figures and drawings.
+- That a press reaches the ride as a call with the right floor and time. After every event in a page test, playback.stet's tested claims check that the ride is for the design on show, that calls are in order, and that a car that has arrived is at rest at its floor.
+- Dragging, the fields, which names are accepted, a new floor's name and height, keeping the trip through edits, saving, asking before a design is replaced, undo, the totals, and how the tables and downloads are written. Page tests read back their figures and drawings.
 
 Run `stet prove --thorough`, and then `stet test --thorough --scripts`.
 
@@ -43,11 +51,11 @@ Run `stet prove --thorough`, and then `stet test --thorough --scripts`.
 
 - **A late stop follows the drawn curves,** so it feels like any other. If they're gentler than the limits, a harsher stop could take a later call, but the page doesn't offer one. No time is allowed for the controller to react.
 - **A short trip** loses its cruise first, then its plateaus, and then the height of its peaks. The ramps keep their slopes.
-- **An accepted call ends the trip** at that floor. Another call can stop the car sooner, but can't send it further. Winding the clock back takes a call back, and changing the shape judges it again.
+- **An accepted call ends the trip** at that floor. Another call can stop the car sooner, but can't send it further. Winding the clock back takes a call back until the clock gets there again, or another call is made. Replay forgets the calls, and changing the shape judges them again.
 - **Up and down are alike.** Speed, acceleration and jerk are measured the way that the car is going. Times are for motion alone, with no doors or leveling.
 - **Ramps and plateaus last whole milliseconds,** rounded toward a gentler ride, and a cruise of any length makes up the distance. So even a hop may cruise for an instant, and a start that's drawn with no plateau may hold its peak briefly to get to full speed. Trip times are rounded up to a millisecond, and last moments down.
 - **That rounding makes a trip a little slower than the drawn curves.** Every trip in the examples is within 20 ms of them. It costs most when the starting ramp in lasts only 10 or 20 ms, since one millisecond is then a large part of it. The worst that a search found is 10%: a hop of 110 mm that takes 2.568 s in place of 2.339 s.
-- **Lowering a limit** lowers any part of a curve that was above it.
+- **Lowering a limit** lowers any part of a curve that was above it. Raising it again doesn't bring that back, but Undo does.
 - **The ranges** are 0.1 to 20 m/s, 0.1 to 3 m/s² and 0.1 to 10 m/s³, in steps of 0.01. A building has 2 to 40 floors, at least 100 mm apart and within 1 km. With more than 16, the table of times updates when a drag ends.
 
 ## The code
@@ -62,7 +70,7 @@ It's all in site/src.
 | The page's state | studio has the design, and playback has the trip that's on show |
 | Views | app, toolbar, editor, limits, controls, chart, marks, drawing, shaft, matrix, deadlines, floors |
 
-The page uses Stet's look, data_table, undo, menus, toasts, tooltips, shortcuts, uploads and icons. It leaves out a few parts that might have fit:
+The page uses Stet's look, data_table, undo, dialog, menus, toasts, tooltips, shortcuts, uploads and icons. It leaves out a few parts that might have fit:
 
 - data_table's grid, since plain fields make it clearer that a floor can be edited.
 - extra/sortable, since the floors' order comes from their heights.
