@@ -12,6 +12,8 @@ var history = undo.History<Design>.new()
 
 // The shape that a drag has got to. It shows everywhere, but isn't kept until the drag ends.
 var draft: Shape? = none
+
+// The sliders are replaced whenever this changes.
 pub var drags_given_up = 0
 
 // Undo is forgotten when another tab saves, since it would erase that tab's work.
