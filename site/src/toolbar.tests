@@ -1,3 +1,4 @@
+import csv
 import json
 import test_tabs { BrowserTab, css, open_tab }
 import ./chart { summary }
@@ -101,6 +102,29 @@ test "the spreadsheets agree with the page" {
   tab = open_tab("/")
   expect fetch(tab, "All trip times (CSV)").contains("\nG,6,25385,14.119,2.500,")
   expect fetch(tab, "All late calls (CSV)").contains("\nG,6,3,5.734,9.927\r")
+}
+
+// The rows under the header, as a program that reads CSV sees them.
+fn fetch_rows(tab: BrowserTab, item: Str) -> List<List<Text>> {
+  csv.rows(fetch(tab, item), ',')[1..].list()
+}
+
+fn column(rows: [List<Text>], index: Size) -> Set<Text> { Set.of(rows.map(row => row[index])) }
+
+test "a name that could run as a formula is marked, in every column of each spreadsheet" {
+  tab = open_tab("/")
+  for (floor, name) in [("B", "=1+1"), ("D", "-1+1"), ("G", "+1"), ("M", "-01")] {
+    enter(tab, "Name of {floor}", name)
+  }
+
+  names = "'=1+1 '-1+1 '+1 '-01 1 2 3 4 5 6 7 8".split(' ').list().map(name => Text(name))
+  trips = fetch_rows(tab, "All trip times (CSV)")
+  expect column(trips, 0) == Set.of(names) and column(trips, 1) == Set.of(names)
+
+  // No trip passes the lowest floor or the highest.
+  calls = fetch_rows(tab, "All late calls (CSV)")
+  expect column(calls, 0) == Set.of(names) and column(calls, 1) == Set.of(names)
+  expect column(calls, 2) == Set.of(names[1..11])
 }
 
 test "a downloaded design opens in another browser, and a damaged one doesn't" {
