@@ -109,6 +109,14 @@ fn fetch_rows(tab: BrowserTab, item: Str) -> List<List<Text>> {
   csv.rows(fetch(tab, item), ',')[1..].list()
 }
 
+test "a basement keeps its name in both spreadsheets" {
+  tab = open_tab("/")
+  enter(tab, "Name of B", "-2")
+  enter(tab, "Name of D", "-1")
+  expect fetch_rows(tab, "All trip times (CSV)")[0][..4] == ["-2", "-1", "2700", "4.744"]
+  expect fetch_rows(tab, "All late calls (CSV)")[0] == ["-2", "G", "-1", "1.189", "4.744"]
+}
+
 fn column(rows: [List<Text>], index: Size) -> Set<Text> { Set.of(rows.map(row => row[index])) }
 
 test "a name that could run as a formula is marked, in every column of each spreadsheet" {
