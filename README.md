@@ -20,6 +20,7 @@ Drag an elevator's acceleration ramps, and see the trip between every pair of fl
 - **Pick a trip** from the table of times, and run it or drag across its chart.
 - **Make a late call** by pressing a floor while the car is moving or paused on its way. Each floor shows the last moment at which that works.
 - **Download** every trip time and every last moment as CSV, or the design itself. The design is also saved in the browser, and changes can be undone until the page is reloaded or another tab makes one. The page asks before an example or a file replaces your own design, and says so if the saved one can't be read.
+- **Look floors up by name** in the CSV files. A name that a spreadsheet would run or change, such as =1+1, +1 or -01, has an apostrophe before it. A basement's name is written as it is, if it's a minus sign and then only digits, the first not 0.
 
 ## The rules
 
@@ -33,8 +34,9 @@ These are proved, for every shape and building that the page accepts.
 6. **A trip follows the drawn curves to the millisecond,** which is what rules 4 and 5 mean by them. A start climbs at the drawn slope, and holds only when one more millisecond of climbing would pass the plateau or force the car over the speed limit. Its ramp out, and both ramps of a stop, last as long as the drawn slopes need, rounded up. A stop holds for no longer than its plateau needs. No other two ramps and a hold under the stopping curve, however finely they're timed, stop the car sooner by more than it cruises in 2 ms.
 7. **A trip's time is the first whole millisecond at which it has arrived.** The table of times has that of each pair's own trip. "Reaches full speed" means that one more millisecond at the peak acceleration would pass the speed limit. Such a trip cruises within 3 mm/s of the limit, and within 1% of it.
 8. **The curves stay inside the limits, and the floors stay in order,** with different names. A part of a curve that would be over a limit is held at it, and the other parts are kept. Changing a height or a rise gives just the heights that were asked for, and removing a floor keeps the distances between the others. Those are refused only if floors would be out of order, under 100 mm apart or over 1 km high, if the lowest wouldn't be at 0, or if just one would be left. Naming or adding a floor moves no floor.
+9. **No row of a CSV file has a cell that could run as a formula,** whatever the floors are called, by the CSV library's definition of one. Putting the rows together into a file is only tested, and so is which names get an apostrophe.
 
-The claims are in site/src: trip, cutoff, ride, calls, braking, timetable, shape and building. They rest on two short files that a reader has to agree with. physics.stet states the laws of motion, and curves.stet states rule 6. Acceleration is straight between a curve's corners, so the limits are stated at the corners. The proofs stop at whole numbers, and don't cover the text or the drawing that's made from them.
+The claims are in site/src: trip, cutoff, ride, calls, braking, timetable, shape, building and reports. Those about motion rest on two short files that a reader has to agree with. physics.stet states the laws of motion, and curves.stet states rule 6. Acceleration is straight between a curve's corners, so the limits are stated at the corners. Apart from rule 9, the proofs stop at whole numbers, and don't cover the text or the drawing that's made from them.
 
 A saved design or a file is checked against rule 8's limits, order and names at run time, as it's read.
 

@@ -16,49 +16,65 @@ fn all_rides(drawn: Design) -> List<Ride> {
   rides
 }
 
-// The mark at the front tells Excel that the file is in UTF-8.
-fn finish(take sheet: csv.Writer) -> Text { "\u{feff}{sheet.take_text()}" }
+// This mark at the front tells Excel that the file is in UTF-8.
+const utf8_mark = "\u{feff}"
+
+// A name such as -1, which a spreadsheet reads as a number and shows just as it was written.
+fn is_basement(name: Str) -> Bool {
+  digits = name.strip_prefix("-") else return false
+  not digits.is_empty() and digits[0] != '0' and digits.bytes.all(digit => digit.is_digit())
+}
+
+// A writer treats a whole column alike, so each row has a writer of its own.
+fn row(names: [Text], others: [Text]) -> Text {
+  // Nothing in a row can run as a formula, whatever the floors are called.
+  claim csv.is_formula_free(result)
+
+  formats = names.map(name => if is_basement(name) { csv.ColumnFormat.general } else { :words })
+  var sheet = csv.Writer.for_people(',', formats)
+  sheet.write_row(names + others)
+  sheet.take_text()
+}
 
 pub fn trip_times(drawn: Design) -> Text {
   floors = drawn.building.floors
-  var sheet = csv.Writer.for_people(',', [:words, :words])
-  sheet.write_row([
-    "From", "To", "Distance (mm)", "Time (s)", "Top speed (m/s)", "Peak acceleration (m/s²)",
-    "Peak braking (m/s²)", "Peak jerk (m/s³)", "Fit",
-  ])
+  var file = utf8_mark + row(
+    [],
+    [
+      "From", "To", "Distance (mm)", "Time (s)", "Top speed (m/s)", "Peak acceleration (m/s²)",
+      "Peak braking (m/s²)", "Peak jerk (m/s³)", "Fit",
+    ],
+  )
 
   for going in all_rides(drawn) {
-    sheet.write_row([
-      floors[going.from].name,
-      floors[going.to].name,
-      "{going.trip.distance}",
-      figures.seconds(going.trip.duration()),
-      motion.top_speed(going.trip).to_fixed(3),
-      motion.peak_acceleration(going.trip).to_fixed(3),
-      motion.peak_braking(going.trip).to_fixed(3),
-      motion.of(going.trip).peak_jerk().to_fixed(3),
-      going.trip.kind().label,
-    ])
+    file += row(
+      [floors[going.from].name, floors[going.to].name],
+      [
+        "{going.trip.distance}",
+        figures.seconds(going.trip.duration()),
+        motion.top_speed(going.trip).to_fixed(3),
+        motion.peak_acceleration(going.trip).to_fixed(3),
+        motion.peak_braking(going.trip).to_fixed(3),
+        motion.of(going.trip).peak_jerk().to_fixed(3),
+        going.trip.kind().label,
+      ],
+    )
   }
 
-  finish(sheet)
+  file
 }
 
 pub fn late_calls(drawn: Design) -> Text {
   floors = drawn.building.floors
-  var sheet = csv.Writer.for_people(',', [:words, :words, :words])
-  sheet.write_row(["From", "To", "Floor passed", "Call by (s)", "Arrives (s)"])
+  var file = utf8_mark + row([], ["From", "To", "Floor passed", "Call by (s)", "Arrives (s)"])
   for going in all_rides(drawn) {
     for cutoff in going.cutoffs() {
-      sheet.write_row([
-        floors[going.from].name,
-        floors[going.to].name,
-        floors[cutoff.floor].name,
-        figures.seconds(cutoff.time),
-        figures.seconds(cutoff.trip.duration()),
-      ])
+      file += row(
+        [floors[going.from].name, floors[going.to].name, floors[cutoff.floor].name],
+        [figures.seconds(cutoff.time), figures.seconds(cutoff.trip.duration())],
+      )
     }
   }
 
-  finish(sheet)
+  file
 }
