@@ -1,4 +1,5 @@
-import test_tabs { css, open_tab }
+import test_tabs { BrowserTab, css, open_tab }
+import ./chart { summary }
 import ./editor { parts }
 
 with test_tabs
@@ -49,4 +50,34 @@ test "Escape gives up a slider's drag, even if the pointer moves before it's let
   tab.pointer_up()
   expect parts(tab, "Starting") == ["1.00", "1.00", "1.00"]
   expect tab.value("Jerk limit in m/s³") == "1.60"
+}
+
+fn press_times(tab: BrowserTab, key: Str, count: Int) {
+  for _ in 0..count { tab.press(key) }
+}
+
+// The acceleration limit and the starting plateau.
+fn accelerations(tab: BrowserTab) -> List<Text> {
+  [tab.value("Acceleration limit in m/s²"), parts(tab, "Starting")[1]]
+}
+
+test "arrow keys that take a limit down and back leave the curves alone" {
+  tab = open_tab("/")
+  tab.focus("Acceleration limit")
+  press_times(tab, "left", 8)
+  expect accelerations(tab) == ["0.80", "0.80"] and summary(tab)[0] == "14.331 s"
+  press_times(tab, "right", 2)
+  expect accelerations(tab) == ["0.90", "0.90"]
+  press_times(tab, "right", 6)
+  expect accelerations(tab) == ["1.20", "1.00"] and summary(tab)[0] == "14.119 s"
+}
+
+test "leaving a slider ends its run of keys" {
+  tab = open_tab("/")
+  tab.focus("Acceleration limit")
+  press_times(tab, "left", 8)
+  tab.press("tab")
+  tab.press("shift+tab")
+  press_times(tab, "right", 8)
+  expect accelerations(tab) == ["1.20", "0.80"]
 }
