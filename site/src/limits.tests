@@ -1,6 +1,9 @@
+import json
 import test_tabs { BrowserTab, css, open_tab }
 import ./chart { summary }
+import ./design { Design }
 import ./editor { parts }
+import ./toolbar { saved_design }
 
 with test_tabs
 
@@ -80,4 +83,68 @@ test "leaving a slider ends its run of keys" {
   tab.press("shift+tab")
   press_times(tab, "right", 8)
   expect accelerations(tab) == ["1.20", "0.80"]
+}
+
+fn saved(tab: BrowserTab) -> Design { saved_design(tab) else panic("nothing was saved") }
+
+// Each key has to move the limit, and at once save the curves of `began` under the new limit.
+fn check_steps(tab: BrowserTab, keys: Str, began: Shape) {
+  for key in keys.split(' ') {
+    before = saved(tab).shape
+    tab.press(key)
+    after = saved(tab).shape
+    expect after.limits != before.limits and after == began.with_limits(after.limits)
+  }
+}
+
+// What can come between two keys on a slider.
+table Interruption | ends_run: Bool {
+  nothing          | false
+  idle_keys        | false
+  leaving          | true
+  undo             | true
+  undo_and_redo    | true
+  drag             | true
+  drag_given_up    | true
+  other_tab        | true
+}
+
+fn interrupt(tab: BrowserTab, slider: Str, interruption: Interruption) {
+  before = saved(tab)
+  match interruption {
+    :nothing => {}
+    :idle_keys => for key in ["escape", "a", "ctrl+shift+z"] { tab.press(key) }
+    :leaving => for key in ["shift+tab", "tab"] { tab.press(key) }
+    :undo => tab.press("ctrl+z")
+    :undo_and_redo => for key in ["ctrl+z", "ctrl+shift+z"] { tab.press(key) }
+    :drag | :drag_given_up => {
+      tab.point_at(slider, 1.0, 8.0)
+      tab.pointer_down()
+      tab.point_at(slider, 90.0, 8.0)
+      expect saved(tab) == before
+      if interruption == :drag_given_up { tab.press("escape") }
+      tab.pointer_up()
+      expect saved(tab).shape == before.shape.with_limits(saved(tab).shape.limits)
+      tab.focus(slider)
+    }
+    :other_tab => {
+      changed = Design { ..before, building: before.building.with_new_top() }
+      tab.store(:local, "elevator-ride", json.encode(changed))
+    }
+  }
+}
+
+test "every key on a slider works from the curves as they were when its run began" {
+  set_time_limit(120s)
+  tab = open_tab("/")
+  for interruption in Interruption.all {
+    for slider in ["Acceleration limit", "Jerk limit"] {
+      tab.store(:local, "elevator-ride", json.encode(design.office))
+      tab.focus(slider)
+      check_steps(tab, "left down pagedown left", design.office.shape)
+      interrupt(tab, slider, interruption)
+      began = if interruption.ends_run { saved(tab).shape } else { design.office.shape }
+      check_steps(tab, "right up pageup home end", began)
+    }
+  }
 }

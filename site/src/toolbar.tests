@@ -160,7 +160,7 @@ fn open_another(tab: BrowserTab, way: Int) -> Design {
   Example.tower.design()
 }
 
-fn saved_design(tab: BrowserTab) -> Design? {
+pub fn saved_design(tab: BrowserTab) -> Design? {
   json.try_decode<Design>(try tab.stored(:local, "elevator-ride"))
 }
 
