@@ -45,7 +45,7 @@ The rest is only tested:
 - How much whole milliseconds add to a trip's time. Times and last moments are compared with a model of the drawn curves that has no rounding, for generated and extreme shapes, and with hand-worked answers. The model is compared with the textbook's formulas.
 - All that's drawn or played back, which uses floating point. Tests add up that motion for generated and extreme shapes, and check that it lands and keeps the limits.
 - That a press reaches the ride as a call with the right floor and time. After every event in a page test, playback.stet's tested claims check that the ride is for the design on show, that calls are in order, and that a car that has arrived is at rest at its floor.
-- Dragging, the fields, which names are accepted, a new floor's name and height, keeping the trip through edits, saving, asking before a design is replaced, undo, the totals, and how the tables and downloads are written. Page tests read back their figures and drawings.
+- Dragging, the sliders' keys, the fields, which names are accepted, a new floor's name and height, keeping the trip through edits, saving, asking before a design is replaced, undo, the totals, and how the tables and downloads are written. Page tests read back their figures and drawings.
 
 Run `stet prove --thorough`, and then `stet test --thorough --scripts`.
 
@@ -57,7 +57,7 @@ Run `stet prove --thorough`, and then `stet test --thorough --scripts`.
 - **Up and down are alike.** Speed, acceleration and jerk are measured the way that the car is going. Times are for motion alone, with no doors or leveling.
 - **Ramps and plateaus last whole milliseconds,** rounded toward a gentler ride, and a cruise of any length makes up the distance. So even a hop may cruise for an instant, and a start that's drawn with no plateau may hold its peak briefly to get to full speed. Trip times are rounded up to a millisecond, and last moments down.
 - **That rounding makes a trip a little slower than the drawn curves.** Every trip in the examples is within 20 ms of them. It costs most when the starting ramp in lasts only 10 or 20 ms, since one millisecond is then a large part of it. The worst that a search found is 10%: a hop of 110 mm that takes 2.568 s in place of 2.339 s.
-- **Lowering a limit** lowers any part of a curve that was above it. Raising it again doesn't bring that back, but Undo does.
+- **Lowering a limit** lowers any part of a curve that was above it. Raising it again brings that back only in the same drag of its slider, or the same run of key presses on it. Each key's step is saved at once, and is one step to undo. Leaving the slider ends the run, and so does any other change to the design, including Undo and another tab's. After that, only Undo brings the curves back.
 - **The ranges** are 0.1 to 20 m/s, 0.1 to 3 m/s² and 0.1 to 10 m/s³, in steps of 0.01. A building has 2 to 40 floors, at least 100 mm apart and within 1 km. With more than 16, the table of times updates when a drag ends.
 
 ## The code

@@ -29,6 +29,18 @@ fn limited(limit: Limit, wanted: Hundredths) -> Shape {
   })
 }
 
+const moving_keys: List<Text> = [
+  "ArrowLeft", "ArrowRight", "ArrowUp", "ArrowDown", "PageUp", "PageDown", "Home", "End",
+]
+
+// A slider's input doesn't say whether a key or the pointer moved it.
+var is_key_down = false
+
+fn slide(limit: Limit, wanted: Hundredths) {
+  moved = limited(limit, wanted)
+  if @is_key_down { studio.step_limits(moved.limits) } else { studio.preview(moved) }
+}
+
 fn set(limit: Limit, wanted: Hundredths) {
   studio.set_shape(limited(limit, wanted))
   if amount(limit) != wanted {
@@ -62,8 +74,13 @@ pub view LimitFields() {
           max="{limit.most}"
           step="0.05"
           value={amount(limit)}
-          on.input={studio.preview(limited(limit, value))}
+          on.input={slide(limit, value)}
           on.change={set(limit, value)}
+          // A slider that's replaced gets no blur, so the last run is ended on coming back.
+          on.focus={studio.end_run()}
+          on.keydown={@is_key_down = moving_keys.has(event.key)}
+          on.keyup={@is_key_down = false}
+          on.pointerdown={@is_key_down = false}
           // A slider that ends where it began sends no change.
           on.pointerup={studio.keep_preview()}
           on.pointercancel={studio.drop_preview()}

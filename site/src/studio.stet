@@ -6,18 +6,26 @@ import widgets/dialog
 import widgets/toasts
 import ./building { Building }
 import ./design { Design, Example }
-import ./shape { Shape }
+import ./shape { Limits, Shape }
 
 var history = undo.History<Design>.new()
 
 // The shape that a drag has got to. It shows everywhere, but isn't kept until the drag ends.
 var draft: Shape? = none
 
+// The shape before a run of key presses on a limit's slider. Any other change ends the run.
+var before_run: Shape? = none
+
 // The sliders are replaced whenever this changes.
 pub var drags_given_up = 0
 
+live store = storage.slot("elevator-ride", design.office, on.outside_change: hear_other_tab())
+
 // Undo is forgotten when another tab saves, since it would erase that tab's work.
-live store = storage.slot("elevator-ride", design.office, on.outside_change: @history.clear())
+fn hear_other_tab() {
+  @history.clear()
+  end_run()
+}
 
 pub live kept = @store.value
 pub live shape = @draft else @kept.shape
@@ -48,6 +56,15 @@ pub fn keep_preview() {
 
 pub fn set_shape(drawn: Shape) { set_design(Design { ..@kept, shape: drawn }) }
 
+// One step of a run. It's kept at once, but a limit that comes back brings the curves back with it.
+pub fn step_limits(limits: Limits) {
+  before = copy (@before_run else @kept.shape)
+  set_shape(before.with_limits(limits))
+  @before_run = before
+}
+
+pub fn end_run() { @before_run = none }
+
 pub fn set_building(changed: Building) { set_design(Design { ..@kept, building: changed }) }
 
 // This is the only way to replace the whole design. Undo doesn't outlast a reload, so it asks
@@ -72,15 +89,20 @@ fn set_design(changed: Design) {
   @draft = none
   if changed == @kept { return }
   @history.record(@kept)
+  save(changed)
+}
+
+fn save(changed: Design) {
+  end_run()
   @store.set(changed)
 }
 
 pub fn undo_change() {
   var earlier = copy @kept
-  if @history.undo(edit earlier) { @store.set(earlier) }
+  if @history.undo(edit earlier) { save(earlier) }
 }
 
 pub fn redo_change() {
   var later = copy @kept
-  if @history.redo(edit later) { @store.set(later) }
+  if @history.redo(edit later) { save(later) }
 }
