@@ -166,3 +166,57 @@ test "a button is level with its floor, unless its neighbors are too close" {
   (upper, lower) = (tab.bounding_box("Call at G"), tab.bounding_box("Call at D"))
   expect upper.y + upper.height <= lower.y
 }
+
+const no_answer = "Press a floor to send the car. On the way, press another to make a late call."
+
+test "a call that falls after the car's arrival isn't judged, until it's in the trip again" {
+  tab = open_tab("/")
+  enter(tab, "Speed limit in m/s", "0.5")
+  call(tab, "5", 40_000)
+  accepted = "Accepted. The call at 5 came with 3.911 s to spare."
+  expect advice(tab) == accepted and summary(tab)[0] == "45.546 s"
+
+  enter(tab, "Speed limit in m/s", "2.5")
+  expect tab.texts(css(".destination :is(button, span)")) == ["6", "arrived"]
+  expect summary(tab)[0] == "14.119 s"
+  expect advice(tab) == no_answer and tab.count(css(".call")) == 0
+
+  enter(tab, "Speed limit in m/s", "0.5")
+  expect advice(tab) == accepted and summary(tab)[0] == "45.546 s"
+  expect tab.texts(css(".call text")) == ["call at 5"]
+}
+
+test "a call that's still within a faster trip is marked and refused" {
+  tab = open_tab("/")
+  enter(tab, "Speed limit in m/s", "2")
+  call(tab, "5", 10_000)
+  expect advice(tab) == "Accepted. The call at 5 came with 0.816 s to spare."
+  enter(tab, "Speed limit in m/s", "2.5")
+  expect advice(tab).starts_with("Refused. The call at 5 was 1.440 s late")
+  expect tab.texts(css(".call.refused text")) == ["call at 5"]
+}
+
+test "a call isn't judged after an arrival that an earlier call brought forward" {
+  tab = open_tab("/")
+  enter(tab, "Stopping plateau in m/s²", "0.5")
+  call(tab, "3", 5700)
+  call(tab, "1", 11_000)
+  expect tab.count(css(".call.refused")) == 2
+
+  enter(tab, "Stopping plateau in m/s²", "0.8")
+  expect summary(tab)[0] == "9.927 s" and tab.texts(css(".call text")) == ["call at 3"]
+  expect advice(tab) == "Accepted. The call at 3 came with 0.034 s to spare."
+}
+
+test "a call is judged again even if the car was running when its trip got shorter" {
+  tab = open_tab("/")
+  tab.set_frame_rate(10)
+  enter(tab, "Speed limit in m/s", "0.5")
+  call(tab, "5", 40_000)
+  tab.click("Run")
+  enter(tab, "Speed limit in m/s", "2.5")
+  wait(1s)
+  expect advice(tab) == no_answer and tab.is_visible("Replay")
+  enter(tab, "Speed limit in m/s", "0.5")
+  expect advice(tab) == "Accepted. The call at 5 came with 3.911 s to spare."
+}
