@@ -1,6 +1,7 @@
 // The calls that were made during a ride, and what came of them.
 import ./cutoff
 import ./figures
+import ./physics
 import ./ride { Answer, Ride }
 
 pub data Call { floor: Size, time: Size }
@@ -26,11 +27,30 @@ spec fn is_same_journey(a: Ride, b: Ride) -> Bool {
   a.building == b.building and a.from == b.from and a.trip.shape == b.trip.shape
 }
 
+spec fn are_in_order(calls: [Call]) -> Bool {
+  every index, later in calls {
+    every earlier in calls[..index] { earlier.time <= later.time }
+  }
+}
+
 // Only the calls are kept, and not their answers. So if the shape changes, they're judged afresh.
 pub fn replay(planned: Ride, calls: [Call]) -> Outcome {
-  // Each call at a floor that's there gets an answer, from the ride that the calls before it left.
-  claim result.verdicts.map(it => it.call)
-    == calls.filter(it => it.floor < planned.building.floors.size)
+  // A call at a floor that's there gets an answer just if it comes before the car's arrival,
+  // wherever the calls have made it stop.
+  spec arrival = result.ride.trip.duration()
+  claim if are_in_order(calls) {
+    result.verdicts.map(it => it.call)
+      == calls.filter(it => it.floor < planned.building.floors.size and it.time < arrival)
+  }
+
+  // No answer is about a car that's parked.
+  claim every verdict in result.verdicts {
+    not physics.has_arrived(
+      verdict.before.trip.profile, verdict.before.trip.cruise, verdict.call.time,
+    )
+  }
+
+  // Each answer is from the ride that the calls before it left.
   claim every index, verdict in result.verdicts {
     verdict.is_right()
       and is_same_journey(verdict.before, planned)

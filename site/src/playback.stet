@@ -66,6 +66,7 @@ tested claim every later in 1..@calls_made.size {
 }
 
 tested claim every verdict in @verdicts { verdict.call.time <= @clock }
+tested claim every verdict in @verdicts { verdict.call.time < @current.trip.duration() }
 
 pub fn choose(from: Size, to: Size) {
   @chosen = (end_at(from), end_at(to))
