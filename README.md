@@ -28,7 +28,7 @@ These are proved, for every shape and building that the page accepts.
 
 1. **Every trip ends at rest at its floor's exact height.** Its ramps, plateaus and cruise, added up by the laws of motion, come to exactly that many millimeters, with no speed or acceleration left. This uses exact fractions, and has no tolerance.
 2. **No trip exceeds the speed, acceleration or jerk limit,** however much it's shortened. Nor is it higher or steeper than the drawn curves.
-3. **A late call is accepted only if the car can stop there within the limits.** The car changes to the trip that it would have been given for that floor, which keeps rules 1 and 2, and is the same motion as the old one up to the moment of the call. A refused call changes nothing. Several calls are answered in turn, each by the ride that the one before it left.
+3. **A late call is accepted only if the car can stop there within the limits.** The car changes to the trip that it would have been given for that floor, which keeps rules 1 and 2, and is the same motion as the old one up to the moment of the call. A refused call changes nothing. Several calls are answered in turn, each by the ride that the one before it left. Given them in order of time, just those that fall before the car's arrival are answered, even if a call has brought that arrival forward.
 4. **The last moment is the last one.** A call at a floor on the way is accepted at any time up to it. At every later time, easing off and braking along the drawn curves would overshoot. Every floor that's passed has its last moment listed, and a refusal says exactly how late the call was. The nearest place that the car can stop is right to the millimeter, from 100 mm on.
 5. **There's always a trip, and it's trimmed no more than it has to be.** Planning one never fails or hangs. Staying on the starting ramp or plateau for any more milliseconds would overshoot or break the speed limit.
 6. **A trip follows the drawn curves to the millisecond,** which is what rules 4 and 5 mean by them. A start climbs at the drawn slope, and holds only when one more millisecond of climbing would pass the plateau or force the car over the speed limit. Its ramp out, and both ramps of a stop, last as long as the drawn slopes need, rounded up. A stop holds for no longer than its plateau needs. No other two ramps and a hold under the stopping curve, however finely they're timed, stop the car sooner by more than it cruises in 2 ms.
@@ -44,7 +44,7 @@ The rest is only tested:
 
 - How much whole milliseconds add to a trip's time. Times and last moments are compared with a model of the drawn curves that has no rounding, for generated and extreme shapes, and with hand-worked answers. The model is compared with the textbook's formulas.
 - All that's drawn or played back, which uses floating point. Tests add up that motion for generated and extreme shapes, and check that it lands and keeps the limits.
-- That a press reaches the ride as a call with the right floor and time. After every event in a page test, playback.stet's tested claims check that the ride is for the design on show, that calls are in order, and that a car that has arrived is at rest at its floor.
+- That a press reaches the ride as a call with the right floor and time. After every event in a page test, playback.stet's tested claims check that the ride is for the design on show, that calls are in order, that each one that's marked or answered falls before the arrival, and that a car that has arrived is at rest at its floor.
 - Dragging, the sliders' keys, the fields, which names are accepted, a new floor's name and height, keeping the trip through edits, saving, asking before a design is replaced, undo, the totals, and how the tables and downloads are written. Page tests read back their figures and drawings.
 
 Run `stet prove --thorough`, and then `stet test --thorough --scripts`.
@@ -54,6 +54,7 @@ Run `stet prove --thorough`, and then `stet test --thorough --scripts`.
 - **A late stop follows the drawn curves,** so it feels like any other. If they're gentler than the limits, a harsher stop could take a later call, but the page doesn't offer one. No time is allowed for the controller to react.
 - **A short trip** loses its cruise first, then its plateaus, and then the height of its peaks. The ramps keep their slopes.
 - **An accepted call ends the trip** at that floor. Another call can stop the car sooner, but can't send it further. Winding the clock back takes a call back until the clock gets there again, or another call is made. Replay forgets the calls, and changing the shape judges them again.
+- **A call that falls at or after the car's arrival** gets no mark and no answer. It's remembered, and is judged again if a change puts it back within the trip.
 - **Up and down are alike.** Speed, acceleration and jerk are measured the way that the car is going. Times are for motion alone, with no doors or leveling.
 - **Ramps and plateaus last whole milliseconds,** rounded toward a gentler ride, and a cruise of any length makes up the distance. So even a hop may cruise for an instant, and a start that's drawn with no plateau may hold its peak briefly to get to full speed. Trip times are rounded up to a millisecond, and last moments down.
 - **That rounding makes a trip a little slower than the drawn curves.** Every trip in the examples is within 20 ms of them. It costs most when the starting ramp in lasts only 10 or 20 ms, since one millisecond is then a large part of it. The worst that a search found is 10%: a hop of 110 mm that takes 2.568 s in place of 2.339 s.

@@ -3,6 +3,9 @@ import ./cutoff
 import ./figures
 import ./physics
 import ./ride { Answer, Ride }
+import ./trip { Trip }
+
+part proofs/calls
 
 pub data Call { floor: Size, time: Size }
 
@@ -27,6 +30,10 @@ spec fn is_same_journey(a: Ride, b: Ride) -> Bool {
   a.building == b.building and a.from == b.from and a.trip.shape == b.trip.shape
 }
 
+spec fn Call.is_within(self, going: Ride) -> Bool {
+  @floor < going.building.floors.size and @time < going.trip.duration()
+}
+
 spec fn are_in_order(calls: [Call]) -> Bool {
   every index, later in calls {
     every earlier in calls[..index] { earlier.time <= later.time }
@@ -37,10 +44,8 @@ spec fn are_in_order(calls: [Call]) -> Bool {
 pub fn replay(planned: Ride, calls: [Call]) -> Outcome {
   // A call at a floor that's there gets an answer just if it comes before the car's arrival,
   // wherever the calls have made it stop.
-  spec arrival = result.ride.trip.duration()
   claim if are_in_order(calls) {
-    result.verdicts.map(it => it.call)
-      == calls.filter(it => it.floor < planned.building.floors.size and it.time < arrival)
+    result.verdicts.map(it => it.call) == calls.filter(it => it.is_within(result.ride))
   }
 
   // No answer is about a car that's parked.
@@ -61,10 +66,23 @@ pub fn replay(planned: Ride, calls: [Call]) -> Outcome {
     and result.ride.to == destination(planned, result.verdicts)
 
   var going = planned, verdicts = List<Verdict>()
-  for call in calls {
-    if call.floor >= going.building.floors.size { continue }
+  for index, call in calls {
+    invariant if are_in_order(calls) {
+      verdicts.map(it => it.call) == calls[..index].filter(it => it.is_within(going))
+    }
+
+    if call.floor >= going.building.floors.size or call.time >= going.trip.duration() { continue }
     before = copy going
+    spec found = before
     verdicts.push(Verdict { call, answer: going.call(call.floor, call.time), before })
+
+    // An accepted call moves the arrival, but never back past itself, or so past an earlier call.
+    proof parked_from_duration(found.trip, call.time)
+    proof parked_from_duration(going.trip, call.time)
+    prove call.is_within(going)
+    proof if are_in_order(calls) {
+      filter_same(calls[..index], it => it.is_within(found), it => it.is_within(going))
+    }
   }
 
   Outcome { ride: going, verdicts }

@@ -134,6 +134,9 @@ task play {
   while not @has_arrived {
     frame = await Window.next_frame()
 
+    // A change may have just ended the trip. Winding the clock back to its end would lose calls.
+    if @has_arrived { break }
+
     // A hidden tab gets no frames, so a long gap counts as a short one.
     owed += min(frame - last_frame, 250.0) * @rate.factor
     last_frame = frame

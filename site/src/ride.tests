@@ -1,3 +1,4 @@
+import ./calls { Call }
 import ./motion
 import ./samples { even, house }
 
@@ -44,4 +45,18 @@ test "no run of calls makes the car jump" (
     expect before.distance.is_near(after.distance, 1e-9) and before.speed.is_near(after.speed, 1e-9)
     expect before.acceleration.is_near(after.acceleration, 1e-9)
   }
+}
+
+// The trip to 4 takes 13 s, and 8 s if it's stopped at 3.
+test "a call is answered until the last millisecond before the car arrives" {
+  planned = Ride(even, house(), 0, 5)
+  late = [Call { floor: 1, time: 12_999 }, Call { floor: 1, time: 13_000 }]
+  expect calls.replay(planned, late).verdicts.map(it => it.call.time) == [12_999]
+
+  made = [
+    Call { floor: 4, time: 5000 },
+    Call { floor: 1, time: 7999 },
+    Call { floor: 5, time: 8000 },
+  ]
+  expect calls.replay(planned, made).verdicts.map(it => it.call.time) == [5000, 7999]
 }
