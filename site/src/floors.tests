@@ -40,6 +40,15 @@ test "an entry that's refused goes back to what it was, and the page says why" {
   expect tab.value("Rise to M in mm") == "4620"
 }
 
+test "a rise in meters is refused with a request for millimeters, which may have a comma" {
+  tab = open_tab("/")
+  enter(tab, "Rise to 1 in mm", "4.62")
+  expect tab.is_visible("Use whole millimeters, as in 3650.")
+  expect tab.value("Rise to 1 in mm") == "2985"
+  enter(tab, "Rise to 1 in mm", "4,620")
+  expect tab.value("Height of 1 in mm") == "13090"
+}
+
 test "a floor can be added, renamed and ridden to" {
   tab = open_tab("/")
   tab.click("Add a floor on top")

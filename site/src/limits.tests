@@ -1,8 +1,9 @@
 import json
-import test_tabs { BrowserTab, css, open_tab }
+import test_tabs { BrowserTab, css, open_tab, wait }
 import ./chart { summary }
 import ./design { Design }
 import ./editor { parts }
+import ./floors { enter }
 import ./toolbar { saved_design }
 
 with test_tabs
@@ -146,5 +147,21 @@ test "every key on a slider works from the curves as they were when its run bega
       began = if interruption.ends_run { saved(tab).shape } else { design.office.shape }
       check_steps(tab, "right up pageup home end", began)
     }
+  }
+}
+
+test "a number with three decimals or a comma is refused, and the page says what to type" {
+  tab = open_tab("/")
+  for (field, text, before) in [
+    ("Speed limit in m/s", "1.778", "2.50"),
+    ("Speed limit in m/s", "1,600", "2.50"),
+    ("Starting plateau in m/s²", "1,100", "1.00"),
+  ] {
+    enter(tab, field, text)
+    expect tab.is_disabled("Undo") and summary(tab)[0] == "14.119 s"
+    expect tab.is_visible("Use a point and at most two decimals, as in 1.25.")
+    expect tab.value(field) == before
+    wait(10s)
+    expect not tab.is_visible("Use a point and at most two decimals, as in 1.25.")
   }
 }
