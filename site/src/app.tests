@@ -1,5 +1,6 @@
-import test_tabs { css, open_tab }
+import test_tabs { BrowserTab, css, open_blank_tab, open_tab, wait }
 import ./design { Example }
+import ./floors { enter }
 
 with test_tabs
 
@@ -40,4 +41,69 @@ test "whatever is being dragged, Escape leaves the design as it was" {
     tab.pointer_up()
     expect tab.texts(css(".shaper, .trip dd")) == shown and tab.is_disabled("Undo")
   }
+}
+
+// The field has to go back to what it was, and the advice has to be all that the page says.
+fn check_refused(tab: BrowserTab, field: Str, entries: [Str], advice: Str) {
+  before = tab.value(field)
+  for entry in entries {
+    enter(tab, field, entry)
+    expect tab.texts(css("#notices, [data-kind]")) == ["{advice} ×"]
+    expect tab.value(field) == before and tab.is_disabled("Undo")
+    wait(10s)
+  }
+}
+
+test "in any language, every kind of number field says what it takes when it refuses an entry" {
+  set_time_limit(120s)
+  var decimal_fields: List<Text> = [
+    "Speed limit in m/s",
+    "Acceleration limit in m/s²",
+    "Jerk limit in m/s³",
+  ]
+  for side in ["Starting", "Stopping"] {
+    for part in ["ramp in in m/s³", "plateau in m/s²", "ramp out in m/s³"] {
+      decimal_fields.push("{side} {part}")
+    }
+  }
+
+  // A German browser has a decimal comma, and puts points between thousands.
+  for language in ["en", "de"] {
+    tab = open_blank_tab(browser: language)
+    tab.set_language(language)
+    tab.visit("/")
+    expect tab.count(css("[inputmode=decimal]")) == decimal_fields.size
+    for field in decimal_fields {
+      entries: List<Str> = ["0.555", "1.100", "0,5", "1,100", "fast"]
+      check_refused(tab, field, entries, "Use a point and at most two decimals, as in 1.25.")
+    }
+
+    for field in ["Rise to 1 in mm", "Height of 1 in mm"] {
+      entries: List<Str> = ["11.5", "11.500", "11,50", "115,00", "11500.5", "11 m"]
+      check_refused(tab, field, entries, "Use whole millimeters, as in 3650.")
+    }
+  }
+}
+
+test "a number is taken in any of its usual spellings, and a blank is passed over" {
+  tab = open_tab("/")
+  for (entry, speed) in [
+    (".5", "0.50"), ("2.", "2.00"), (" +1.6\u{a0}", "1.60"), ("２.５", "2.50"), ("١٫٧٥", "1.75"),
+    ("1e1", "10.00"), ("", "10.00"),
+  ] {
+    enter(tab, "Speed limit in m/s", entry)
+    tab.press("tab")
+    expect tab.value("Speed limit").to_float() == speed.to_float()
+  }
+
+  for (entry, rise) in [
+    ("40,000", "7350"), ("３９０００", "6350"), (" 038000 ", "5350"), ("1,00,000", "67350"),
+    ("1,000,000", "967350"), (" ", "967350"),
+  ] {
+    enter(tab, "Height of 8 in mm", entry)
+    tab.press("tab")
+    expect tab.value("Rise to 8 in mm") == rise
+  }
+
+  expect tab.count(css("#notices, [data-kind]")) == 0
 }
