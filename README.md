@@ -17,6 +17,7 @@ Drag an elevator's acceleration ramps, and see the trip between every pair of fl
 
 - **Shape the ride.** Drag the ramps and the plateau of the starting and stopping curves, move their handles with the arrow keys, or type the numbers. A ramp's slope is its jerk. The area under a curve is the top speed, so a higher plateau is a shorter one. Escape gives up a drag, there or on a limit's slider.
 - **Enter the floors** in millimeters, by height or by the rise from the floor below. The trip on show stays between the same two floors while they're both there.
+- **Type numbers** for a limit or a curve with a point and at most two decimals, and never a comma. A floor takes whole millimeters, as 4620 or 4,620. That holds whatever the browser's language. Any other entry changes nothing, and unless it's blank the page says what the field takes.
 - **Pick a trip** from the table of times, and run it or drag across its chart.
 - **Make a late call** by pressing a floor while the car is moving or paused on its way. Each floor shows the last moment at which that works.
 - **Download** every trip time and every last moment as CSV, or the design itself. The design is also saved in the browser, and changes can be undone until the page is reloaded or another tab makes one. The page asks before an example or a file replaces your own design, and says so if the saved one can't be read.
@@ -45,7 +46,7 @@ The rest is only tested:
 - How much whole milliseconds add to a trip's time. Times and last moments are compared with a model of the drawn curves that has no rounding, for generated and extreme shapes, and with hand-worked answers. The model is compared with the textbook's formulas.
 - All that's drawn or played back, which uses floating point. Tests add up that motion for generated and extreme shapes, and check that it lands and keeps the limits.
 - That a press reaches the ride as a call with the right floor and time. After every event in a page test, playback.stet's tested claims check that the ride is for the design on show, that calls are in order, that each one that's marked or answered falls before the arrival, and that a car that has arrived is at rest at its floor.
-- Dragging, the sliders' keys, the fields, which names are accepted, a new floor's name and height, keeping the trip through edits, saving, asking before a design is replaced, undo, the totals, and how the tables and downloads are written. Page tests read back their figures and drawings.
+- Dragging, the sliders' keys, the fields and how they read numbers, which names are accepted, a new floor's name and height, keeping the trip through edits, saving, asking before a design is replaced, undo, the totals, and how the tables and downloads are written. Page tests read back their figures and drawings.
 
 Run `stet prove --thorough`, and then `stet test --thorough --scripts`.
 
@@ -69,9 +70,9 @@ It's all in site/src.
 |-|-|
 | Planning, in whole numbers | shape, pulse, profile, trip, cutoff, building, ride, calls, timetable |
 | What its claims mean, and their proofs | physics, curves, braking, arithmetic, proofs/ |
-| Other plain functions | motion, reports, design, outline, lanes, axis, figures |
+| Other plain functions | motion, reports, design, outline, lanes, axis, figures, numerals |
 | The page's state | studio has the design, and playback has the trip that's on show |
-| Views | app, toolbar, editor, limits, controls, chart, marks, drawing, shaft, matrix, deadlines, floors |
+| Views | app, toolbar, editor, limits, entries, controls, chart, marks, drawing, shaft, matrix, deadlines, floors |
 
 The page uses Stet's look, data_table, undo, dialog, menus, toasts, tooltips, shortcuts, uploads and icons. It leaves out a few parts that might have fit:
 

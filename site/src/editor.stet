@@ -2,6 +2,7 @@
 import widgets/toasts
 import ./axis { Axis }
 import ./drawing { Rule, Stretched, TimeGrid }
+import ./entries { HundredthsField }
 import ./outline { Outline, Part, Point }
 import ./playback
 import ./shape { Hundredths, Shape, Side, to_float }
@@ -109,11 +110,10 @@ pub view CurveEditor(side: Side) {
         <label>
           <span>{part.label}</span>
           <span class="input">
-            <input
-              inputmode="decimal"
+            <HundredthsField
               aria-label="{side.label} {part.label} in {part.unit}"
-              value={outline.value(@curve, part)}
-              on.change={type_part(side, part, value)}
+              amount={outline.value(@curve, part)}
+              on.enter={type_part(side, part, value)}
             />
             <span>{part.unit}</span>
           </span>

@@ -4,6 +4,7 @@ import icons { Icon }
 import extra/data_table
 import widgets/toasts
 import ./building { Building, Refusal }
+import ./entries { MillimetersField }
 import ./studio
 
 data Story { floor: Size, name: Text, rise: Int?, height: Int }
@@ -69,19 +70,17 @@ view Entry(story: Story, field: Str) {
       <Icon name={icons.x}/>
     </button>
     "rise" => if story.rise is some(rise) {
-      <input
-        inputmode="numeric"
+      <MillimetersField
         aria-label="Rise to {story.name} in mm"
-        value={rise}
-        on.change={change(it => it.with_rise(story.floor, value))}
+        amount={rise}
+        on.enter={change(it => it.with_rise(story.floor, value))}
       />
     }
-    else => <input
-      inputmode="numeric"
+    else => <MillimetersField
       aria-label="Height of {story.name} in mm"
       disabled={story.floor == 0}
-      value={story.height}
-      on.change={change(it => it.with_height(story.floor, value))}
+      amount={story.height}
+      on.enter={change(it => it.with_height(story.floor, value))}
     />
   }
 }

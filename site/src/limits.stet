@@ -1,5 +1,6 @@
 // The fields for the three limits.
 import widgets/toasts
+import ./entries { HundredthsField }
 import ./outline
 import ./shape { Hundredths, Limits, Shape }
 import ./studio
@@ -56,11 +57,10 @@ pub view LimitFields() {
         <label>
           <span>{limit.label}</span>
           <span class="input">
-            <input
-              inputmode="decimal"
+            <HundredthsField
               aria-label="{limit.label} limit in {limit.unit}"
-              value={amount(limit)}
-              on.change={set(limit, value)}
+              amount={amount(limit)}
+              on.enter={set(limit, value)}
             />
             <span>{limit.unit}</span>
           </span>
