@@ -5,14 +5,6 @@ Drag an elevator's acceleration ramps, and see the trip between every pair of fl
     stet run --watch    # serves it at http://127.0.0.1:8080
     stet release        # writes the site to site/dist
 
-## Questions for the owner
-
-1. **May a late stop be harsher than the drawn curve?** The brief accepts a call only if the car can stop within the limits. The page also keeps to the drawn curves, so it refuses some calls that the limits would allow. In the office block at full speed, braking at the limits would take calls 0.56 s later, and passengers would feel that stop.
-2. **Should last moments allow for the controller's reaction?** They allow nothing now. At 2.5 m/s, each 100 ms of delay is 250 mm.
-3. **Are whole milliseconds fine enough?** With very lopsided ramps, a tiny hop can be 10% slower than the drawn curves, and a farther floor can be reached sooner: 140 mm in 2.761 s, and 141 mm in 2.543 s. Landings and limits aren't affected. A cure needs a finer time step throughout the planner.
-4. **Are 40 floors and names of 4 characters enough?** The brief sets neither limit. More floors would need a table of times that's drawn a part at a time.
-5. **Should heights be measured from a fixed level?** They're measured from the lowest floor, so a basement can't be negative, and removing the lowest floor changes every height. Floors are added only on top, so a new mezzanine means retyping the floors above it.
-
 ## Using it
 
 - **Shape the ride.** Drag the ramps and the plateau of the starting and stopping curves, move their handles with the arrow keys, or type the numbers. A ramp's slope is its jerk. The area under a curve is the top speed, so a higher plateau is a shorter one. Escape gives up a drag, there or on a limit's slider.
@@ -50,17 +42,20 @@ The rest is only tested:
 
 Run `stet prove --thorough`, and then `stet test --thorough --scripts`.
 
-## What the brief left open
+## The page's choices and limits
 
-- **A late stop follows the drawn curves,** so it feels like any other. If they're gentler than the limits, a harsher stop could take a later call, but the page doesn't offer one. No time is allowed for the controller to react.
+- **A late stop follows the drawn curves,** so it feels like any other. If they're gentler than the limits, the page refuses some calls that a harsher stop could take. In the office block at full speed, braking at the limits would take calls 0.56 s later.
+- **Last moments allow nothing for the controller's reaction,** for now. At 2.5 m/s, each 100 ms of delay is 250 mm.
 - **A short trip** loses its cruise first, then its plateaus, and then the height of its peaks. The ramps keep their slopes.
 - **An accepted call ends the trip** at that floor. Another call can stop the car sooner, but can't send it further. Winding the clock back takes a call back until the clock gets there again, or another call is made. Replay forgets the calls, and changing the shape judges them again.
 - **A call that falls at or after the car's arrival** gets no mark and no answer. It's remembered, and is judged again if a change puts it back within the trip.
 - **Up and down are alike.** Speed, acceleration and jerk are measured the way that the car is going. Times are for motion alone, with no doors or leveling.
 - **Ramps and plateaus last whole milliseconds,** rounded toward a gentler ride, and a cruise of any length makes up the distance. So even a hop may cruise for an instant, and a start that's drawn with no plateau may hold its peak briefly to get to full speed. Trip times are rounded up to a millisecond, and last moments down.
-- **That rounding makes a trip a little slower than the drawn curves.** Every trip in the examples is within 20 ms of them. It costs most when the starting ramp in lasts only 10 or 20 ms, since one millisecond is then a large part of it. The worst that a search found is 10%: a hop of 110 mm that takes 2.568 s in place of 2.339 s.
+- **That rounding makes a trip a little slower than the drawn curves.** Every trip in the examples is within 20 ms of them. It costs most when the starting ramp in lasts only 10 or 20 ms, since one millisecond is then a large part of it. The worst that a search found is 10%: a hop of 110 mm that takes 2.568 s in place of 2.339 s. With such lopsided ramps, a farther floor can even be reached sooner: 140 mm in 2.761 s, and 141 mm in 2.543 s. Landings and limits aren't affected.
 - **Lowering a limit** lowers any part of a curve that was above it. Raising it again brings that back only in the same drag of its slider, or the same run of key presses on it. Each key's step is saved at once, and is one step to undo. Leaving the slider ends the run, and so does any other change to the design, including Undo and another tab's. After that, only Undo brings the curves back.
-- **The ranges** are 0.1 to 20 m/s, 0.1 to 3 m/s² and 0.1 to 10 m/s³, in steps of 0.01. A building has 2 to 40 floors, at least 100 mm apart and within 1 km. With more than 16, the table of times updates when a drag ends.
+- **The ranges** are 0.1 to 20 m/s, 0.1 to 3 m/s² and 0.1 to 10 m/s³, in steps of 0.01. A building has 2 to 40 floors, at least 100 mm apart and within 1 km, with names of up to 4 characters. With more than 16, the table of times updates when a drag ends.
+- **Heights are measured from the lowest floor,** so a basement's height can't be negative, and removing the lowest floor changes every height. Floors are added only on top, so a new mezzanine means retyping the floors above it.
+- **A browser that's killed may lose its latest saves,** up to about a minute of them. Download the design to be sure of keeping it.
 
 ## The code
 
