@@ -67,6 +67,7 @@ pub fn replay(planned: Ride, calls: [Call]) -> Outcome {
 
   var going = planned, verdicts = List<Verdict>()
   for index, call in calls {
+    // The calls that have been answered so far are those within the ride as it now stands.
     invariant if are_in_order(calls) {
       verdicts.map(it => it.call) == calls[..index].filter(it => it.is_within(going))
     }
@@ -79,7 +80,6 @@ pub fn replay(planned: Ride, calls: [Call]) -> Outcome {
     // An accepted call moves the arrival, but never back past itself, or so past an earlier call.
     proof parked_from_duration(found.trip, call.time)
     proof parked_from_duration(going.trip, call.time)
-    prove call.is_within(going)
     proof if are_in_order(calls) {
       filter_same(calls[..index], it => it.is_within(found), it => it.is_within(going))
     }

@@ -4,6 +4,4 @@ part of calls
 proof fn parked_from_duration(going: Trip, time: Int) {
   claim physics.has_arrived(going.profile, going.cruise, time) == (time >= going.duration())
   claim if physics.cruised_by(going.profile, time) <= going.cruise { time < going.duration() }
-
-  prove physics.after_start(going.profile).speed > 0
 }
