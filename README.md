@@ -9,9 +9,10 @@ Drag an elevator's acceleration ramps, and see the trip between every pair of fl
 
 - **Shape the ride.** Drag the ramps and the plateau of the starting and stopping curves, move their handles with the arrow keys, or type the numbers. A ramp's slope is its jerk. The area under a curve is the top speed, so a higher plateau is a shorter one. Escape gives up a drag, there or on a limit's slider.
 - **Enter the floors** in millimeters, by height or by the rise from the floor below. The trip on show stays between the same two floors while they're both there.
-- **Type numbers** for a limit or a curve with a point and at most two decimals, and never a comma. A floor takes whole millimeters, as 4620 or 4,620. That holds whatever the browser's language. Any other entry changes nothing, and unless it's blank the page says what the field takes.
+- **Set the door times:** opening, dwell and closing. They're part of the design, and one that was saved without them gets 2.00, 3.00 and 2.50 s.
+- **Type numbers** for a limit, a curve or a door time with a point and at most two decimals, and never a comma. A floor takes whole millimeters, as 4620 or 4,620. That holds whatever the browser's language. Any other entry changes nothing, and unless it's blank the page says what the field takes.
 - **Pick a trip** from the table of times, and run it or drag across its chart.
-- **Make a late call** by pressing a floor while the car is moving or paused on its way. Each floor shows the last moment at which that works.
+- **Make a late call** by pressing a floor at any time between setting off and the final arrival. Each floor shows the last moment at which that works. The car stops there, works its doors and goes on, and the page lists the stops and says what they cost.
 - **Download** every trip time and every last moment as CSV, or the design itself. The design is also saved in the browser, and changes can be undone until the page is reloaded or another tab makes one. The page asks before an example or a file replaces your own design, and says so if the saved one can't be read.
 - **Look floors up by name** in the CSV files. A name that a spreadsheet would run or change, such as =1+1, +1 or -01, has an apostrophe before it. A basement's name is written as it is, if it's a minus sign and then only digits, the first not 0.
 
@@ -47,13 +48,16 @@ Run `stet prove --thorough`, and then `stet test --thorough --scripts`.
 - **A late stop follows the drawn curves,** so it feels like any other. If they're gentler than the limits, the page refuses some calls that a harsher stop could take. In the office block at full speed, braking at the limits would take calls 0.56 s later.
 - **Last moments allow nothing for the controller's reaction,** for now. At 2.5 m/s, each 100 ms of delay is 250 mm.
 - **A short trip** loses its cruise first, then its plateaus, and then the height of its peaks. The ramps keep their slopes.
-- **An accepted call ends the trip** at that floor. Another call can stop the car sooner, but can't send it further. Winding the clock back takes a call back until the clock gets there again, or another call is made. Replay forgets the calls, and changing the shape judges them again.
-- **A call that falls at or after the car's arrival** gets no mark and no answer. It's remembered, and is judged again if a change puts it back within the trip.
-- **Up and down are alike.** Speed, acceleration and jerk are measured the way that the car is going. Times are for motion alone, with no doors or leveling.
+- **An accepted call adds a stop to the journey,** and drops none. Between stops the car makes the ordinary trip. At each stop on the way its doors open, dwell and close, and it stands there from the millisecond it arrives to the one it sets off, both included. There's no door time at either end.
+- **A floor is on the way** if it's between the last floor that the car stood at and the destination. A press for a stop, or for the floor where the car stands, changes nothing. With the clock at 0, or once the journey is over, a press sends the car on a new trip.
+- **Winding the clock back** takes back a call and its stop, until the clock gets there again or another call is made. Replay forgets the calls, and changing the shape or the door times judges them again.
+- **The tables and the CSV files are about direct trips.** "Costs" is how much later the destination is reached if that's the only stop. "Door to door" is closing, the trip and opening.
+- **A call that falls at or after the journey's end** gets no mark and no answer. It's remembered, and is judged again if a change puts it back within the journey.
+- **Up and down are alike.** Speed, acceleration and jerk are measured the way that the car is going. A trip's time is for motion alone, and no time allows for leveling.
 - **Ramps and plateaus last whole milliseconds,** rounded toward a gentler ride, and a cruise of any length makes up the distance. So even a hop may cruise for an instant, and a start that's drawn with no plateau may hold its peak briefly to get to full speed. Trip times are rounded up to a millisecond, and last moments down.
 - **That rounding makes a trip a little slower than the drawn curves.** Every trip in the examples is within 20 ms of them. It costs most when the starting ramp in lasts only 10 or 20 ms, since one millisecond is then a large part of it. The worst that a search found is 10%: a hop of 110 mm that takes 2.568 s in place of 2.339 s. With such lopsided ramps, a farther floor can even be reached sooner: 140 mm in 2.761 s, and 141 mm in 2.543 s. Landings and limits aren't affected.
 - **Lowering a limit** lowers any part of a curve that was above it. Raising it again brings that back only in the same drag of its slider, or the same run of key presses on it. Each key's step is saved at once, and is one step to undo. Leaving the slider ends the run, and so does any other change to the design, including Undo and another tab's. After that, only Undo brings the curves back.
-- **The ranges** are 0.1 to 20 m/s, 0.1 to 3 m/s² and 0.1 to 10 m/s³, in steps of 0.01. A building has 2 to 40 floors, at least 100 mm apart and within 1 km, with names of up to 4 characters. With more than 16, the table of times updates when a drag ends.
+- **The ranges** are 0.1 to 20 m/s, 0.1 to 3 m/s², 0.1 to 10 m/s³ and 0 to 60 s for each door time, in steps of 0.01. A building has 2 to 40 floors, at least 100 mm apart and within 1 km, with names of up to 4 characters. With more than 16, the table of times updates when a drag ends.
 - **Heights are measured from the lowest floor,** so a basement's height can't be negative, and removing the lowest floor changes every height. Floors are added only on top, so a new mezzanine means retyping the floors above it.
 - **A browser that's killed may lose its latest saves,** up to about a minute of them. Download the design to be sure of keeping it.
 
