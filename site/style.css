@@ -98,9 +98,11 @@ main > * { grid-column: 2 }
 .parts label > :first-child::first-letter { text-transform: uppercase }
 .parts input { min-width: 0 }
 
-/* The limits */
+/* The limits and the door times */
 
-.limits { display: grid; gap: 6px; align-content: space-between }
+.settings { display: grid; gap: 8px 24px; align-content: space-between }
+.door-times input { width: 100% }
+.limits { display: grid; gap: 2px; align-content: space-between }
 .limits h2 { color: var(--limit) }
 .limit-field { display: grid; gap: 2px }
 .limit-field label { display: flex; gap: 8px; align-items: center; justify-content: space-between; font-size: 13px }
@@ -268,7 +270,9 @@ circle.playhead { stroke-width: 2 }
 
 @media (max-width: 1180px) {
   .shaper { grid-template-columns: 1fr 1fr }
-  .limits { grid-column: 1 / -1; grid-template-columns: repeat(3, minmax(0, 1fr)); gap: 4px 24px }
+  .settings { grid-column: 1 / -1 }
+  .door-times .parts { column-gap: 24px }
+  .limits { grid-template-columns: repeat(3, minmax(0, 1fr)); gap: 4px 24px }
   .limits header { grid-column: 1 / -1 }
 }
 

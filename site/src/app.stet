@@ -4,6 +4,7 @@ import widgets/tooltips
 import ./chart
 import ./controls
 import ./deadlines
+import ./door_fields
 import ./editor
 import ./floors
 import ./limits
@@ -24,7 +25,10 @@ view Page() {
       <div class="panel shaper">
         <editor.CurveEditor side={:starting}/>
         <editor.CurveEditor side={:stopping}/>
-        <limits.LimitFields/>
+        <div class="settings">
+          <limits.LimitFields/>
+          <door_fields.DoorFields/>
+        </div>
       </div>
       <section id="trip" class="panel trip" aria-label="Trip">
         <controls.Controls/>

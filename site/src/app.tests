@@ -55,11 +55,14 @@ fn check_refused(tab: BrowserTab, field: Str, entries: [Str], advice: Str) {
 }
 
 test "in any language, every kind of number field says what it takes when it refuses an entry" {
-  set_time_limit(120s)
+  set_time_limit(240s)
   var decimal_fields: List<Text> = [
     "Speed limit in m/s",
     "Acceleration limit in m/s²",
     "Jerk limit in m/s³",
+    "Opening time in s",
+    "Dwell time in s",
+    "Closing time in s",
   ]
   for side in ["Starting", "Stopping"] {
     for part in ["ramp in in m/s³", "plateau in m/s²", "ramp out in m/s³"] {

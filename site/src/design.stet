@@ -1,9 +1,11 @@
 // All that the engineer has entered, and some examples to start from.
 import json { Json }
 import ./building { Building, Floor }
+import ./doors { Doors, usual }
 import ./shape { Curve, Limits, Shape }
 
-pub data Design { shape: Shape, building: Building }
+// A design that was saved before there were door times gets the usual ones.
+pub data Design { shape: Shape, building: Building, doors: Doors = usual }
 
 pub Design is Json
 

@@ -158,7 +158,7 @@ test "it is for the most extreme shapes too" {
 
 test "every trip in the examples is within 20 ms of its drawn curves" {
   for example in Example.all {
-    design.Design { shape, building } = example.design()
+    design.Design { shape, building, doors: _ } = example.design()
     for upper in 0..building.floors.size {
       for lower in 0..upper {
         distance = building.distance(lower, upper)

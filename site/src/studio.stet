@@ -6,6 +6,7 @@ import widgets/dialog
 import widgets/toasts
 import ./building { Building }
 import ./design { Design, Example }
+import ./doors { Doors }
 import ./shape { Limits, Shape }
 
 var history = undo.History<Design>.new()
@@ -30,6 +31,7 @@ fn hear_other_tab() {
 pub live kept = @store.value
 pub live shape = @draft else @kept.shape
 pub live building = @kept.building
+pub live door_times = @kept.doors
 pub live can_undo = @history.can_undo()
 pub live can_redo = @history.can_redo()
 
@@ -66,6 +68,8 @@ pub fn step_limits(limits: Limits) {
 pub fn end_run() { @before_run = none }
 
 pub fn set_building(changed: Building) { set_design(Design { ..@kept, building: changed }) }
+
+pub fn set_doors(changed: Doors) { set_design(Design { ..@kept, doors: changed }) }
 
 // This is the only way to replace the whole design. Undo doesn't outlast a reload, so it asks
 // before replacing anything but an example, and returns false if the answer is no.

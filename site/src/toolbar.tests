@@ -87,13 +87,13 @@ test "two tabs share the design, and neither can undo the other's work" {
   expect first.is_disabled("Undo") and second.is_enabled("Undo")
 }
 
-fn fetch(tab: BrowserTab, item: Str) -> Text {
+pub fn fetch(tab: BrowserTab, item: Str) -> Text {
   tab.click("Download")
   tab.click(item)
   (tab.downloads().last() else panic("nothing was downloaded")).text()
 }
 
-fn choose_file(tab: BrowserTab, name: Str, text: Str) {
+pub fn choose_file(tab: BrowserTab, name: Str, text: Str) {
   tab.add_file(name, "application/json", text.bytes)
   tab.type(css("input[type=file]"), name)
 }
