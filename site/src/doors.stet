@@ -40,3 +40,34 @@ pub fn Doors.with_time(self, stage: Stage, wanted: Hundredths) -> Doors {
     :closing => Doors { ..self, closing: allowed }
   }
 }
+
+// From here on, times are in milliseconds.
+pub fn Doors.duration(self, stage: Stage) -> Int { @time(stage).units * 10 }
+
+// How long after the car's arrival a stage is over.
+pub fn Doors.ends(self, stage: Stage) -> Int {
+  match stage {
+    :opening => @duration(:opening)
+    :dwell => @duration(:opening) + @duration(:dwell)
+    :closing => @cycle()
+  }
+}
+
+pub fn Doors.begins(self, stage: Stage) -> Int { @ends(stage) - @duration(stage) }
+
+// How long the car stands at a stop.
+pub fn Doors.cycle(self) -> Int {
+  claim result == 10 * (@opening.units + @dwell.units + @closing.units)
+
+  @duration(:opening) + @duration(:dwell) + @duration(:closing)
+}
+
+// What the doors are doing so long after the car's arrival. It's none if they're fully shut.
+pub fn Doors.stage_after(self, elapsed: Int) -> Stage? {
+  claim (result is none) == not 0 <= elapsed < @cycle()
+  claim if result is some(stage) { @begins(stage) <= elapsed < @ends(stage) }
+
+  if not 0 <= elapsed < @cycle() { return none }
+  if elapsed < @ends(:opening) { return :opening }
+  if elapsed < @ends(:dwell) { :dwell } else { :closing }
+}

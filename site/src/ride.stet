@@ -78,6 +78,20 @@ pub fn Ride.trip_to(self, floor: Size) -> Trip {
   @trip.cut_short(@building.distance(@from, floor))
 }
 
+// A stop on the way makes two rides out of one. This is the first.
+pub fn Ride.as_far_as(self, floor: Size) -> Ride {
+  require @passes(floor)
+
+  Ride { ..self, to: floor, trip: @trip_to(floor) }
+}
+
+// This is the second.
+pub fn Ride.onward_from(self, floor: Size) -> Ride {
+  require @passes(floor)
+
+  Ride { ..self, from: floor, trip: @trip.cut_short(@building.distance(floor, @to)) }
+}
+
 // A floor on the way, the last moment to call the car there, and the trip that it would then take.
 pub data Cutoff { key floor: Size, time: Int, trip: Trip }
 
