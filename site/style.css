@@ -100,11 +100,11 @@ main > * { grid-column: 2 }
 
 /* The limits and the door times */
 
-.settings { display: grid; gap: 8px 24px; align-content: space-between }
+.settings { display: grid; gap: 6px 24px; align-content: space-between }
 .door-times input { width: 100% }
 .limits { display: grid; gap: 2px; align-content: space-between }
 .limits h2 { color: var(--limit) }
-.limit-field { display: grid; gap: 2px }
+.limit-field { display: grid }
 .limit-field label { display: flex; gap: 8px; align-items: center; justify-content: space-between; font-size: 13px }
 .limit-field .input { flex: none; width: 104px }
 .limit-field input { min-width: 0; width: 100% }
@@ -265,6 +265,11 @@ circle.playhead { stroke-width: 2 }
 .panel.floors { outline: none }
 .panel.floors header { align-items: center }
 .panel header .end { margin-left: auto }
+
+/* Beside the curves, these are kept low enough for the clock to fit on a laptop's first screen. */
+@media (min-width: 1181px) {
+  .limit-field .input, .limit-field .input input { height: 28px; min-height: 0 }
+}
 
 /* Narrower windows */
 

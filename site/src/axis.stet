@@ -31,6 +31,11 @@ pub fn line(across: Axis, down: Axis, points: [(F64, F64)]) -> Text {
   "M" + points.map(((x, y)) => "{across.percent(x)},{down.percent(y)}").join(" ")
 }
 
+// One path that has several separate lines.
+pub fn lines(across: Axis, down: Axis, pieces: [List<(F64, F64)>]) -> Text {
+  pieces.map(points => line(across, down, points)).join(" ")
+}
+
 // Which of these places, given in order, can have a label that's `gap` from the others. The first
 // and the last always do.
 pub fn spaced_out(places: [F64], gap: F64) -> List<Bool> {

@@ -1,37 +1,22 @@
-// The calls that were made during a ride, and what came of them.
-import ./cutoff
+// The calls that were made during a journey, and what came of them.
 import ./figures
-import ./physics
-import ./ride { Answer, Ride }
-import ./trip { Trip }
-
-part proofs/calls
+import ./journey { Answer, Journey }
 
 pub data Call { floor: Size, time: Size }
 
-// `before` is the ride as the call found it.
-pub data Verdict { call: Call, answer: Answer, before: Ride }
+// `before` is the journey as the call found it.
+pub data Verdict { call: Call, answer: Answer, before: Journey }
 
-pub data Outcome { ride: Ride, verdicts: List<Verdict> }
+pub data Outcome { journey: Journey, verdicts: List<Verdict> }
 
-spec fn Verdict.is_right(self) -> Bool {
-  Call { floor, time } = @call
-  if not @before.passes(floor) { return @answer == :not_on_the_way }
-  late = time - @before.last_call(floor)
-  if @answer is :too_late(by) { by == late > 0 } else { @answer == :accepted and late <= 0 }
+// The journey as the last of these calls left it.
+spec fn left_by(planned: Journey, verdicts: [Verdict]) -> Journey {
+  last = verdicts.last() else return planned
+  last.before.after_call(last.call.floor, last.call.time)
 }
 
-spec fn destination(planned: Ride, verdicts: [Verdict]) -> Int {
-  last = verdicts.last() else return planned.to
-  if last.answer == :accepted { last.call.floor } else { last.before.to }
-}
-
-spec fn is_same_journey(a: Ride, b: Ride) -> Bool {
-  a.building == b.building and a.from == b.from and a.trip.shape == b.trip.shape
-}
-
-spec fn Call.is_within(self, going: Ride) -> Bool {
-  @floor < going.building.floors.size and @time < going.trip.duration()
+spec fn Call.is_within(self, going: Journey) -> Bool {
+  @floor < going.direct.building.floors.size and @time < going.duration()
 }
 
 spec fn are_in_order(calls: [Call]) -> Bool {
@@ -40,68 +25,45 @@ spec fn are_in_order(calls: [Call]) -> Bool {
   }
 }
 
-// Only the calls are kept, and not their answers. So if the shape changes, they're judged afresh.
-pub fn replay(planned: Ride, calls: [Call]) -> Outcome {
-  // A call at a floor that's there gets an answer just if it comes before the car's arrival,
-  // wherever the calls have made it stop.
+// Only the calls are kept, and not their answers. So if the design changes, they're judged afresh.
+pub fn replay(planned: Journey, calls: [Call]) -> Outcome {
+  // A call at a floor that's there gets an answer just if it comes before the journey's end,
+  // however long the calls have made it.
   claim if are_in_order(calls) {
-    result.verdicts.map(it => it.call) == calls.filter(it => it.is_within(result.ride))
+    result.verdicts.map(it => it.call) == calls.filter(it => it.is_within(result.journey))
   }
 
-  // No answer is about a car that's parked.
-  claim every verdict in result.verdicts {
-    not physics.has_arrived(
-      verdict.before.trip.profile, verdict.before.trip.cruise, verdict.call.time,
-    )
-  }
+  // No answer is about a journey that's over.
+  claim every verdict in result.verdicts { verdict.call.is_within(verdict.before) }
 
-  // Each answer is from the ride that the calls before it left.
+  // Each answer is from the journey that the calls before it left.
   claim every index, verdict in result.verdicts {
-    verdict.is_right()
-      and is_same_journey(verdict.before, planned)
-      and verdict.before.to == destination(planned, result.verdicts[..index])
+    verdict.before == left_by(planned, result.verdicts[..index])
+      and verdict.answer == verdict.before.answer(verdict.call.floor, verdict.call.time)
   }
 
-  claim is_same_journey(result.ride, planned)
-    and result.ride.to == destination(planned, result.verdicts)
+  claim result.journey == left_by(planned, result.verdicts)
 
   var going = planned, verdicts = List<Verdict>()
-  for index, call in calls {
-    // The calls that have been answered so far are those within the ride as it now stands.
-    invariant if are_in_order(calls) {
-      verdicts.map(it => it.call) == calls[..index].filter(it => it.is_within(going))
-    }
-
-    if call.floor >= going.building.floors.size or call.time >= going.trip.duration() { continue }
-    before = copy going
-    spec found = before
-    verdicts.push(Verdict { call, answer: going.call(call.floor, call.time), before })
-
-    // An accepted call moves the arrival, but never back past itself, or so past an earlier call.
-    proof parked_from_duration(found.trip, call.time)
-    proof parked_from_duration(going.trip, call.time)
-    proof if are_in_order(calls) {
-      filter_same(calls[..index], it => it.is_within(found), it => it.is_within(going))
-    }
+  for call in calls {
+    if call.floor >= going.direct.building.floors.size or call.time >= going.duration() { continue }
+    verdicts.push(Verdict { call, answer: going.answer(call.floor, call.time), before: going })
+    going = going.after_call(call.floor, call.time)
   }
 
-  Outcome { ride: going, verdicts }
+  Outcome { journey: going, verdicts }
 }
 
-pub fn Verdict.explain(self) -> Text {
-  Call { floor, time } = @call
-  name = @before.building.floors[floor].name
+// An answer stays on show, so it goes into the past tense once the car has left that floor.
+pub fn Verdict.explain(self, has_left: Bool) -> Text {
+  name = @before.direct.building.floors[@call.floor].name
+  verb = if has_left { "was" } else { "is" }
   match @answer {
-    :accepted => {
-      spare = figures.seconds(@before.last_call(floor) - time)
-      "Accepted. The call at {name} came with {spare} s to spare."
-    }
-    :too_late(by) => {
-      distance = @before.building.distance(@before.from, floor)
-      overshoot = (cutoff.nearest_stop(@before.trip, time) - distance).with_commas()
-      "Refused. The call at {name} was {figures.seconds(by)} s late, so the car would overshoot by {overshoot} mm."
-    }
-    :not_on_the_way if floor == @before.to => "The car is already stopping at {name}."
-    :not_on_the_way => "Refused. The car doesn't pass {name} on this trip."
+    :accepted(spare) =>
+      "Accepted. The call at {name} came with {figures.seconds(spare)} s to spare."
+    :too_late(by, overshoot) => "Refused. The call at {name} was {figures.seconds(by)} s late, so the car would overshoot by {overshoot.with_commas()} mm."
+    :already_a_stop => "The car {verb} already stopping at {name}."
+    :standing_there => "The car {verb} at {name}."
+    :not_on_the_way => "Refused. Floor {name} isn't on the way."
   }
 }

@@ -1,4 +1,4 @@
-// The trip against time. Dragging across it moves the car.
+// The journey against time. Dragging across it moves the car.
 import ./axis { Axis }
 import ./drawing { Rule, Stretched, TimeGrid }
 import ./figures
@@ -8,7 +8,7 @@ import ./playback
 import ./studio
 
 live seconds = Axis { from: 0.0, to: F64(playback.span) / 1000.0 }
-live traces = Phase.all.map(phase => phase.trace(playback.current.trip))
+live traces = Phase.all.map(phase => playback.current.flights.map(it => phase.trace(it.ride.trip)))
 
 var is_scrubbing = false
 
@@ -51,13 +51,13 @@ pub view Chart() {
 view Reading(lane: Lane) {
   <p class="reading">
     <span>{lane.label}</span>
-    <b>"{lane.text(lane.read(playback.current, playback.car))} "<small>{lane.unit}</small></b>
+    <b>"{lane.text(lane.read(playback.flight.ride, playback.car))} "<small>{lane.unit}</small></b>
   </p>
 }
 
 view Plot(lane: Lane) {
   live down = lane.scale(playback.planned)
-  live playhead = @seconds.at(playback.car.time)
+  live playhead = @seconds.at(F64(playback.now) / 1000.0)
 
   <div
     class="plot"
@@ -76,7 +76,7 @@ view Plot(lane: Lane) {
         if lane is :height | :speed {
           <marks.Branches lane={lane} seconds={@seconds} down={@down}/>
         }
-        if playback.current != playback.planned {
+        if not playback.stops.is_empty() {
           <marks.Abandoned lane={lane} seconds={@seconds} down={@down}/>
         }
         for phase in [Phase.cruising, :starting, :stopping] {
@@ -89,23 +89,32 @@ view Plot(lane: Lane) {
       <circle
         class="playhead"
         cx={@playhead}
-        cy={@down.at(lane.read(playback.current, playback.car))}
+        cy={@down.at(lane.read(playback.flight.ride, playback.car))}
         r="4"
       />
     </svg>
   </div>
 }
 
+// One phase of every flight.
 view Trace(lane: Lane, phase: Phase, down: Axis) {
-  live points = lane.points(playback.current, @traces[Int(phase)])
+  live pieces = List.filled_by(
+    playback.current.flights.size,
+    index => lane.points(playback.current.flights[index], @traces[Int(phase)][index]),
+  )
 
-  if lane != :height and @points is [first, .., last] {
+  if lane != :height {
     <path
       class="area {phase.name}"
-      d={axis.line(@seconds, down, @points + [(last.0, 0.0), (first.0, 0.0)])}
+      d={axis.lines(@seconds, down, @pieces.map(it => down_to_zero(it)))}
     />
   }
-  <path class="trace {phase.name}" d={axis.line(@seconds, down, @points)}/>
+  <path class="trace {phase.name}" d={axis.lines(@seconds, down, @pieces)}/>
+}
+
+fn down_to_zero(points: [(F64, F64)]) -> List<(F64, F64)> {
+  [first, .., last] = points else return points.list()
+  points + [(last.0, 0.0), (first.0, 0.0)]
 }
 
 view Bounds(lane: Lane, down: Axis) {

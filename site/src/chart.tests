@@ -6,7 +6,7 @@ with test_tabs
 // The height, speed, acceleration, jerk and clock.
 pub fn readings(tab: BrowserTab) -> List<Text> { tab.texts(css(".reading b")) }
 
-// The trip's time, distance, top speed and fit.
+// The journey's time, distance and top speed, and its fit or what its stops cost.
 pub fn summary(tab: BrowserTab) -> List<Text> { tab.texts(css(".trip dd")) }
 
 // From G to 6 is 25,385 mm. The start takes 3.5 s and 4.375 m, and the stop 4.192 s and 4.944 m,
@@ -109,15 +109,33 @@ test "each floor's last moment is marked, with the way from there to the floor" 
   expect branch[0] == "23.43,90.651" and branch[branch.size - 1].ends_with(",39.25")
 }
 
-test "after a call, the chart keeps its scale and shows the trip that was given up" {
+test "after a call, the chart covers the whole journey and shows the trip that was given up" {
   tab = open_tab("/")
   tab.type("Clock", "3000")
   tab.click("Call at M")
   expect tab.count(css(".abandoned")) == 0 and tab.texts(css(".call.refused text")) == ["call at M"]
   tab.click("Call at 3")
-  expect points(tab, ".lane.height .abandoned").last() == "99.995,0"
-  expect points(tab, ".lane.height .trace.stopping").last() == "70.305,41.284"
-  expect tab.texts(css(".cutoff.gone text")) == ["M", "1"]
+
+  // Of 25.584 s, the direct trip took 14.118. The car is at 3 from 9.926 s to 17.427 s.
+  expect points(tab, ".lane.height .abandoned").last() == "55.184,0"
+  expect points(tab, ".lane.height .trace.stopping").has("38.799,41.284")
+  expect points(tab, ".lane.height .trace.starting").has("68.117,41.284")
+  expect points(tab, ".lane.height .trace.stopping").last() == "99.997,0"
+  expect tab.count(css(".cutoff.gone")) == 2 and tab.texts(css(".cutoff.gone text")) == ["M"]
+
+  // The last moment for 4 is 1.435 s after the car leaves 3, and its branch ends at that floor.
+  expect tab.count(css(`.cutoff circle[cx="73.726%"]`)) == 1
+  expect points(tab, `.lane.height .branch[d^="M73.726,"]`).last()?.ends_with(",26.906") == true
+}
+
+test "the clock keeps its scale when it's wound back past a call" {
+  tab = open_tab("/")
+  tab.type("Clock", "5000")
+  tab.click("Call at 4")
+  tab.type("Clock", "4999")
+  expect summary(tab)[0] == "14.119 s" and tab.attribute("Clock", "max") == "25656"
+  tab.click("Call at 7")
+  expect tab.attribute("Clock", "max") == "14119"
 }
 
 fn place(tab: BrowserTab, selector: Str, name: Str) -> Text {
@@ -131,14 +149,16 @@ test "the limits, the playhead and the marks are each where they belong" {
   tab.type("Clock", "2000")
   tab.click("Call at 1")
   tab.type("Clock", "2100")
-  expect place(tab, ".call line", "x1") == "14.165%"
+
+  // With that stop, the journey takes 25.649 s.
+  expect place(tab, ".call line", "x1") == "7.798%"
 
   // The speed is 1.6 of 2.5 m/s, and the acceleration is 1 of 1.2 m/s².
-  expect place(tab, ".speed circle.playhead", "cx") == "14.874%"
+  expect place(tab, ".speed circle.playhead", "cx") == "8.187%"
   expect place(tab, ".speed circle.playhead", "cy") == "36%"
   expect place(tab, ".acceleration circle.playhead", "cy") == "8.333%"
 
   // M's last moment is 0.711 m into 25.385 m.
-  expect place(tab, ".cutoff circle", "cy") == "97.199%"
-  expect points(tab, ".lane.speed .abandoned").has("24.789,0")
+  expect place(tab, ".cutoff:first-of-type circle", "cy") == "97.199%"
+  expect points(tab, ".lane.speed .abandoned").has("13.646,0")
 }

@@ -49,12 +49,18 @@ view FloorChoice(label: Str, floor: Size, on.choose: Size) {
 }
 
 view Summary() {
-  live trip = playback.current.trip
+  live trip = playback.planned.trip
+  live top_speed = playback.current.flights.map(it => motion.top_speed(it.ride.trip)).max()
+    else panic("a journey has a flight")
 
   <dl class="summary">
-    <div><dt>"Time"</dt><dd>"{figures.seconds(@trip.duration())} s"</dd></div>
+    <div><dt>"Time"</dt><dd>"{figures.seconds(playback.current.duration())} s"</dd></div>
     <div><dt>"Distance"</dt><dd>"{@trip.distance.with_commas()} mm"</dd></div>
-    <div><dt>"Top speed"</dt><dd>"{motion.top_speed(@trip).to_fixed(2)} m/s"</dd></div>
-    <div><dt>"Fit"</dt><dd class="kind {@trip.kind().name}">{@trip.kind().label}</dd></div>
+    <div><dt>"Top speed"</dt><dd>"{@top_speed.to_fixed(2)} m/s"</dd></div>
+    if playback.stops.is_empty() {
+      <div><dt>"Fit"</dt><dd class="kind {@trip.kind().name}">{@trip.kind().label}</dd></div>
+    } else {
+      <div><dt>"Stops cost"</dt><dd>"{figures.seconds(playback.current.cost())} s"</dd></div>
+    }
   </dl>
 }

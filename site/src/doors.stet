@@ -15,9 +15,9 @@ pub Doors is Json
 pub const usual = Doors { opening: 2, dwell: 3, closing: 2.5 }
 
 pub table Stage | label: Str {
-  opening | "Opening"
-  dwell | "Dwell"
-  closing | "Closing"
+  opening       | "Opening"
+  dwell         | "Dwell"
+  closing       | "Closing"
 }
 
 pub fn Doors.time(self, stage: Stage) -> DoorTime {

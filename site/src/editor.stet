@@ -125,8 +125,8 @@ pub view CurveEditor(side: Side) {
 
 view Plot(side: Side) {
   live drawn = outline_of(side)
-  live fitted = outline.of_trip(playback.current.trip, side)
-  live is_trimmed = playback.current.trip.kind() != :full
+  live fitted = outline.of_trip(playback.flight.ride.trip, side)
+  live is_trimmed = playback.flight.ride.trip.kind() != :full
   live down = heights(side)
 
   <div

@@ -63,7 +63,7 @@ test "removing a floor keeps the trip between the same two, and forgets its call
   tab.click("Call at 3")
   tab.click("Remove B")
   tab.type("Clock", "2000")
-  expect tab.is_visible("From G to 6") and summary(tab)[1] == "25,385 mm"
+  expect tab.is_visible("From G to 6") and summary(tab)[..2] == ["14.119 s", "25,385 mm"]
 }
 
 test "renaming an end of the trip keeps the trip, even after the floors have shifted" {

@@ -8,7 +8,7 @@ import ./ride { Ride }
 pub type Flight { pub readonly ride: Ride, pub readonly sets_off: Int, pub readonly arrives: Int }
   claim @sets_off < @arrives == @sets_off + @ride.trip.duration()
 
-fn Flight.new(going: Ride, sets_off: Int) -> Flight {
+pub fn Flight.new(going: Ride, sets_off: Int) -> Flight {
   Flight { ride: going, sets_off, arrives: sets_off + going.trip.duration() }
 }
 
@@ -65,6 +65,19 @@ pub fn Journey.doors_at(self, time: Int) -> Stage? {
   if index == 0 { none } else { @doors.stage_after(time - @flights[index - 1].arrives) }
 }
 
+// A floor that's passed, the last moment to call the car there, and the flight that it would take.
+pub data LastMoment { key floor: Size, time: Int, flight: Flight }
+
+fn Flight.last_moments(self) -> List<LastMoment> {
+  @ride.floors_passed().map(floor => LastMoment {
+    floor,
+    time: @last_call(floor),
+    flight: Flight(@ride.as_far_as(floor), @sets_off),
+  })
+}
+
+pub fn Journey.last_moments(self) -> List<LastMoment> { @flights.flat_map(it => it.last_moments()) }
+
 // An overshoot is in millimeters.
 pub type Answer =
   | accepted(spare: Int)
@@ -90,7 +103,7 @@ pub fn Journey.answer(self, floor: Size, time: Size) -> Answer {
 }
 
 // The journey as a call leaves it.
-pub fn Journey.after_call(self, floor: Size, time: Size) -> Journey {
+pub fn Journey.after_call(take self, floor: Size, time: Size) -> Journey {
   require time < @duration()
 
   if @answer(floor, time) is not :accepted(_) { return self }
@@ -100,7 +113,7 @@ pub fn Journey.after_call(self, floor: Size, time: Size) -> Journey {
 }
 
 // Breaks one flight in two at a floor, which delays all those after it.
-fn Journey.split(self, index: Size, floor: Size) -> Journey {
+fn Journey.split(take self, index: Size, floor: Size) -> Journey {
   require index < @flights.size, @flights[index].ride.passes(floor)
 
   whole = @flights[index]
@@ -112,5 +125,5 @@ fn Journey.split(self, index: Size, floor: Size) -> Journey {
     if at == index + 1 { second } else { @flights[at - 1].delayed(second.arrives - whole.arrives) }
   })
 
-  Journey { direct: @direct, doors: @doors, flights }
+  Journey { ..self, flights }
 }

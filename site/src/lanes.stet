@@ -1,6 +1,7 @@
 // The four quantities that the trip's chart shows, one above another.
 import ./axis { Axis }
 import ./figures
+import ./journey { Flight }
 import ./motion { Sample }
 import ./ride { Ride }
 import ./shape { Limits, to_float }
@@ -47,8 +48,9 @@ pub fn Lane.scale(self, going: Ride) -> Axis {
   Axis { from: ends.max() else 0.0, to: ends.min() else 0.0 }
 }
 
-pub fn Lane.points(self, going: Ride, samples: [Sample]) -> List<(F64, F64)> {
-  samples.map(sample => (sample.time, @read(going, sample)))
+// Puts samples of a flight's trip on the journey's clock.
+pub fn Lane.points(self, flight: Flight, samples: [Sample]) -> List<(F64, F64)> {
+  samples.map(sample => (F64(flight.sets_off) / 1000.0 + sample.time, @read(flight.ride, sample)))
 }
 
 pub type Phase = starting | cruising | stopping

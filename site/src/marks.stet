@@ -1,17 +1,23 @@
 // What the trip's chart shows about late calls.
 import ./axis { Axis }
+import ./journey { Flight, LastMoment }
 import ./lanes { Lane }
 import ./motion
 import ./playback
 
+// Where the car is on its flight at a floor's last moment.
+fn car_at(cutoff: LastMoment) -> motion.Sample {
+  motion.of(cutoff.flight.ride.trip).at(F64(cutoff.time - cutoff.flight.sets_off) / 1000.0)
+}
+
 // The way that the car would go from each floor's last moment, if it were called there.
 pub view Branches(lane: Lane, seconds: Axis, down: Axis) {
   for cutoff in playback.cutoffs {
-    samples = motion.of(cutoff.trip).trace(time: F64(cutoff.time) / 1000.0, per_leg: 8)
+    samples = motion.of(cutoff.flight.ride.trip).trace(time: car_at(cutoff).time, per_leg: 8)
     <path
       class="branch"
       class.gone={cutoff.time < playback.now}
-      d={axis.line(seconds, down, lane.points(playback.current, samples))}
+      d={axis.line(seconds, down, lane.points(cutoff.flight, samples))}
     />
   }
 }
@@ -20,7 +26,10 @@ pub view Branches(lane: Lane, seconds: Axis, down: Axis) {
 pub view Abandoned(lane: Lane, seconds: Axis, down: Axis) {
   live samples = motion.of(playback.planned.trip).trace()
 
-  <path class="abandoned" d={axis.line(seconds, down, lane.points(playback.planned, @samples))}/>
+  <path
+    class="abandoned"
+    d={axis.line(seconds, down, lane.points(Flight(playback.planned, 0), @samples))}
+  />
 }
 
 // Marks where the car is at each floor's last moment.
@@ -30,12 +39,12 @@ pub view Cutoffs(seconds: Axis, down: Axis) {
 
   for index, cutoff in playback.cutoffs {
     x = seconds.at(@times[index])
-    y = down.at(Lane.height.read(playback.current, playback.path.at(@times[index])))
+    y = down.at(Lane.height.read(cutoff.flight.ride, car_at(cutoff)))
     <g class="cutoff" class.gone={cutoff.time < playback.now}>
       <circle cx={x} cy={y} r="3.5"/>
       if @has_room[index] {
-        <text x={x} y={y} dy={if playback.current.direction() > 0 { "-8" } else { "16" }}>
-          {playback.current.building.floors[cutoff.floor].name}
+        <text x={x} y={y} dy={if playback.planned.direction() > 0 { "-8" } else { "16" }}>
+          {playback.planned.building.floors[cutoff.floor].name}
         </text>
       }
     </g>
@@ -44,15 +53,16 @@ pub view Cutoffs(seconds: Axis, down: Axis) {
 
 // Marks each call. Only the latest has a label, since quick presses would pile them up.
 pub view Calls(seconds: Axis) {
-  live judged = playback.verdicts.filter(verdict => verdict.answer != :not_on_the_way)
+  live judged =
+    playback.verdicts.filter(verdict => verdict.answer is :accepted(_) | :too_late(_, _))
 
   for index, verdict in @judged key index {
     x = seconds.at(F64(verdict.call.time) / 1000.0)
-    <g class="call" class.refused={verdict.answer != :accepted}>
+    <g class="call" class.refused={verdict.answer is not :accepted(_)}>
       <line x1={x} x2={x} y1="0" y2="100%"/>
       if index == @judged.size - 1 {
         <text x={x} y="100%" dx="-4" dy="-5">
-          "call at {verdict.before.building.floors[verdict.call.floor].name}"
+          "call at {playback.planned.building.floors[verdict.call.floor].name}"
         </text>
       }
     </g>

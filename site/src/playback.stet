@@ -1,6 +1,6 @@
-// The trip that's on show, and how far through it the car is.
+// The journey that's on show, and how far through it the car is.
 import ./calls { Call }
-import ./cutoff
+import ./journey { Journey }
 import ./motion
 import ./ride { Ride }
 import ./studio
@@ -34,30 +34,48 @@ fn end_at(floor: Size) -> End { End { name: studio.building.floors[floor].name, 
 
 pub live planned = Ride(studio.shape, studio.building, @route.0, @route.1)
 
+live nonstop = Journey(@planned, studio.door_times)
+
 // Winding the clock back to before a call takes it back, until the clock gets there again.
 live heard_count = @calls_made.count(call => call.time <= @clock)
-live outcome = calls.replay(@planned, @calls_made[..@heard_count])
+live outcome = calls.replay(@nonstop, @calls_made[..@heard_count])
 pub live verdicts = @outcome.verdicts
-pub live current = @outcome.ride
-pub live cutoffs = @current.cutoffs()
-pub live path = motion.of(@current.trip)
+pub live current = @outcome.journey
+pub live stops = @current.stops()
+pub live cutoffs = @current.last_moments()
 
-// All times are in milliseconds since the car set off.
-pub live span = max(@planned.trip.duration(), @current.trip.duration())
+// The clock has room for calls that were taken back too, or its scale would jump during a drag.
+live eventual_end = calls.replay(@nonstop, @calls_made).journey.duration()
+
+// All times are in milliseconds since the car first set off.
+pub live span = max(@current.duration(), @eventual_end)
 pub live now: Size = min(@clock, @span)
-pub live has_arrived = @now >= @current.trip.duration()
-pub live is_moving = @now > 0 and not @has_arrived
+pub live has_arrived = @now >= @current.duration()
+pub live is_under_way = @now > 0 and not @has_arrived
 
-pub live car = @path.at(F64(@now) / 1000.0)
-pub live car_height = @current.height_after(@car.distance * 1000.0)
-pub live nearest_stop = @current.height_after(F64(cutoff.nearest_stop(@current.trip, @now)))
+live flight_index = @current.flight_at(@now)
+pub live flight = @current.flights[@flight_index]
+pub live is_moving = @flight.sets_off < @now < @flight.arrives
+
+live path = motion.of(@flight.ride.trip)
+pub live car = @path.at(F64(@now - @flight.sets_off) / 1000.0)
+pub live car_height = @flight.ride.height_after(@car.distance * 1000.0)
+pub live nearest_stop = @flight.ride.height_after(F64(@flight.nearest_stop(@now)))
+
+fn is_at_rest_at(floor: Size) -> Bool {
+  (@car.speed, @car.acceleration, @car.jerk) == (0.0, 0.0, 0.0)
+    and @car_height.is_near(F64(studio.building.floors[floor].height), 1e-6)
+}
 
 // These are checked after every event of every page test, since no proof covers the handlers.
-tested claim @current.trip.shape == studio.shape and @current.building == studio.building
+tested claim @flight.ride.trip.shape == studio.shape
+  and @flight.ride.building == studio.building
+  and @current.doors == studio.door_times
 
-tested claim if @has_arrived {
-  (@car.speed, @car.acceleration, @car.jerk) == (0.0, 0.0, 0.0)
-    and @car_height.is_near(F64(studio.building.floors[@current.to].height), 1e-6)
+tested claim if @has_arrived { is_at_rest_at(@route.1) }
+
+tested claim every stop in @stops {
+  if stop.arrives <= @now <= stop.leaves { is_at_rest_at(stop.floor) }
 }
 
 // A call that came before an earlier one would change what the car had already done.
@@ -66,7 +84,7 @@ tested claim every later in 1..@calls_made.size {
 }
 
 tested claim every verdict in @verdicts { verdict.call.time <= @clock }
-tested claim every verdict in @verdicts { verdict.call.time < @current.trip.duration() }
+tested claim every verdict in @verdicts { verdict.call.time < @current.duration() }
 
 pub fn choose(from: Size, to: Size) {
   @chosen = (end_at(from), end_at(to))
@@ -87,15 +105,15 @@ pub fn choose_to(floor: Size) {
   choose(if floor == @route.0 { @route.1 } else { @route.0 }, floor)
 }
 
-// A floor's button sends a standing car there, and makes a late call to a moving one.
+// A floor's button makes a late call during a journey, and otherwise sends the car there.
 pub fn press(floor: Size) {
-  if @is_moving {
+  if @is_under_way {
     @calls_made.truncate(@heard_count)
     @calls_made.push(Call { floor, time: @now })
     return
   }
 
-  standing_at = if @has_arrived { @current.to } else { @current.from }
+  standing_at = if @has_arrived { @planned.to } else { @planned.from }
   if floor == standing_at { return }
   choose(standing_at, floor)
   @is_playing = true
@@ -140,7 +158,7 @@ task play {
     // A hidden tab gets no frames, so a long gap counts as a short one.
     owed += min(frame - last_frame, 250.0) * @rate.factor
     last_frame = frame
-    @clock = min(@now + owed.floor().to_int_clamped(0), @current.trip.duration())
+    @clock = min(@now + owed.floor().to_int_clamped(0), @current.duration())
     owed -= owed.floor()
   }
 

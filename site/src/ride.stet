@@ -1,4 +1,4 @@
-// A car on its way between two floors, and the calls that reach it.
+// A car on its way between two floors, and how late it can be stopped at those in between.
 import ./building { Building }
 import ./cutoff
 import ./shape { Shape }
@@ -15,8 +15,6 @@ pub type Ride {
   // The trip ends at its floor's exact height, however many calls have changed which floor that is.
   claim @building.floors[@from].height + @direction() * @trip.distance
     == @building.floors[@to].height
-
-pub type Answer = accepted | too_late(by: Int) | not_on_the_way
 
 pub fn Ride.new(shape: Shape, building: Building, from: Size, to: Size) -> Ride {
   require from < building.floors.size, to < building.floors.size, from != to
@@ -102,38 +100,6 @@ pub fn Ride.cutoffs(self) -> List<Cutoff> {
   }
 
   @floors_passed().map(floor => Cutoff { floor, time: @last_call(floor), trip: @trip_to(floor) })
-}
-
-// Hears a call, so many milliseconds after the car set off.
-pub fn Ride.call(edit self, floor: Size, time: Size) -> Answer {
-  claim never panics
-  claim terminates
-  claim (result is :accepted) == (old @passes(floor) and time <= old @last_call(floor))
-  claim (result is :too_late(_))
-    == (old @passes(floor) and cutoff.is_too_late(old @trip, old @distance_to(floor), time))
-  claim (result is :not_on_the_way) == not old @passes(floor)
-  claim if result is :too_late(by) { by == time - old @last_call(floor) }
-  claim if result is not :accepted { identical(self, old self) }
-
-  // An accepted call changes nothing that the car has already done. The rest is a Trip with the
-  // same limits, so it keeps them and lands exactly.
-  claim if result is :accepted {
-    @to == floor
-      and @from == old @from
-      and @building == old @building
-      and @trip.shape == old @trip.shape
-      and cutoff.move_alike(old @trip, @trip, time)
-  }
-
-  if not @passes(floor) { return :not_on_the_way }
-  deadline = @last_call(floor)
-  if time > deadline { return :too_late(by: time - deadline) }
-
-  nearer = @trip_to(floor)
-  proof cutoff.alike_earlier(@trip, nearer, deadline, time)
-  @trip = nearer
-  @to = floor
-  :accepted
 }
 
 // The height in millimeters that's so far along the way.

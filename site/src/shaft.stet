@@ -53,12 +53,14 @@ view Advice() {
   <p
     class="advice"
     role="status"
-    class.accepted={@latest?.answer == :accepted}
-    class.refused={@latest?.answer is some(:too_late(_))}
+    class.accepted={@latest?.answer is some(:accepted(_))}
+    class.refused={@latest?.answer is some(:too_late(_, _))}
   >
     if @latest is some(verdict) {
-      {verdict.explain()}
-    } else if playback.is_moving {
+      has_left =
+        playback.stops.any(it => it.floor == verdict.call.floor and it.leaves < playback.now)
+      {verdict.explain(has_left)}
+    } else if playback.is_under_way {
       "Press a floor to make a late call. The car can't stop inside the orange stretch."
     } else {
       "Press a floor to send the car. On the way, press another to make a late call."
@@ -116,7 +118,7 @@ view Leaders() {
 }
 
 view Landing(floor: Size, name: Str) {
-  live is_destination = floor == playback.current.to
+  live is_destination = floor == playback.planned.to
   live cutoff = playback.cutoffs.first_where(it => it.floor == floor)?.time
 
   <li
@@ -127,9 +129,11 @@ view Landing(floor: Size, name: Str) {
   >
     <button aria-label="Call at {name}" on.click={playback.press(floor)}>{name}</button>
     <span>
-      if @is_destination {
+      if floor == playback.flight.ride.to {
         if playback.has_arrived { "arrived" } else { "next stop" }
-      } else if floor == playback.current.from {
+      } else if @is_destination {
+        "destination"
+      } else if floor == playback.planned.from {
         "start"
       } else if @cutoff is some(time) {
         if playback.now <= time { "call by {figures.seconds(time)} s" } else { "too late" }

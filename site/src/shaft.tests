@@ -36,11 +36,15 @@ test "the floors are drawn to scale, and the car stands on them" {
   expect bottom(tab, ".car").is_near(levels[9], 0.6)
 }
 
-fn advice(tab: BrowserTab) -> Text { tab.texts(css(".advice"))[0] }
+pub fn advice(tab: BrowserTab) -> Text { tab.texts(css(".advice"))[0] }
 
-fn call(tab: BrowserTab, floor: Str, milliseconds: Int) {
+pub fn call(tab: BrowserTab, floor: Str, milliseconds: Int) {
   tab.type("Clock", "{milliseconds}")
   tab.click("Call at {floor}")
+}
+
+fn next_stop(tab: BrowserTab) -> Text? {
+  tab.texts(css(".landings button"))[try tab.texts(css(".landings span")).find("next stop")]
 }
 
 // To stop at 3, the car brakes 14.905 - 4.944 m along, which it gets to after 5.7343 s.
@@ -56,21 +60,26 @@ test "each floor on the way shows its last moment, until that has gone" {
 }
 
 test "a call at the last moment stops the car, without moving it" {
+  set_time_limit(120s)
   tab = open_tab("/")
   tab.type("Clock", "5734")
   before = readings(tab)
   tab.click("Call at 3")
   expect advice(tab) == "Accepted. The call at 3 came with 0.000 s to spare."
   expect readings(tab) == before
-  expect summary(tab)[..2] == ["9.927 s", "14,905 mm"]
+
+  // It takes 9.927 s to 3, stands for 7.5 s, and takes 8.157 s from there.
+  expect summary(tab)[..2] == ["25.584 s", "25,385 mm"]
+  tab.type("Clock", "9927")
+  expect readings(tab) == ["18,755 mm", "0.00 m/s", "0.00 m/s²", "0.00 m/s³", "9.927 s"]
 
   tab.set_frame_rate(10)
   tab.click("Run")
-  wait(5s)
-  expect readings(tab) == ["18,755 mm", "0.00 m/s", "0.00 m/s²", "0.00 m/s³", "9.927 s"]
+  wait(17s)
+  expect readings(tab) == ["29,235 mm", "0.00 m/s", "0.00 m/s²", "0.00 m/s³", "25.584 s"]
   tab.click("Replay")
   tab.type("Clock", "9000")
-  expect tab.texts(css(".destination button")) == ["6"]
+  expect next_stop(tab) == "6"
 }
 
 test "a call that's a millisecond late is refused" {
@@ -78,7 +87,7 @@ test "a call that's a millisecond late is refused" {
   call(tab, "3", 5735)
   expect advice(tab)
     == "Refused. The call at 3 was 0.001 s late, so the car would overshoot by 2 mm."
-  expect summary(tab)[1] == "25,385 mm"
+  expect summary(tab)[..2] == ["14.119 s", "25,385 mm"]
 }
 
 // Floor 3 is 10,480 mm below 6. The start and the stop cover 4,375 and 4,944.4 mm, so the car can
@@ -91,10 +100,11 @@ test "going down, a floor is measured from the top" {
   call(tab, "3", 3964)
   expect advice(tab) == "Accepted. The call at 3 came with 0.000 s to spare."
   tab.type("Clock", "14000")
-  expect readings(tab)[..2] == ["18,755 mm", "0.00 m/s"] and summary(tab)[0] == "8.157 s"
+  expect readings(tab)[..2] == ["18,755 mm", "0.00 m/s"] and summary(tab)[0] == "25.584 s"
 }
 
 test "a call to a running car is judged at the time on the clock" {
+  set_time_limit(120s)
   tab = open_tab("/")
   tab.set_frame_rate(10)
   tab.click("Run")
@@ -106,7 +116,9 @@ test "a call to a running car is judged at the time on the clock" {
   expect advice(tab)
     == "Accepted. The call at 3 came with {figures.seconds(5734 - time)} s to spare."
   wait(6s)
-  expect readings(tab) == ["18,755 mm", "0.00 m/s", "0.00 m/s²", "0.00 m/s³", "9.927 s"]
+  expect readings(tab)[..4] == ["18,755 mm", "0.00 m/s", "0.00 m/s²", "0.00 m/s³"]
+  wait(16s)
+  expect readings(tab) == ["29,235 mm", "0.00 m/s", "0.00 m/s²", "0.00 m/s³", "25.584 s"]
 }
 
 test "a call is judged again when its floor moves" {
@@ -125,8 +137,8 @@ test "other calls get an answer too" {
   call(tab, "3", 1000)
   tab.click("Call at 3")
   expect advice(tab) == "The car is already stopping at 3."
-  tab.click("Call at 5")
-  expect advice(tab) == "Refused. The car doesn't pass 5 on this trip."
+  tab.click("Call at 7")
+  expect advice(tab) == "Refused. Floor 7 isn't on the way."
   tab.click("Call at M")
   expect advice(tab) == "Accepted. The call at M came with 0.657 s to spare."
 }
@@ -135,10 +147,10 @@ test "winding back takes a call back, and a new call replaces it" {
   tab = open_tab("/")
   call(tab, "3", 5000)
   tab.type("Clock", "4999")
-  expect tab.texts(css(".destination button")) == ["6"]
+  expect next_stop(tab) == "6"
   tab.click("Call at 4")
   tab.type("Clock", "6000")
-  expect tab.texts(css(".destination button")) == ["4"]
+  expect next_stop(tab) == "4"
 }
 
 test "a call is judged again when the shape changes" {
@@ -147,7 +159,7 @@ test "a call is judged again when the shape changes" {
   tab.type("Stopping plateau in m/s²", "0.5")
   tab.press("enter")
   expect advice(tab).starts_with("Refused. The call at 3 was ")
-  expect tab.texts(css(".destination button")) == ["6"]
+  expect next_stop(tab) == "6"
 }
 
 test "the orange stretch runs from the car to the nearest stop" {
@@ -174,7 +186,9 @@ test "a call that falls after the car's arrival isn't judged, until it's in the 
   enter(tab, "Speed limit in m/s", "0.5")
   call(tab, "5", 40_000)
   accepted = "Accepted. The call at 5 came with 3.911 s to spare."
-  expect advice(tab) == accepted and summary(tab)[0] == "45.546 s"
+
+  // It takes 45.546 s to 5, stands for 7.5 s, and takes 8.425 s from there.
+  expect advice(tab) == accepted and summary(tab)[0] == "61.471 s"
 
   enter(tab, "Speed limit in m/s", "2.5")
   expect tab.texts(css(".destination :is(button, span)")) == ["6", "arrived"]
@@ -182,7 +196,7 @@ test "a call that falls after the car's arrival isn't judged, until it's in the 
   expect advice(tab) == no_answer and tab.count(css(".call")) == 0
 
   enter(tab, "Speed limit in m/s", "0.5")
-  expect advice(tab) == accepted and summary(tab)[0] == "45.546 s"
+  expect advice(tab) == accepted and summary(tab)[0] == "61.471 s"
   expect tab.texts(css(".call text")) == ["call at 5"]
 }
 
@@ -196,16 +210,18 @@ test "a call that's still within a faster trip is marked and refused" {
   expect tab.texts(css(".call.refused text")) == ["call at 5"]
 }
 
-test "a call isn't judged after an arrival that an earlier call brought forward" {
+test "a call isn't judged after an arrival that an earlier call's refusal brought forward" {
   tab = open_tab("/")
-  enter(tab, "Stopping plateau in m/s²", "0.5")
   call(tab, "3", 5700)
-  call(tab, "1", 11_000)
-  expect tab.count(css(".call.refused")) == 2
+  call(tab, "5", 19_000)
+  expect tab.count(css(".call:not(.refused)")) == 2
+
+  enter(tab, "Stopping plateau in m/s²", "0.5")
+  expect tab.count(css(".call")) == 1 and tab.texts(css(".call.refused text")) == ["call at 3"]
+  expect tab.is_visible("arrived") and advice(tab).starts_with("Refused. The call at 3 was ")
 
   enter(tab, "Stopping plateau in m/s²", "0.8")
-  expect summary(tab)[0] == "9.927 s" and tab.texts(css(".call text")) == ["call at 3"]
-  expect advice(tab) == "Accepted. The call at 3 came with 0.034 s to spare."
+  expect tab.count(css(".call:not(.refused)")) == 2 and next_stop(tab) == "5"
 }
 
 test "a call is judged again even if the car was running when its trip got shorter" {
