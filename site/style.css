@@ -6,6 +6,9 @@
   --font-size: 14px;
   --starting: light-dark(#0b8794, #3cc6d4);
   --stopping: light-dark(#d0601a, #f79a55);
+  --opening: light-dark(#3f6fe0, #86a8ff);
+  --dwell: light-dark(#b58a00, #f0cf5a);
+  --closing: light-dark(#a8328f, #e584d2);
   --limit: light-dark(#c0394b, #f0788a);
   --grid: color-mix(in srgb, var(--border) 65%, transparent);
 }
@@ -123,6 +126,7 @@ main > * { grid-column: 2 }
 .key { display: flex; flex-wrap: wrap; gap: 2px 14px; font-size: 11px; color: var(--muted-foreground) }
 .chart .key { margin: 0 0 -4px 134px }
 .key span::before { content: ""; display: inline-block; width: 14px; height: 3px; margin-right: 5px; border-radius: 4px; background: var(--tone); vertical-align: middle }
+.key :is(.opening, .dwell, .closing)::before { height: 10px; border-bottom: 2px solid var(--tone); border-radius: 0; background: color-mix(in srgb, var(--tone) 22%, transparent) }
 .key .last::before { width: 7px; height: 7px; background: var(--success-mark) }
 .lane { display: grid; grid-template-columns: 134px minmax(0, 1fr); padding-right: 8px }
 .lane .plot { height: clamp(44px, 5.5vh, 80px); cursor: col-resize; touch-action: pan-y }
@@ -137,6 +141,10 @@ main > * { grid-column: 2 }
 .chart .starting { --tone: var(--starting) }
 .chart .cruising { --tone: var(--muted-foreground) }
 .chart .stopping { --tone: var(--stopping) }
+.chart .opening { --tone: var(--opening) }
+.chart .dwell { --tone: var(--dwell) }
+.chart .closing { --tone: var(--closing) }
+.chart .band { fill: var(--tone); opacity: 0.16 }
 .chart .trace { stroke: var(--tone); stroke-width: 2.25 }
 .chart .area { fill: var(--tone); opacity: 0.13 }
 .chart .branch { stroke: var(--success-mark); stroke-width: 1.25; stroke-dasharray: 3 3 }
@@ -190,19 +198,18 @@ circle.playhead { stroke-width: 2 }
 
 .car svg { display: block; width: 100%; height: 100%; fill: #4a3b12 }
 
-/* The doors are glass, so the passenger shows through them. */
+/* The doors are glass, so the passenger shows through them. They follow the clock, and a transition
+   would leave them ajar as the car sets off. */
 .car::before, .car::after {
   content: "";
   position: absolute;
   inset-block: 0;
-  width: 48%;
+  width: calc(50% - 0.4 * var(--open));
   background: color-mix(in srgb, var(--starting) 55%, transparent);
-  transition: width 0.35s;
 }
 
-.car::before { left: 0 }
-.car::after { right: 0 }
-.car.open::before, .car.open::after { width: 10% }
+.car::before { left: 0; box-shadow: inset -0.5px 0 #0006 }
+.car::after { right: 0; box-shadow: inset 0.5px 0 #0006 }
 
 .leaders path { stroke: var(--input); opacity: 0.6 }
 .landings { position: relative; margin: 0; padding: 0; list-style: none }
@@ -222,7 +229,8 @@ circle.playhead { stroke-width: 2 }
 }
 
 .landings .destination button { border-color: var(--primary); background: var(--primary); color: var(--primary-foreground) }
-.landings .destination span { color: var(--primary-text); font-weight: 600 }
+.landings .stop button { border-radius: 4px; background: var(--primary); color: var(--primary-foreground) }
+.landings :is(.destination, .stop) span { color: var(--primary-text); font-weight: 600 }
 .landings .callable button { background: var(--success-soft); color: var(--success); box-shadow: inset 0 0 0 1.5px var(--success-mark) }
 .landings .callable span { color: var(--success) }
 .committed { inset-inline: 0; border-block: 2px solid var(--stopping); background: color-mix(in srgb, var(--stopping) 28%, transparent) }

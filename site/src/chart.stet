@@ -1,5 +1,6 @@
 // The journey against time. Dragging across it moves the car.
 import ./axis { Axis }
+import ./doors { Stage }
 import ./drawing { Rule, Stretched, TimeGrid }
 import ./figures
 import ./lanes { Lane, Phase }
@@ -23,6 +24,9 @@ pub view Chart() {
       <span class="starting">"starting"</span>
       <span class="cruising">"cruising"</span>
       <span class="stopping">"stopping"</span>
+      <span class="opening">"doors opening"</span>
+      <span class="dwell">"dwell"</span>
+      <span class="closing">"closing"</span>
       <span class="last">"last moment to call a floor, and the stop that follows"</span>
     </p>
     for lane in Lane.all {
@@ -73,6 +77,11 @@ view Plot(lane: Lane) {
       <TimeGrid seconds={@seconds} most={8} has_labels={lane == :jerk}/>
       if lane == :height { <FloorLines down={@down}/> } else { <Bounds lane={lane} down={@down}/> }
       <Stretched>
+        if not playback.stops.is_empty() {
+          for stage in Stage.all {
+            <marks.Standing lane={lane} stage={stage} seconds={@seconds} down={@down}/>
+          }
+        }
         if lane is :height | :speed {
           <marks.Branches lane={lane} seconds={@seconds} down={@down}/>
         }

@@ -162,3 +162,19 @@ test "the limits, the playhead and the marks are each where they belong" {
   expect place(tab, ".cutoff:first-of-type circle", "cy") == "97.199%"
   expect points(tab, ".lane.speed .abandoned").has("13.646,0")
 }
+
+// Of 25.656 s, the stages begin at 11.387, 13.387 and 16.387 s, and the last ends at 18.887 s.
+test "a stop has a band for each stage of the doors, with the car level across it" {
+  tab = open_tab("/")
+  expect tab.count(css(".band")) == 0
+  tab.type("Clock", "5000")
+  tab.click("Call at 4")
+  for (stage, from, to) in [
+    ("opening", "44.383", "52.179"), ("dwell", "52.179", "63.872"), ("closing", "63.872", "73.616"),
+  ] {
+    expect points(tab, ".lane.jerk .band.{stage}")
+      == ["{from},0", "{to},0", "{to},100", "{from},100"]
+    expect points(tab, ".lane.height .trace.{stage}") == ["{from},26.906", "{to},26.906"]
+    expect points(tab, ".lane.speed .trace.{stage}") == ["{from},100", "{to},100"]
+  }
+}

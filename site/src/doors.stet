@@ -14,10 +14,10 @@ pub Doors is Json
 
 pub const usual = Doors { opening: 2, dwell: 3, closing: 2.5 }
 
-pub table Stage | label: Str {
-  opening       | "Opening"
-  dwell         | "Dwell"
-  closing       | "Closing"
+pub table Stage | label: Str | state: Str {
+  opening       | "Opening"  | "opening"
+  dwell         | "Dwell"    | "open"
+  closing       | "Closing"  | "closing"
 }
 
 pub fn Doors.time(self, stage: Stage) -> DoorTime {

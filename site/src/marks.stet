@@ -1,5 +1,6 @@
 // What the trip's chart shows about late calls.
 import ./axis { Axis }
+import ./doors { Stage }
 import ./journey { Flight, LastMoment }
 import ./lanes { Lane }
 import ./motion
@@ -22,7 +23,7 @@ pub view Branches(lane: Lane, seconds: Axis, down: Axis) {
   }
 }
 
-// The trip that the car was on before a call stopped it.
+// The direct trip, which the car was on before a call stopped it.
 pub view Abandoned(lane: Lane, seconds: Axis, down: Axis) {
   live samples = motion.of(playback.planned.trip).trace()
 
@@ -30,6 +31,27 @@ pub view Abandoned(lane: Lane, seconds: Axis, down: Axis) {
     class="abandoned"
     d={axis.line(seconds, down, lane.points(Flight(playback.planned, 0), @samples))}
   />
+}
+
+// One stage of the doors' work at every stop. Each is a band, with the car's level line across it.
+pub view Standing(lane: Lane, stage: Stage, seconds: Axis, down: Axis) {
+  live stretches = playback.stops.map(stop => {
+    times = playback.current.doors
+    height = playback.planned.building.floors[stop.floor].height
+    (
+      F64(stop.arrives + times.begins(stage)) / 1000.0,
+      F64(stop.arrives + times.ends(stage)) / 1000.0,
+      if lane == :height { F64(height) } else { 0.0 },
+    )
+  })
+
+  live bands = @stretches.map(
+    ((from, to, _)) => [(from, down.from), (to, down.from), (to, down.to), (from, down.to)].list()
+  )
+  live levels = @stretches.map(((from, to, level)) => [(from, level), (to, level)].list())
+
+  <path class="band {stage.name}" d={axis.lines(seconds, down, @bands)}/>
+  <path class="trace {stage.name}" d={axis.lines(seconds, down, @levels)}/>
 }
 
 // Marks where the car is at each floor's last moment.

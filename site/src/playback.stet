@@ -62,6 +62,9 @@ pub live car = @path.at(F64(@now - @flight.sets_off) / 1000.0)
 pub live car_height = @flight.ride.height_after(@car.distance * 1000.0)
 pub live nearest_stop = @flight.ride.height_after(F64(@flight.nearest_stop(@now)))
 
+// The doors take no time at either end, where the car waits with them open.
+pub live door_gap = if @is_under_way { @current.door_gap(@now) } else { 1.0 }
+
 fn is_at_rest_at(floor: Size) -> Bool {
   (@car.speed, @car.acceleration, @car.jerk) == (0.0, 0.0, 0.0)
     and @car_height.is_near(F64(studio.building.floors[floor].height), 1e-6)
@@ -72,6 +75,7 @@ tested claim @flight.ride.trip.shape == studio.shape
   and @flight.ride.building == studio.building
   and @current.doors == studio.door_times
 
+tested claim @door_gap == 0.0 or is_at_rest_at(@flight.ride.from) or @has_arrived
 tested claim if @has_arrived { is_at_rest_at(@route.1) }
 
 tested claim every stop in @stops {

@@ -2,6 +2,7 @@
 import ./axis { Axis }
 import ./drawing { Stretched }
 import ./figures
+import ./journey { Stop }
 import ./playback
 import ./studio
 
@@ -90,7 +91,7 @@ view Drawing() {
       <div class="weight" style.top="{@weight_at}%" style.height="{@car_size * 0.7}%"></div>
       <div
         class="car"
-        class.open={not playback.is_moving}
+        style.--open="{(playback.door_gap * 100.0).round_to(3)}%"
         style.top="{@car_at}%"
         style.height="{@car_size}%"
       >
@@ -117,12 +118,20 @@ view Leaders() {
   </div>
 }
 
+fn progress(stop: Stop) -> Text {
+  if playback.now < stop.arrives { return "will stop" }
+  if playback.now > stop.leaves { return "stopped" }
+  "doors {playback.current.doors_at(playback.now)?.state else "shut"}"
+}
+
 view Landing(floor: Size, name: Str) {
   live is_destination = floor == playback.planned.to
+  live stop = playback.stops.first_where(it => it.floor == floor)
   live cutoff = playback.cutoffs.first_where(it => it.floor == floor)?.time
 
   <li
     class.destination={@is_destination}
+    class.stop={@stop is not none}
     class.callable={@cutoff is some(time) and playback.now <= time}
     style.top="{@buttons.get(floor) else 0.0}%"
     style.height="{@button_size}%"
@@ -133,6 +142,8 @@ view Landing(floor: Size, name: Str) {
         if playback.has_arrived { "arrived" } else { "next stop" }
       } else if @is_destination {
         "destination"
+      } else if @stop is some(stop) {
+        {progress(stop)}
       } else if floor == playback.planned.from {
         "start"
       } else if @cutoff is some(time) {

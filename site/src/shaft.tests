@@ -236,3 +236,37 @@ test "a call is judged again even if the car was running when its trip got short
   enter(tab, "Speed limit in m/s", "0.5")
   expect advice(tab) == "Accepted. The call at 5 came with 3.911 s to spare."
 }
+
+// The words beside a floor's button.
+pub fn note(tab: BrowserTab, floor: Str) -> Text {
+  tab.texts(css("[aria-label='Call at {floor}'] + span"))[0]
+}
+
+// How far open the car's doors are drawn.
+pub fn door_gap(tab: BrowserTab) -> Text? {
+  style = try tab.attribute(css(".car"), "style")
+  Text((try style.cut_text("--open:").1).cut(';').0.trim())
+}
+
+test "every stop is marked, and says how far the car has got with it" {
+  tab = open_tab("/")
+  for floor in ["2", "4", "5"] { call(tab, floor, 1000) }
+  expect tab.texts(css(".stop button")) == ["5", "4", "2"]
+  tab.type("Clock", "16000")
+  expect ["G", "2", "4", "5", "6"].map(floor => note(tab, floor))
+    == ["start", "stopped", "next stop", "will stop", "destination"]
+}
+
+test "the doors follow the clock, and are shut whenever the car moves" {
+  tab = open_tab("/")
+  call(tab, "4", 1)
+  for (time, gap, words) in [
+    (1, "0%", "next stop"), (11_386, "0%", "next stop"), (11_387, "0%", "doors opening"),
+    (11_887, "25%", "doors opening"), (15_000, "100%", "doors open"),
+    (18_387, "20%", "doors closing"), (18_887, "0%", "doors shut"), (18_888, "0%", "stopped"),
+    (25_655, "0%", "stopped"), (25_656, "100%", "stopped"),
+  ] {
+    tab.type("Clock", "{time}")
+    expect door_gap(tab) == gap and note(tab, "4") == words
+  }
+}
