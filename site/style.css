@@ -103,7 +103,7 @@ main > * { grid-column: 2 }
 
 /* The limits and the door times */
 
-.settings { display: grid; gap: 6px 24px; align-content: space-between }
+.settings { display: grid; grid-template-rows: 1fr auto; gap: 6px }
 .door-times input { width: 100% }
 .limits { display: grid; gap: 2px; align-content: space-between }
 .limits h2 { color: var(--limit) }
@@ -173,6 +173,7 @@ circle.playhead { stroke-width: 2 }
   padding-inline: 12px;
 }
 
+main:has(.stops) .shaft { grid-row-end: span 5 }
 .hoistway { flex: 1; min-height: 0; overflow-y: auto }
 .section { display: grid; grid-template-columns: 88px 22px minmax(0, 1fr); height: 100% }
 .tower { position: relative; border-radius: 6px 6px 0 0; background: var(--secondary) }
@@ -260,12 +261,13 @@ circle.playhead { stroke-width: 2 }
 .matrix td button[aria-pressed="true"] { box-shadow: inset 0 0 0 2px var(--foreground); font-weight: 700 }
 .matrix .key span::before { height: 10px; border-radius: 2px }
 
-/* The tables of late calls and floors */
+/* The tables of stops, late calls and floors */
 
 .pair { display: grid; grid-template-columns: repeat(auto-fit, minmax(min(100%, 440px), 1fr)); gap: 12px; align-items: start }
 .sheet { display: grid; grid-template-columns: minmax(0, 1fr); gap: 8px }
 .sheet table { width: 100%; min-width: 0; table-layout: auto }
 .sheet :is(th, td) { width: auto; height: auto; padding: 5px 6px }
+.stops .tables { display: grid; grid-template-columns: repeat(auto-fill, minmax(max(230px, 28%), 1fr)); gap: 12px 24px; align-items: start }
 .note { font-size: 12px }
 .sheet td input { width: 100%; min-width: 0; height: 28px; min-height: 0; padding-block: 0; text-align: inherit }
 .floors td { padding-block: 2px }
@@ -276,7 +278,8 @@ circle.playhead { stroke-width: 2 }
 
 /* Beside the curves, these are kept low enough for the clock to fit on a laptop's first screen. */
 @media (min-width: 1181px) {
-  .limit-field .input, .limit-field .input input { height: 28px; min-height: 0 }
+  .limit-field .input { height: 28px; min-height: 0; padding-block: 0 }
+  .limit-field .input input { height: 26px; min-height: 0 }
 }
 
 /* Narrower windows */
@@ -302,6 +305,8 @@ circle.playhead { stroke-width: 2 }
   .panel { padding-inline: 12px }
   .shaper, .limits { grid-template-columns: minmax(0, 1fr) }
   .summary { column-gap: 12px }
+  /* It has two rows with or without stops, so that a call doesn't move the buttons below it. */
+  .trip .summary { display: grid; grid-template-columns: 1fr 1fr }
   .chart .key { margin-left: 0 }
   .lane { grid-template-columns: minmax(0, 1fr); gap: 8px }
   .lane .plot { margin-left: 36px }

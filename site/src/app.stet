@@ -10,6 +10,7 @@ import ./floors
 import ./limits
 import ./matrix
 import ./shaft
+import ./stops
 import ./toolbar
 
 view Page() {
@@ -35,6 +36,8 @@ view Page() {
         <chart.Chart/>
       </section>
       <shaft.Shaft/>
+      // This comes after the building, so that on a phone a new stop doesn't move the buttons.
+      <stops.Stops/>
       <matrix.TripTimes/>
       <div class="pair">
         <deadlines.Deadlines/>
