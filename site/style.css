@@ -156,6 +156,7 @@ main > * { grid-column: 2 }
 .chart .call.refused { --tone: var(--destructive) }
 .chart .call line { stroke: var(--tone); stroke-width: 2 }
 .chart .call text { fill: var(--tone); font-weight: 600; text-anchor: end; paint-order: stroke; stroke: var(--card); stroke-width: 3 }
+.chart .call .early { text-anchor: start }
 .chart .stretched { overflow: visible }
 .playhead { stroke: var(--foreground); fill: var(--card) }
 circle.playhead { stroke-width: 2 }

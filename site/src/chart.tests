@@ -178,3 +178,10 @@ test "a stop has a band for each stage of the doors, with the car level across i
     expect points(tab, ".lane.speed .trace.{stage}") == ["{from},100", "{to},100"]
   }
 }
+
+test "an early call's label stays on the chart" {
+  tab = open_tab("/")
+  tab.type("Clock", "1")
+  tab.click("Call at 4")
+  expect tab.bounding_box(css(".call text")).x >= tab.bounding_box(css(".lane.speed .plot")).x
+}

@@ -83,7 +83,8 @@ pub view Calls(seconds: Axis) {
     <g class="call" class.refused={verdict.answer is not :accepted(_)}>
       <line x1={x} x2={x} y1="0" y2="100%"/>
       if index == @judged.size - 1 {
-        <text x={x} y="100%" dx="-4" dy="-5">
+        is_early = verdict.call.time < playback.span / 10
+        <text class.early={is_early} x={x} y="100%" dx={if is_early { "4" } else { "-4" }} dy="-5">
           "call at {playback.planned.building.floors[verdict.call.floor].name}"
         </text>
       }
