@@ -1,12 +1,22 @@
-// The table of last moments, for each floor that the chosen trip passes.
+// The table of last moments, for each floor that the direct trip passes.
 import fields
 import extra/data_table
 import ./figures
+import ./journey
 import ./motion
 import ./playback
 import ./ride { Cutoff }
+import ./studio
 
-data Deadline { floor: Size, name: Text, time: Int, away: Int, speed: F64, arrives: Int }
+data Deadline {
+  floor: Size,
+  name: Text,
+  time: Int,
+  away: Int,
+  speed: F64,
+  arrives: Int,
+  costs: Int,
+}
 
 Deadline is fields.Fields
 
@@ -16,6 +26,7 @@ const columns = [
   data_table.column("away", "To go (mm)", sortable: false),
   data_table.column("speed", "Speed (m/s)", sortable: false),
   data_table.column("arrives", "Arrives (s)", sortable: false),
+  data_table.column("costs", "Costs (s)", sortable: false),
 ]
 
 live floors = playback.planned.building.floors
@@ -29,6 +40,7 @@ fn deadline(cutoff: Cutoff) -> Deadline {
     away: cutoff.trip.distance - (car.distance * 1000.0).round().to_int_clamped(),
     speed: car.speed,
     arrives: cutoff.trip.duration(),
+    costs: journey.cost_of_stop(playback.planned, studio.door_times, cutoff.floor),
   }
 }
 
@@ -70,12 +82,14 @@ pub view Deadlines() {
           }
           "away" => "{row.away.with_commas()}"
           "speed" => "{row.speed.to_fixed(2)}"
-          else => "{figures.seconds(row.arrives)}"
+          "arrives" => "{figures.seconds(row.arrives)}"
+          else => "{figures.seconds(row.costs)}"
         }
       }
     </data_table.Table>
     <p class="muted note">
       "Times are from setting off. The distance to go and the speed are the car's at the last moment. "
+      "The cost is how much later the car gets to its destination, if that's its only stop. "
       "Choose a time to make that call."
     </p>
   </section>

@@ -1,5 +1,6 @@
 import test_tabs { BrowserTab, css, open_tab }
 import ./chart { readings }
+import ./floors { enter }
 
 with test_tabs
 
@@ -40,4 +41,15 @@ test "every listed moment is one at which the call is accepted" {
   }
 
   expect readings(tab)[4] == "8.560 s"
+}
+
+test "each floor costs what it would as the only stop, whatever has been called" {
+  tab = open_tab("/")
+  expect tab.texts(css(".deadlines th")).last() == "Costs (s)"
+  expect column(tab, 6) == ["11.449", "11.530", "11.465", "11.465", "11.537", "11.303"]
+  direct = tab.texts(css(".deadlines td"))
+  tab.click("Call 2 at the last moment")
+  expect tab.texts(css(".deadlines td")) == direct
+  enter(tab, "Dwell time in s", "4")
+  expect column(tab, 6)[0] == "12.449"
 }

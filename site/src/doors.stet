@@ -62,6 +62,11 @@ pub fn Doors.cycle(self) -> Int {
   @duration(:opening) + @duration(:dwell) + @duration(:closing)
 }
 
+// From when the doors start to close until they're fully open again, with a trip in between.
+pub fn Doors.door_to_door(self, trip_time: Int) -> Int {
+  @duration(:closing) + trip_time + @duration(:opening)
+}
+
 // What the doors are doing so long after the car's arrival. It's none if they're fully shut.
 pub fn Doors.stage_after(self, elapsed: Int) -> Stage? {
   claim (result is none) == not 0 <= elapsed < @cycle()

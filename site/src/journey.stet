@@ -138,3 +138,10 @@ fn Journey.split(take self, index: Size, floor: Size) -> Journey {
 
   Journey { ..self, flights }
 }
+
+// How much later a ride gets to its end if this is its only stop.
+pub fn cost_of_stop(direct: Ride, doors: Doors, floor: Size) -> Int {
+  require direct.passes(floor)
+
+  Journey(direct, doors).split(0, floor).cost()
+}

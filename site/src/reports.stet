@@ -2,6 +2,7 @@
 import csv
 import ./design { Design }
 import ./figures
+import ./journey
 import ./motion
 import ./ride { Ride }
 
@@ -42,7 +43,7 @@ pub fn trip_times(drawn: Design) -> Text {
     [],
     [
       "From", "To", "Distance (mm)", "Time (s)", "Top speed (m/s)", "Peak acceleration (m/s²)",
-      "Peak braking (m/s²)", "Peak jerk (m/s³)", "Fit",
+      "Peak braking (m/s²)", "Peak jerk (m/s³)", "Fit", "Door to door (s)",
     ],
   )
 
@@ -57,6 +58,7 @@ pub fn trip_times(drawn: Design) -> Text {
         motion.peak_braking(going.trip).to_fixed(3),
         motion.of(going.trip).peak_jerk().to_fixed(3),
         going.trip.kind().label,
+        figures.seconds(drawn.doors.door_to_door(going.trip.duration())),
       ],
     )
   }
@@ -66,12 +68,17 @@ pub fn trip_times(drawn: Design) -> Text {
 
 pub fn late_calls(drawn: Design) -> Text {
   floors = drawn.building.floors
-  var file = utf8_mark + row([], ["From", "To", "Floor passed", "Call by (s)", "Arrives (s)"])
+  var file =
+    utf8_mark + row([], ["From", "To", "Floor passed", "Call by (s)", "Arrives (s)", "Costs (s)"])
   for going in all_rides(drawn) {
     for cutoff in going.cutoffs() {
       file += row(
         [floors[going.from].name, floors[going.to].name, floors[cutoff.floor].name],
-        [figures.seconds(cutoff.time), figures.seconds(cutoff.trip.duration())],
+        [
+          figures.seconds(cutoff.time),
+          figures.seconds(cutoff.trip.duration()),
+          figures.seconds(journey.cost_of_stop(going, drawn.doors, cutoff.floor)),
+        ],
       )
     }
   }

@@ -1,5 +1,6 @@
 import ./building { Floor }
 import ./samples { even, house, lopsided }
+import ./doors
 
 fn rows(text: Str) -> List<Text> {
   text.trim().split_text("\r\n").list()[1..].map(row => Text(row))
@@ -12,22 +13,30 @@ fn three_floors() -> Design {
 
 test "there's a row for each trip, in each direction" {
   expect rows(trip_times(three_floors())) == [
-    "G,2,3750,5.000,1.500,1.000,1.000,1.000,Plateaus trimmed",
-    "G,3,10000,8.000,2.000,1.000,1.000,1.000,Reaches full speed",
-    "2,G,3750,5.000,1.500,1.000,1.000,1.000,Plateaus trimmed",
-    "2,3,6250,6.125,2.000,1.000,1.000,1.000,Reaches full speed",
-    "3,G,10000,8.000,2.000,1.000,1.000,1.000,Reaches full speed",
-    "3,2,6250,6.125,2.000,1.000,1.000,1.000,Reaches full speed",
+    "G,2,3750,5.000,1.500,1.000,1.000,1.000,Plateaus trimmed,9.500",
+    "G,3,10000,8.000,2.000,1.000,1.000,1.000,Reaches full speed,12.500",
+    "2,G,3750,5.000,1.500,1.000,1.000,1.000,Plateaus trimmed,9.500",
+    "2,3,6250,6.125,2.000,1.000,1.000,1.000,Reaches full speed,10.625",
+    "3,G,10000,8.000,2.000,1.000,1.000,1.000,Reaches full speed,12.500",
+    "3,2,6250,6.125,2.000,1.000,1.000,1.000,Reaches full speed,10.625",
   ]
 }
 
 test "each peak is in its own column" {
   expect rows(trip_times(Design { shape: lopsided, building: house() }))[4]
-    == "G,4,20000,14.235,2.000,1.000,0.500,2.000,Reaches full speed"
+    == "G,4,20000,14.235,2.000,1.000,0.500,2.000,Reaches full speed,18.735"
 }
 
 test "there's a row for each floor that each trip passes" {
-  expect rows(late_calls(three_floors())) == ["G,3,2,1.500,5.000", "3,G,2,3.125,6.125"]
+  expect rows(late_calls(three_floors()))
+    == ["G,3,2,1.500,5.000,10.625", "3,G,2,3.125,6.125,10.625"]
+}
+
+test "the last columns use the design's own door times" {
+  drawn = Design { ..three_floors(), doors: doors.Doors { opening: 0.01, dwell: 40, closing: 0.2 } }
+  expect csv.rows(trip_times(drawn), ',')[..2].map(cells => cells[9])
+    == ["Door to door (s)", "5.210"]
+  expect csv.rows(late_calls(drawn), ',')[..2].map(cells => cells[5]) == ["Costs (s)", "43.335"]
 }
 
 // Every name of up to three of these characters, and every name of four that starts with a minus.

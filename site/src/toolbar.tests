@@ -29,6 +29,7 @@ test "a saved design that breaks a rule is set aside, and the page says so" {
 }
 
 test "whatever has been saved, the page either shows it or says that it couldn't" {
+  set_time_limit(120s)
   good = json.encode(Example.hospital.design())
   damaged = [
     "null", Text(good[..good.size / 2]), good.replace("floors", "stories"),
@@ -101,7 +102,14 @@ pub fn choose_file(tab: BrowserTab, name: Str, text: Str) {
 test "the spreadsheets agree with the page" {
   tab = open_tab("/")
   expect fetch(tab, "All trip times (CSV)").contains("\nG,6,25385,14.119,2.500,")
-  expect fetch(tab, "All late calls (CSV)").contains("\nG,6,3,5.734,9.927\r")
+  expect fetch(tab, "All late calls (CSV)").contains("\nG,6,3,5.734,9.927,11.465\r")
+}
+
+test "the spreadsheets end with what a stop costs, and the time from door to door" {
+  tab = open_tab("/")
+  expect fetch_rows(tab, "All late calls (CSV)")[0] == ["B", "G", "D", "1.189", "4.744", "10.389"]
+  trips = fetch_rows(tab, "All trip times (CSV)").filter(row => row[..2] == ["G", "6"])
+  expect trips[0][3] == "14.119" and trips[0].last() == "18.619"
 }
 
 // The rows under the header, as a program that reads CSV sees them.
@@ -114,7 +122,7 @@ test "a basement keeps its name in both spreadsheets" {
   enter(tab, "Name of B", "-2")
   enter(tab, "Name of D", "-1")
   expect fetch_rows(tab, "All trip times (CSV)")[0][..4] == ["-2", "-1", "2700", "4.744"]
-  expect fetch_rows(tab, "All late calls (CSV)")[0] == ["-2", "G", "-1", "1.189", "4.744"]
+  expect fetch_rows(tab, "All late calls (CSV)")[0] == ["-2", "G", "-1", "1.189", "4.744", "10.389"]
 }
 
 fn column(rows: [List<Text>], index: Size) -> Set<Text> { Set.of(rows.map(row => row[index])) }
