@@ -174,7 +174,7 @@ circle.playhead { stroke-width: 2 }
   padding-inline: 12px;
 }
 
-main:has(.stops) .shaft { grid-row-end: span 5 }
+.shaft.with-stops { grid-row-end: span 5 }
 .hoistway { flex: 1; min-height: 0; overflow-y: auto }
 .section { display: grid; grid-template-columns: 88px 22px minmax(0, 1fr); height: 100% }
 .tower { position: relative; border-radius: 6px 6px 0 0; background: var(--secondary) }
