@@ -19,6 +19,12 @@ spec fn Call.is_within(self, going: Journey) -> Bool {
   @floor < going.direct.building.floors.size and @time < going.duration()
 }
 
+spec fn was_accepted(floor: Size, verdicts: [Verdict]) -> Bool {
+  any verdict in verdicts {
+    verdict.call.floor == floor and verdict.answer is :accepted(_)
+  }
+}
+
 spec fn are_in_order(calls: [Call]) -> Bool {
   every index, later in calls {
     every earlier in calls[..index] { earlier.time <= later.time }
@@ -44,11 +50,29 @@ pub fn replay(planned: Journey, calls: [Call]) -> Outcome {
 
   claim result.journey == left_by(planned, result.verdicts)
 
+  // The car stops wherever a call was accepted or it was going to, and nowhere else.
+  claim result.journey.direct == planned.direct and result.journey.doors == planned.doors
+  claim every floor: Size {
+    result.journey.stops_at(floor)
+      == (planned.stops_at(floor) or was_accepted(floor, result.verdicts))
+  }
+
   var going = planned, verdicts = List<Verdict>()
-  for call in calls {
+  for index, call in calls {
+    // The calls that have been answered so far are those within the journey as it now stands.
+    invariant if are_in_order(calls) {
+      verdicts.map(it => it.call) == calls[..index].filter(it => it.is_within(going))
+    }
+
     if call.floor >= going.direct.building.floors.size or call.time >= going.duration() { continue }
     verdicts.push(Verdict { call, answer: going.answer(call.floor, call.time), before: going })
+    spec found = going
     going = going.after_call(call.floor, call.time)
+
+    // An accepted call moves the end, but never back past itself, or so past an earlier call.
+    proof if are_in_order(calls) {
+      filter_same(calls[..index], it => it.is_within(found), it => it.is_within(going))
+    }
   }
 
   Outcome { journey: going, verdicts }

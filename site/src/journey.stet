@@ -2,7 +2,11 @@
 // milliseconds since it first set off.
 import ./cutoff
 import ./doors { Doors, Stage }
+import ./physics
 import ./ride { Ride }
+import ./trip
+
+part proofs/journey
 
 // The ride from one stop to the next, on the journey's clock.
 pub type Flight { pub readonly ride: Ride, pub readonly sets_off: Int, pub readonly arrives: Int }
@@ -33,8 +37,46 @@ pub type Journey {
   pub readonly doors: Doors,
   pub readonly flights: List<Flight>,
 }
+  // It goes all the way, with no door time at either end.
+  claim @flights.size > 0 and @flights[0].sets_off == 0
+  claim @flights[0].ride.from == @direct.from and @flights[@flights.size - 1].ride.to == @direct.to
+  // Every flight is a Ride with the same limits, so it keeps them and lands exactly.
+  claim every flight in @flights { is_along(flight.ride, @direct) }
+  // The car sets off from where it arrived, as its doors shut.
+  claim every later, flight in @flights {
+    every earlier in 0..later {
+      flight.is_after(@flights[earlier])
+        and if later == earlier + 1 { flight.follows(@flights[earlier], @doors) }
+    }
+  }
+
+spec fn is_along(going: Ride, direct: Ride) -> Bool {
+  going.building == direct.building
+    and going.trip.shape == direct.trip.shape
+    and (going.from < going.to) == (direct.from < direct.to)
+}
+
+// The car never turns back, so it stops at no floor twice.
+spec fn Flight.is_after(self, earlier: Flight) -> Bool {
+  earlier.arrives <= @sets_off
+    and if @ride.from < @ride.to {
+      earlier.ride.to <= @ride.from
+    } else {
+      earlier.ride.to >= @ride.from
+    }
+}
+
+spec fn Flight.follows(self, previous: Flight, doors: Doors) -> Bool {
+  @ride.from == previous.ride.to and @sets_off == previous.arrives + doors.cycle()
+}
+
+pub spec fn Journey.stops_at(self, floor: Int) -> Bool {
+  any flight in @flights { flight.ride.to == floor }
+}
 
 pub fn Journey.new(direct: Ride, doors: Doors) -> Journey {
+  claim result.direct == direct and result.doors == doors and result.flights.size == 1
+
   Journey { direct, doors, flights: [Flight(direct, 0)] }
 }
 
@@ -56,11 +98,38 @@ pub fn Journey.stops(self) -> List<Stop> {
 
 // The flight that the car is on, or is waiting to set off on. Once it's all over, that's the last.
 pub fn Journey.flight_at(self, time: Int) -> Size {
+  claim never panics
+  claim result < @flights.size
+  claim if time < @duration() {
+    every index, flight in @flights { (index < result) == (flight.arrives <= time) }
+  } else {
+    result == @flights.size - 1
+  }
+
   @flights.find_where(flight => time < flight.arrives) else (@flights.size - 1)
 }
 
 // It's none if the doors are fully shut.
 pub fn Journey.doors_at(self, time: Int) -> Stage? {
+  // The car never moves unless they are. Each flight is either still to begin, or over.
+  claim if result is not none {
+    every flight in @flights {
+      time < flight.sets_off
+        or physics.has_arrived(
+          flight.ride.trip.profile,
+          flight.ride.trip.cruise,
+          time - flight.sets_off,
+        )
+    }
+  }
+
+  // They do work at every stop on the way.
+  claim every index in 1..@flights.size {
+    if @flights[index - 1].arrives <= time <= @flights[index].sets_off {
+      result == @doors.stage_after(time - @flights[index - 1].arrives)
+    }
+  }
+
   index = @flight_at(time)
   if index == 0 { none } else { @doors.stage_after(time - @flights[index - 1].arrives) }
 }
@@ -80,11 +149,18 @@ pub fn Journey.door_gap(self, time: Int) -> F64 {
 pub data LastMoment { key floor: Size, time: Int, flight: Flight }
 
 fn Flight.last_moments(self) -> List<LastMoment> {
-  @ride.floors_passed().map(floor => LastMoment {
-    floor,
-    time: @last_call(floor),
-    flight: Flight(@ride.as_far_as(floor), @sets_off),
-  })
+  claim result.map(it => it.floor) == @ride.floors_passed()
+  claim every it in result {
+    @ride.passes(it.floor) and it.time == @sets_off + @ride.last_call(it.floor)
+  }
+
+  var moments = List<LastMoment>()
+  for floor in @ride.floors_passed() {
+    flight = Flight(@ride.as_far_as(floor), @sets_off)
+    moments.push(LastMoment { floor, time: @last_call(floor), flight })
+  }
+
+  moments
 }
 
 pub fn Journey.last_moments(self) -> List<LastMoment> { @flights.flat_map(it => it.last_moments()) }
@@ -97,10 +173,41 @@ pub type Answer =
   | standing_there
   | not_on_the_way
 
+// Whether a floor is beyond where a flight sets off, and no further than the destination.
+spec fn Journey.is_ahead(self, flight: Flight, floor: Size) -> Bool {
+  flight.ride.from < floor <= @direct.to or @direct.to <= floor < flight.ride.from
+}
+
 // What a call at this time would be told.
 pub fn Journey.answer(self, floor: Size, time: Size) -> Answer {
   require time < @duration()
+  claim never panics
+  claim terminates
+  spec next = @flights[@flight_at(time)]
+  spec is_ahead = @is_ahead(next, floor)
+  claim (result == :standing_there) == (floor == next.ride.from and time <= next.sets_off)
+  claim (result == :already_a_stop) == (is_ahead and @stops_at(floor))
+  claim (result == :not_on_the_way) == (not is_ahead and result != :standing_there)
 
+  // Any other floor is judged by its last moment, on the flight that passes it.
+  claim if result is :accepted(_) | :too_late(_, _) {
+    any flight in @flights { flight.ride.passes(floor) }
+  }
+
+  claim every flight in @flights {
+    if is_ahead and flight.ride.passes(floor) {
+      late = time - flight.sets_off - flight.ride.last_call(floor)
+      if late > 0 {
+        result is :too_late(by, _) and by == late
+      } else {
+        result is :accepted(spare) and spare == -late
+      }
+    }
+  }
+
+  proof flights_cover_the_way(self, @flight_at(time), floor)
+  proof times_are_bounded(self)
+  proof passed_only_once(self, floor)
   current = @flights[@flight_at(time)]
   if floor == current.ride.from and time <= current.sets_off { return :standing_there }
   if @flights.any(it => time < it.arrives and it.ride.to == floor) { return :already_a_stop }
@@ -113,20 +220,64 @@ pub fn Journey.answer(self, floor: Size, time: Size) -> Answer {
   :too_late(by: -spare, overshoot: passing.nearest_stop(time) - distance)
 }
 
+// Whether two journeys are one and the same motion until this time. They've begun the same flights,
+// and each is either unchanged or alike so far.
+spec fn move_alike(a: Journey, b: Journey, until: Int) -> Bool {
+  every index in 0..max(a.flights.size, b.flights.size) {
+    if a.has_begun(index, until) or b.has_begun(index, until) {
+      a.has_begun(index, until)
+        and b.has_begun(index, until)
+        and a.flights[index].is_like(b.flights[index], until)
+    }
+  }
+}
+
+spec fn Journey.has_begun(self, index: Int, time: Int) -> Bool {
+  0 <= index < @flights.size and @flights[index].sets_off <= time
+}
+
+spec fn Flight.is_like(self, other: Flight, until: Int) -> Bool {
+  self == other
+    or (@sets_off == other.sets_off
+      and @ride.from == other.ride.from
+      and cutoff.move_alike(@ride.trip, other.ride.trip, until - @sets_off))
+}
+
 // The journey as a call leaves it.
-pub fn Journey.after_call(take self, floor: Size, time: Size) -> Journey {
+pub fn Journey.after_call(self, floor: Size, time: Size) -> Journey {
   require time < @duration()
+  claim never panics
+  claim terminates
+  spec is_accepted = @answer(floor, time) is :accepted(_)
+  claim result.direct == @direct and result.doors == @doors
+  claim if not is_accepted { result == self }
+
+  // An accepted call adds its stop, and drops none.
+  claim every other: Size {
+    result.stops_at(other) == (@stops_at(other) or (is_accepted and other == floor))
+  }
+
+  // No call changes what the car or its doors have already done.
+  claim time < result.duration() and move_alike(self, result, time)
+  claim every earlier in 0..=time { result.doors_at(earlier) == @doors_at(earlier) }
 
   if @answer(floor, time) is not :accepted(_) { return self }
   index =
     @flights.find_where(it => it.ride.passes(floor)) else panic("an accepted floor is on the way")
-  @split(index, floor)
+  after = @split(index, floor)
+  proof split_adds_one_stop(self, after, index, floor)
+  proof split_keeps_the_past(self, after, index, floor, time)
+  after
 }
 
 // Breaks one flight in two at a floor, which delays all those after it.
-fn Journey.split(take self, index: Size, floor: Size) -> Journey {
+fn Journey.split(self, index: Size, floor: Size) -> Journey {
   require index < @flights.size, @flights[index].ride.passes(floor)
+  claim never panics
+  claim terminates
+  claim is_split(self, result, index, floor)
 
+  proof times_are_bounded(self)
   whole = @flights[index]
   first = Flight(whole.ride.as_far_as(floor), whole.sets_off)
   second = Flight(whole.ride.onward_from(floor), first.arrives + @doors.cycle())
@@ -136,12 +287,17 @@ fn Journey.split(take self, index: Size, floor: Size) -> Journey {
     if at == index + 1 { second } else { @flights[at - 1].delayed(second.arrives - whole.arrives) }
   })
 
-  Journey { ..self, flights }
+  Journey { direct: copy @direct, doors: @doors, flights }
 }
 
 // How much later a ride gets to its end if this is its only stop.
 pub fn cost_of_stop(direct: Ride, doors: Doors, floor: Size) -> Int {
   require direct.passes(floor)
+  claim result
+    == direct.as_far_as(floor).trip.duration()
+      + doors.cycle()
+      + direct.onward_from(floor).trip.duration()
+      - direct.trip.duration()
 
   Journey(direct, doors).split(0, floor).cost()
 }

@@ -79,6 +79,10 @@ pub fn Ride.trip_to(self, floor: Size) -> Trip {
 // A stop on the way makes two rides out of one. This is the first.
 pub fn Ride.as_far_as(self, floor: Size) -> Ride {
   require @passes(floor)
+  claim never panics
+  claim terminates
+  claim result.building == @building and result.from == @from and result.to == floor
+  claim result.trip == @trip_to(floor) and result.trip.shape == @trip.shape
 
   Ride { ..self, to: floor, trip: @trip_to(floor) }
 }
@@ -86,6 +90,10 @@ pub fn Ride.as_far_as(self, floor: Size) -> Ride {
 // This is the second.
 pub fn Ride.onward_from(self, floor: Size) -> Ride {
   require @passes(floor)
+  claim never panics
+  claim terminates
+  claim result.building == @building and result.from == floor and result.to == @to
+  claim result.trip == trip.plan(@trip.shape, @building.distance(floor, @to))
 
   Ride { ..self, from: floor, trip: @trip.cut_short(@building.distance(floor, @to)) }
 }

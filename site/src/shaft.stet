@@ -28,7 +28,11 @@ fn edit_floors() {
 }
 
 pub view Shaft() {
-  <section class="panel shaft" class.with-stops={not playback.stops.is_empty()} aria-label="Building">
+  <section
+    class="panel shaft"
+    class.with-stops={not playback.stops.is_empty()}
+    aria-label="Building"
+  >
     <header>
       <h2>"Building"</h2>
       <button class="link end" on.click={edit_floors()}>"Edit floors"</button>

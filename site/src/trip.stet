@@ -10,6 +10,9 @@ part proofs/trip
 pub const min_distance = 100
 pub const max_distance = 1_000_000
 
+// This is far longer than any trip. It's only here to show that a journey's times can't overflow.
+pub const max_duration = 1_000_000_000_000_000
+
 // In millimeters.
 pub type Distance = Int where min_distance <= it <= max_distance
 
@@ -124,6 +127,7 @@ pub fn Trip.brakes_at(self) -> Int {
 // The time from floor to floor, rounded up to a millisecond.
 pub fn Trip.duration(self) -> Int {
   claim never panics
+  claim result <= max_duration by { cruise_time_is_bounded(@profile, @distance, @cruise) }
   claim physics.has_arrived(@profile, @cruise, result)
   claim not physics.has_arrived(@profile, @cruise, result - 1)
 
