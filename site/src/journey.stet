@@ -111,6 +111,8 @@ pub fn Journey.flight_at(self, time: Int) -> Size {
 
 // It's none if the doors are fully shut.
 pub fn Journey.doors_at(self, time: Int) -> Stage? {
+  claim never panics
+
   // The car never moves unless they are. Each flight is either still to begin, or over.
   claim if result is not none {
     every flight in @flights {
@@ -130,6 +132,7 @@ pub fn Journey.doors_at(self, time: Int) -> Stage? {
     }
   }
 
+  proof parked_from_arrival(self, time)
   index = @flight_at(time)
   if index == 0 { none } else { @doors.stage_after(time - @flights[index - 1].arrives) }
 }

@@ -9,6 +9,15 @@ proof fn parked_from_duration(going: Ride, time: Int) {
   }
 }
 
+proof fn parked_from_arrival(going: Journey, time: Int) {
+  claim every flight in going.flights {
+    physics.has_arrived(flight.ride.trip.profile, flight.ride.trip.cruise, time - flight.sets_off)
+      == (time >= flight.arrives)
+  } by {
+    parked_from_duration(flight.ride, time - flight.sets_off)
+  }
+}
+
 // Each flight gains at least a floor, and takes no longer than the longest trip and stop.
 proof fn progress_by(going: Journey, index: Size) {
   require index < going.flights.size
@@ -70,10 +79,6 @@ proof fn split_adds_one_stop(before: Journey, after: Journey, index: Size, floor
   require is_split(before, after, index, floor)
   claim every other: Size {
     after.stops_at(other) == (before.stops_at(other) or other == floor)
-  }
-
-  prove every at, flight in before.flights {
-    after.flights[if at < index { at } else { at + 1 }].ride.to == flight.ride.to
   }
 }
 
