@@ -133,6 +133,7 @@ pub fn Journey.doors_at(self, time: Int) -> Stage? {
   }
 
   proof parked_from_arrival(self, time)
+  proof times_are_bounded(self)
   index = @flight_at(time)
   if index == 0 { none } else { @doors.stage_after(time - @flights[index - 1].arrives) }
 }

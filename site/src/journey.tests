@@ -147,3 +147,15 @@ fn check_calls(take model: Model, presses: Presses) {
     going = after
   }
 }
+
+// Rounding can make a longer trip the quicker one, but never by as much as a stop takes.
+test "a stop costs time even with no door time, and the most lopsided curves" {
+  set_time_limit(120s)
+  instant = Doors { opening: 0, dwell: 0, closing: 0 }
+  for shape in samples.extreme_shapes() {
+    for to in 2..6 {
+      direct = Ride(shape, house(), 0, to)
+      expect direct.floors_passed().all(floor => cost_of_stop(direct, instant, floor) > 0)
+    }
+  }
+}
