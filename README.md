@@ -13,6 +13,7 @@ Drag an elevator's acceleration ramps, and see the trip between every pair of fl
 - **Type numbers** for a limit, a curve or a door time with a point and at most two decimals, and never a comma. A floor takes whole millimeters, as 4620 or 4,620. That holds whatever the browser's language. Any other entry changes nothing, and unless it's blank the page says what the field takes.
 - **Pick a trip** from the table of times, and run it or drag across its chart.
 - **Make a late call** by pressing a floor at any time between setting off and the final arrival. Each floor shows the last moment at which that works. The car stops there, works its doors and goes on, and the page lists the stops and says what they cost.
+- **Cancel a stop** by pressing its floor again. The car passes it, and the page says what that saves.
 - **Download** every trip time and every last moment as CSV, or the design itself. The design is also saved in the browser, and changes can be undone until the page is reloaded or another tab makes one. The page asks before an example or a file replaces your own design, and says so if the saved one can't be read.
 - **Look floors up by name** in the CSV files. A name that a spreadsheet would run or change, such as =1+1, +1 or -01, has an apostrophe before it. A basement's name is written as it is, if it's a minus sign and then only digits, the first not 0.
 
@@ -53,8 +54,11 @@ Run `stet prove --thorough`, and then `stet test --thorough --scripts`.
 - **Last moments allow nothing for the controller's reaction,** for now. At 2.5 m/s, each 100 ms of delay is 250 mm.
 - **A short trip** loses its cruise first, then its plateaus, and then the height of its peaks. The ramps keep their slopes.
 - **An accepted call adds a stop to the journey,** and drops none. Between stops the car makes the ordinary trip. At each stop on the way its doors open, dwell and close, and it stands there from the millisecond it arrives to the one it sets off, both included. There's no door time at either end, so there they're drawn open, and shut at once as the car sets off.
-- **A floor is on the way** if it's between the last floor that the car stood at and the destination. A press for a stop, or for the floor where the car stands, changes nothing. With the clock at 0, or once the journey is over, a press sends the car on a new trip.
-- **Winding the clock back** takes back a call and its stop, until the clock gets there again or another call is made. The chart and the clock keep room for it meanwhile, so their scale doesn't jump during a drag. Replay forgets the calls, and changing the shape or the door times judges them again.
+- **Pressing a stop that's still ahead cancels it,** unless it's the destination. The car makes the ordinary trip from the stop before to the stop after, and every other stop is kept. The saving is the journey's time before the press, less its time after. The floor can then be called and canceled again, any number of times.
+- **It can be too late to cancel.** Once the car has begun to ease off or brake for a stop, it can't make the ordinary trip past it without changing what it has already done. So the last moment to cancel is the one at which that floor could be called on the longer trip. A later press is refused, and the page says by how much. From G to 6 in the office block, a stop at 4 can be canceled until 7.194 s, though the car gets there at 11.387 s.
+- **A floor is on the way** if it's between the last floor that the car stood at and the destination. A press for the destination, or for the floor where the car stands, changes nothing. With the clock at 0, or once the journey is over, a press sends the car on a new trip.
+- **Winding the clock back** takes back a call or a cancellation, until the clock gets there again or another press is made. The chart and the clock keep room for the longest that the presses make the journey at any time, so their scale doesn't jump during a drag. After a cancellation, that leaves room beyond the arrival.
+- **Changing the shape or the door times** judges every press again, in order, each by the journey as it then finds it. So a press may be a call under one design and a cancellation under another. Replay forgets the presses.
 - **The trimmed curves in the editor** are those of the trip that the car is on, or is about to set off on.
 - **The table of times, the late calls and the CSV files are about direct trips.** "Costs" is how much later the destination is reached if that's the only stop. "Door to door" is closing, the trip and opening.
 - **A call that falls at or after the journey's end** gets no mark and no answer. It's remembered, and is judged again if a change puts it back within the journey.
