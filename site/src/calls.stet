@@ -2,6 +2,8 @@
 import ./figures
 import ./journey { Answer, Journey }
 
+// Any press is a Call. Whether it asks for a stop or cancels one depends on the journey that it
+// finds.
 pub data Call { floor: Size, time: Size }
 
 // `before` is the journey as the call found it.
@@ -19,9 +21,18 @@ spec fn Call.is_within(self, going: Journey) -> Bool {
   @floor < going.direct.building.floors.size and @time < going.duration()
 }
 
-spec fn was_accepted(floor: Size, verdicts: [Verdict]) -> Bool {
-  any verdict in verdicts {
-    verdict.call.floor == floor and verdict.answer is :accepted(_)
+spec fn was_canceled(floor: Size, verdicts: [Verdict], from: Int) -> Bool {
+  any index, verdict in verdicts {
+    index >= from and verdict.call.floor == floor and verdict.answer is :canceled(_)
+  }
+}
+
+// Whether a call for this floor was accepted, and hasn't since been canceled.
+spec fn is_still_called(floor: Size, verdicts: [Verdict]) -> Bool {
+  any index, verdict in verdicts {
+    verdict.call.floor == floor
+      and verdict.answer is :accepted(_)
+      and not was_canceled(floor, verdicts, index)
   }
 }
 
@@ -50,11 +61,13 @@ pub fn replay(planned: Journey, calls: [Call]) -> Outcome {
 
   claim result.journey == left_by(planned, result.verdicts)
 
-  // The car stops wherever a call was accepted or it was going to, and nowhere else.
+  // The car stops wherever a call was accepted or it was going to, unless that has since been
+  // canceled, and nowhere else.
   claim result.journey.direct == planned.direct and result.journey.doors == planned.doors
   claim every floor: Size {
     result.journey.stops_at(floor)
-      == (planned.stops_at(floor) or was_accepted(floor, result.verdicts))
+      == (is_still_called(floor, result.verdicts)
+        or (planned.stops_at(floor) and not was_canceled(floor, result.verdicts, 0)))
   }
 
   var going = planned, verdicts = List<Verdict>()
@@ -69,7 +82,7 @@ pub fn replay(planned: Journey, calls: [Call]) -> Outcome {
     spec found = going
     going = going.after_call(call.floor, call.time)
 
-    // An accepted call moves the end, but never back past itself, or so past an earlier call.
+    // A call may move the end either way, but never back past itself, or so past an earlier call.
     proof if are_in_order(calls) {
       filter_same(calls[..index], it => it.is_within(found), it => it.is_within(going))
     }
@@ -86,7 +99,10 @@ pub fn Verdict.explain(self, has_left: Bool) -> Text {
     :accepted(spare) =>
       "Accepted. The call at {name} came with {figures.seconds(spare)} s to spare."
     :too_late(by, overshoot) => "Refused. The call at {name} was {figures.seconds(by)} s late, so the car would overshoot by {overshoot.with_commas()} mm."
-    :already_a_stop => "The car {verb} already stopping at {name}."
+    :canceled(saves) =>
+      "Canceled. The car won't stop at {name}, which saves {figures.seconds(saves)} s."
+    :too_late_to_cancel(by) => "Refused. It was {figures.seconds(by)} s too late to cancel {name}, since the car was committed to that stop."
+    :already_a_stop => "The car is already stopping at {name}."
     :standing_there => "The car {verb} at {name}."
     :not_on_the_way => "Refused. Floor {name} isn't on the way."
   }

@@ -1,5 +1,5 @@
-// A car's way to its destination, with the stops that calls have added. All times are in
-// milliseconds since it first set off.
+// A car's way to its destination, with the stops that calls have added and not canceled. All times
+// are in milliseconds since it first set off.
 import ./cutoff
 import ./doors { Doors, Stage }
 import ./physics
@@ -169,10 +169,23 @@ fn Flight.last_moments(self) -> List<LastMoment> {
 
 pub fn Journey.last_moments(self) -> List<LastMoment> { @flights.flat_map(it => it.last_moments()) }
 
+// The flight that would take the place of this one and the next, if the car didn't stop in between.
+fn Journey.through(self, index: Size) -> Flight {
+  require index + 1 < @flights.size
+
+  (first, second) = (@flights[index], @flights[index + 1])
+  Flight(
+    Ride(first.ride.trip.shape, first.ride.building, first.ride.from, second.ride.to),
+    first.sets_off,
+  )
+}
+
 // An overshoot is in millimeters.
 pub type Answer =
   | accepted(spare: Int)
   | too_late(by: Int, overshoot: Int)
+  | canceled(saves: Int)
+  | too_late_to_cancel(by: Int)
   | already_a_stop
   | standing_there
   | not_on_the_way
@@ -182,7 +195,7 @@ spec fn Journey.is_ahead(self, flight: Flight, floor: Size) -> Bool {
   flight.ride.from < floor <= @direct.to or @direct.to <= floor < flight.ride.from
 }
 
-// What a call at this time would be told.
+// What a press at this time would be told.
 pub fn Journey.answer(self, floor: Size, time: Size) -> Answer {
   require time < @duration()
   claim never panics
@@ -190,8 +203,23 @@ pub fn Journey.answer(self, floor: Size, time: Size) -> Answer {
   spec next = @flights[@flight_at(time)]
   spec is_ahead = @is_ahead(next, floor)
   claim (result == :standing_there) == (floor == next.ride.from and time <= next.sets_off)
-  claim (result == :already_a_stop) == (is_ahead and @stops_at(floor))
+  claim (result == :already_a_stop) == (floor == @direct.to)
   claim (result == :not_on_the_way) == (not is_ahead and result != :standing_there)
+
+  // A stop on the way can be canceled until its floor's last moment, on the flight that would pass
+  // it.
+  claim (result is :canceled(_) | :too_late_to_cancel(_))
+    == (is_ahead and @stops_at(floor) and floor != @direct.to)
+  claim every index in 0..@flights.size - 1 {
+    if is_ahead and @flights[index].ride.to == floor {
+      late = time - @flights[index].sets_off - @through(index).ride.last_call(floor)
+      if late > 0 {
+        result is :too_late_to_cancel(by) and by == late
+      } else {
+        result is :canceled(_)
+      }
+    }
+  }
 
   // Any other floor is judged by its last moment, on the flight that passes it.
   claim if result is :accepted(_) | :too_late(_, _) {
@@ -214,7 +242,14 @@ pub fn Journey.answer(self, floor: Size, time: Size) -> Answer {
   proof passed_only_once(self, floor)
   current = @flights[@flight_at(time)]
   if floor == current.ride.from and time <= current.sets_off { return :standing_there }
-  if @flights.any(it => time < it.arrives and it.ride.to == floor) { return :already_a_stop }
+  if floor == @direct.to { return :already_a_stop }
+  if @flights.find_where(it => time < it.arrives and it.ride.to == floor) is some(index) {
+    through = @through(index)
+    late = time - through.last_call(floor)
+    if late > 0 { return :too_late_to_cancel(by: late) }
+    return :canceled(saves: @flights[index + 1].arrives - through.arrives)
+  }
+
   passing = @flights.first_where(it => time < it.arrives and it.ride.passes(floor))
     else return :not_on_the_way
 
@@ -247,31 +282,44 @@ spec fn Flight.is_like(self, other: Flight, until: Int) -> Bool {
       and cutoff.move_alike(@ride.trip, other.ride.trip, until - @sets_off))
 }
 
-// The journey as a call leaves it.
+// The journey as a press leaves it.
 pub fn Journey.after_call(self, floor: Size, time: Size) -> Journey {
   require time < @duration()
   claim never panics
   claim terminates
   spec is_accepted = @answer(floor, time) is :accepted(_)
+  spec is_canceled = @answer(floor, time) is :canceled(_)
   claim result.direct == @direct and result.doors == @doors
-  claim if not is_accepted { result == self }
+  claim if not is_accepted and not is_canceled { result == self }
 
-  // An accepted call adds its stop, and drops none.
-  claim every other: Size {
-    result.stops_at(other) == (@stops_at(other) or (is_accepted and other == floor))
-  }
+  // An accepted call adds its stop, and a cancellation drops its own. No other stop comes or goes.
+  claim result.stops_at(floor) == (is_accepted or (@stops_at(floor) and not is_canceled))
+  claim every other: Size { other == floor or result.stops_at(other) == @stops_at(other) }
+  claim result.stops_at(@direct.to)
 
-  // No call changes what the car or its doors have already done.
+  // The saving is the journey's time before the press, less its time after.
+  claim if @answer(floor, time) is :canceled(saves) { saves == @duration() - result.duration() }
+
+  // No press changes what the car or its doors have already done.
   claim time < result.duration() and move_alike(self, result, time)
   claim every earlier in 0..=time { result.doors_at(earlier) == @doors_at(earlier) }
 
-  if @answer(floor, time) is not :accepted(_) { return self }
-  index =
-    @flights.find_where(it => it.ride.passes(floor)) else panic("an accepted floor is on the way")
-  after = @split(index, floor)
-  proof split_adds_one_stop(self, after, index, floor)
-  proof split_keeps_the_past(self, after, index, floor, time)
-  after
+  match @answer(floor, time) {
+    :accepted(_) => {
+      index = @flights.find_where(it => it.ride.passes(floor))
+        else panic("an accepted floor is on the way")
+      after = @split(index, floor)
+      proof split_adds_one_stop(self, after, index, floor)
+      proof split_keeps_the_past(self, after, index, floor, time)
+      after
+    }
+    :canceled(_) => {
+      index =
+        @flights.find_where(it => it.ride.to == floor) else panic("a canceled floor is a stop")
+      @join(index)
+    }
+    else => self
+  }
 }
 
 // Breaks one flight in two at a floor, which delays all those after it.
@@ -289,6 +337,20 @@ fn Journey.split(self, index: Size, floor: Size) -> Journey {
     if at < index { return @flights[at] }
     if at == index { return first }
     if at == index + 1 { second } else { @flights[at - 1].delayed(second.arrives - whole.arrives) }
+  })
+
+  Journey { direct: copy @direct, doors: @doors, flights }
+}
+
+// Makes one flight of this one and the next, which brings forward all those after them.
+fn Journey.join(self, index: Size) -> Journey {
+  require index + 1 < @flights.size
+
+  whole = @through(index)
+  flights = List.filled_by(@flights.size - 1, at => {
+    if at < index { return @flights[at] }
+    if at == index { return whole }
+    @flights[at + 1].delayed(whole.arrives - @flights[index + 1].arrives)
   })
 
   Journey { direct: copy @direct, doors: @doors, flights }

@@ -19,19 +19,46 @@ test "a call is accepted at its last moment, and refused a millisecond later" {
 
 test "a second call adds a stop on either side of the first" {
   going = upward(usual).after_call(3, 900)
-  expect [0, 3, 5, 99].map(floor => going.answer(Size(floor), 950))
-    == [:not_on_the_way, :already_a_stop, :already_a_stop, :not_on_the_way]
+  expect [0, 5, 99].map(floor => going.answer(Size(floor), 950))
+    == [:not_on_the_way, :already_a_stop, :not_on_the_way]
   expect going.after_call(4, 950).after_call(2, 1000).stops().map(it => it.floor) == [2, 3, 4]
+}
+
+test "a stop is canceled at its last moment, and kept a millisecond later" {
+  stopping = upward(usual).after_call(4, 1000)
+  expect stopping.answer(4, 5001) == :too_late_to_cancel(by: 1)
+  expect stopping.after_call(4, 5001) == stopping
+  expect stopping.answer(4, 5000) == :canceled(saves: 10_500)
+  expect stopping.after_call(4, 5000) == upward(usual)
+}
+
+// The trip to 2 eases off after 1 s, and so never gets to the speed of a longer one. It takes 4 s,
+// and the one on from there 12 s.
+test "a near stop can't be canceled once the car has eased off for it, though it isn't yet braking" {
+  stopping = upward(usual).after_call(2, 1)
+  expect stopping.answer(2, 1000) == :canceled(saves: 10_500)
+  expect stopping.answer(2, 1001) == :too_late_to_cancel(by: 1)
+}
+
+test "canceling any one stop leaves the journey that the others would have made" {
+  gone: Size = each(1..5)
+  var all = upward(usual), others = upward(usual)
+  for floor in 1..5 {
+    all = all.after_call(floor, 1)
+    if floor != gone { others = others.after_call(floor, 1) }
+  }
+
+  expect all.after_call(gone, 2) == others and others.stops().size == 3
 }
 
 test "the car stands at a stop from the millisecond it arrives to the one it sets off" {
   going = upward(usual).after_call(4, 5000)
   expect [7999, 8000, 15_500, 15_501].map(time => going.answer(4, Size(time)))
-    == [:already_a_stop, :standing_there, :standing_there, :not_on_the_way]
+    == [:too_late_to_cancel(by: 2999), :standing_there, :standing_there, :not_on_the_way]
 
   brisk = upward(Doors { opening: 0, dwell: 0, closing: 0 }).after_call(4, 5000)
   expect [7999, 8000, 8001].map(time => brisk.answer(4, Size(time)))
-    == [:already_a_stop, :standing_there, :not_on_the_way]
+    == [:too_late_to_cancel(by: 2999), :standing_there, :not_on_the_way]
 }
 
 test "the doors open, dwell and close at a stop, and not at either end" {
@@ -68,7 +95,7 @@ fn Model.call(edit self, floor: Size, time: Size) -> Answer {
   if floor == stood.floor and time <= stood.leaves { return :standing_there }
   if floor == destination { return :already_a_stop }
   if not is_between(floor, stood.floor, destination) { return :not_on_the_way }
-  if @floors.has(floor) { return :already_a_stop }
+  if @floors.find(floor) is some(place) { return @cancel(place, time) }
 
   index = @floors.count(it => is_between(it, @floors[0], floor))
   going = @ride(index)
@@ -82,12 +109,29 @@ fn Model.call(edit self, floor: Size, time: Size) -> Answer {
   :accepted(spare: -late)
 }
 
+fn Model.duration(self) -> Int { @stands()[@floors.size - 1].arrives }
+
+// A stop can be canceled for as long as it could be called, if it weren't one.
+fn Model.last_to_cancel(self, place: Size) -> Int {
+  passing = Ride(@shape, house(), @floors[place - 1], @floors[place + 1])
+  @stands()[place - 1].leaves + passing.last_call(@floors[place])
+}
+
+fn Model.cancel(edit self, place: Size, time: Size) -> Answer {
+  late = time - @last_to_cancel(place)
+  if late > 0 { return :too_late_to_cancel(by: late) }
+  before = @duration()
+  _ = @floors.remove(place)
+  :canceled(saves: before - @duration())
+}
+
 // Every time at which some answer changes, and the milliseconds on each side of it.
 fn Model.edges(self) -> List<Int> {
   stands = @stands()
   var times = stands.flat_map(it => [it.arrives, (it.arrives + it.leaves) / 2, it.leaves])
   for index in 0..stands.size - 1 {
     times.append(@ride(index).cutoffs().map(it => stands[index].leaves + it.time))
+    if index > 0 { times.push(@last_to_cancel(index)) }
   }
 
   times.flat_map(time => [time - 1, time, time + 1]).sorted()
@@ -104,7 +148,7 @@ type HouseFloor = Int where 0 <= it < 6
 type Skip = Int where 0 <= it <= 5
 type Presses = List<(HouseFloor, Skip)> where it.size <= 16
 
-test "any run of calls goes as the model says, and changes nothing that has happened" (
+test "any run of presses goes as the model says, and changes nothing that has happened" (
   shape: Shape,
   times: Doors,
   from: HouseFloor,
@@ -120,17 +164,30 @@ test "any run of calls goes as the model says, and changes nothing that has happ
   }
 }
 
-fn check_calls(take model: Model, presses: Presses) {
+test "so does any run of presses on a journey that stops everywhere" (
+  shape: Shape,
+  times: Doors,
+  presses: Presses,
+) {
+  set_time_limit(120s)
+  everywhere: List<(HouseFloor, Skip)> = [(1, 0), (2, 0), (3, 0), (4, 0)]
+  check_calls(Model { shape, times, floors: [0, 5] }, everywhere + presses)
+  check_calls(Model { shape, times, floors: [5, 0] }, everywhere + presses)
+}
+
+fn check_calls(take model: Model, presses: [(HouseFloor, Skip)]) {
   var going = Journey(model.ride(0), model.times), time: Size = 0
   for (floor, skip) in presses {
     edges = model.edges()
     time = edges.filter(it => time <= it < going.duration()).get(skip) else return
-    expect going.answer(floor, time) == model.call(floor, time)
+    answer = going.answer(floor, time)
+    expect answer == model.call(floor, time)
 
     after = going.after_call(floor, time)
     stands = model.stands()
     expect after.stops() == stands[1..stands.size - 1]
-    expect after.duration() == stands[stands.size - 1].arrives >= going.duration()
+    expect after.duration() == model.duration()
+    expect (after.duration() < going.duration()) == (answer is :canceled(_))
     for earlier in edges.filter(it => it <= time) {
       (was, now) = (car_at(going, earlier), car_at(after, earlier))
       expect [0, 1, 2].all(part => was[part].is_near(now[part], 1e-9))

@@ -135,8 +135,8 @@ test "a call is judged again when its floor moves" {
 test "other calls get an answer too" {
   tab = open_tab("/")
   call(tab, "3", 1000)
-  tab.click("Call at 3")
-  expect advice(tab) == "The car is already stopping at 3."
+  tab.click("Call at 6")
+  expect advice(tab) == "The car is already stopping at 6."
   tab.click("Call at 7")
   expect advice(tab) == "Refused. Floor 7 isn't on the way."
   tab.click("Call at M")
