@@ -91,6 +91,16 @@ pub fn replay(planned: Journey, calls: [Call]) -> Outcome {
   Outcome { journey: going, verdicts }
 }
 
+// The longest that the journey has been, before any of the calls or after them all.
+pub fn Outcome.longest(self) -> Int {
+  claim result >= @journey.duration()
+  claim every verdict in @verdicts { result >= verdict.before.duration() }
+
+  var longest = @journey.duration()
+  for verdict in @verdicts { longest = max(longest, verdict.before.duration()) }
+  longest
+}
+
 // An answer stays on show, so it goes into the past tense once the car has left that floor.
 pub fn Verdict.explain(self, has_left: Bool) -> Text {
   name = @before.direct.building.floors[@call.floor].name

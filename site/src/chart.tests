@@ -138,6 +138,41 @@ test "the clock keeps its scale when it's wound back past a call" {
   expect tab.attribute("Clock", "max") == "14119"
 }
 
+test "the clock keeps its scale when it's wound back past a cancellation" {
+  tab = open_tab("/")
+  for time in ["5000", "6000"] {
+    tab.type("Clock", time)
+    tab.click("Call at 4")
+  }
+
+  for (time, duration) in [
+    ("6000", "14.119 s"), ("5999", "25.656 s"), ("4999", "14.119 s"), ("25656", "14.119 s"),
+  ] {
+    tab.type("Clock", time)
+    expect summary(tab)[0] == duration and tab.attribute("Clock", "max") == "25656"
+  }
+
+  expect readings(tab) == ["29,235 mm", "0.00 m/s", "0.00 m/s²", "0.00 m/s³", "25.656 s"]
+  tab.click("Replay")
+  expect tab.attribute("Clock", "max") == "14119"
+}
+
+test "after a cancellation, the car runs past that floor and the clock stops at its arrival" {
+  tab = open_tab("/")
+  tab.set_frame_rate(10)
+  for time in ["5000", "6000"] {
+    tab.type("Clock", time)
+    tab.click("Call at 4")
+  }
+
+  tab.type("Clock", "5500")
+  tab.click("4×")
+  tab.click("Run")
+  wait(3s)
+  expect readings(tab) == ["29,235 mm", "0.00 m/s", "0.00 m/s²", "0.00 m/s³", "14.119 s"]
+  expect tab.is_visible("Replay")
+}
+
 fn place(tab: BrowserTab, selector: Str, name: Str) -> Text {
   tab.attribute(css(selector), name) else panic("it has no such attribute")
 }

@@ -44,11 +44,10 @@ pub live current = @outcome.journey
 pub live stops = @current.stops()
 pub live cutoffs = @current.last_moments()
 
-// The clock has room for calls that were taken back too, or its scale would jump during a drag.
-live eventual_end = calls.replay(@nonstop, @calls_made).journey.duration()
+// The clock has room for every journey that winding it can show, or its scale would jump in a drag.
+pub live span = calls.replay(@nonstop, @calls_made).longest()
 
 // All times are in milliseconds since the car first set off.
-pub live span = max(@current.duration(), @eventual_end)
 pub live now: Size = min(@clock, @span)
 pub live has_arrived = @now >= @current.duration()
 pub live is_under_way = @now > 0 and not @has_arrived
@@ -87,6 +86,7 @@ tested claim every later in 1..@calls_made.size {
   @calls_made[later - 1].time <= @calls_made[later].time
 }
 
+tested claim @current.duration() <= @span
 tested claim every verdict in @verdicts { verdict.call.time <= @clock }
 tested claim every verdict in @verdicts { verdict.call.time < @current.duration() }
 
@@ -109,7 +109,7 @@ pub fn choose_to(floor: Size) {
   choose(if floor == @route.0 { @route.1 } else { @route.0 }, floor)
 }
 
-// A floor's button makes a late call during a journey, and otherwise sends the car there.
+// A floor's button makes a late call or cancels one during a journey, and otherwise sends the car there.
 pub fn press(floor: Size) {
   if @is_under_way {
     @calls_made.truncate(@heard_count)
