@@ -58,17 +58,17 @@ view Advice() {
   <p
     class="advice"
     role="status"
-    class.accepted={@latest?.answer is some(:accepted(_))}
-    class.refused={@latest?.answer is some(:too_late(_, _))}
+    class.accepted={@latest?.answer is some(:accepted(_) | :canceled(_))}
+    class.refused={@latest?.answer is some(:too_late(_, _) | :too_late_to_cancel(_))}
   >
     if @latest is some(verdict) {
       has_left =
         playback.stops.any(it => it.floor == verdict.call.floor and it.leaves < playback.now)
       {verdict.explain(has_left)}
     } else if playback.is_under_way {
-      "Press a floor to make a late call. The car can't stop inside the orange stretch."
+      "Press a floor to make a late call, and again to cancel it. The car can't stop inside the orange stretch."
     } else {
-      "Press a floor to send the car. On the way, press another to make a late call."
+      "Press a floor to send the car. On the way, press another to make a late call, and again to cancel it."
     }
   </p>
 }

@@ -179,7 +179,14 @@ test "a button is level with its floor, unless its neighbors are too close" {
   expect upper.y + upper.height <= lower.y
 }
 
-const no_answer = "Press a floor to send the car. On the way, press another to make a late call."
+const no_answer = "Press a floor to send the car. On the way, press another to make a late call, and again to cancel it."
+
+test "the hint says how to cancel, before the car sets off and on the way" {
+  tab = open_tab("/")
+  expect advice(tab) == no_answer
+  tab.type("Clock", "1")
+  expect advice(tab).starts_with("Press a floor to make a late call, and again to cancel it.")
+}
 
 test "a call that falls after the car's arrival isn't judged, until it's in the trip again" {
   tab = open_tab("/")
