@@ -9,6 +9,7 @@
   --opening: light-dark(#3f6fe0, #86a8ff);
   --dwell: light-dark(#b58a00, #f0cf5a);
   --closing: light-dark(#a8328f, #e584d2);
+  --canceled: light-dark(#6a3fd0, #b79cff);
   --limit: light-dark(#c0394b, #f0788a);
   --grid: color-mix(in srgb, var(--border) 65%, transparent);
 }
@@ -128,6 +129,8 @@ main > * { grid-column: 2 }
 .key span::before { content: ""; display: inline-block; width: 14px; height: 3px; margin-right: 5px; border-radius: 4px; background: var(--tone); vertical-align: middle }
 .key :is(.opening, .dwell, .closing)::before { height: 10px; border-bottom: 2px solid var(--tone); border-radius: 0; background: color-mix(in srgb, var(--tone) 22%, transparent) }
 .key .last::before { width: 7px; height: 7px; background: var(--success-mark) }
+.key :is(.called, .canceled)::before { width: 0; height: 12px; border-left: 2px solid var(--tone); border-radius: 0 }
+.key .canceled::before { border-left-style: dotted; background: none }
 .lane { display: grid; grid-template-columns: 134px minmax(0, 1fr); padding-right: 8px }
 .lane .plot { height: clamp(44px, 5.5vh, 80px); cursor: col-resize; touch-action: pan-y }
 .lane.height .plot { height: clamp(124px, 18vh, 260px) }
@@ -152,11 +155,13 @@ main > * { grid-column: 2 }
 .chart .cutoff circle { fill: var(--success-mark); stroke: var(--card); stroke-width: 1.5 }
 .chart .cutoff text { fill: var(--success); font-weight: 600; text-anchor: middle }
 .chart .gone { filter: grayscale(1); opacity: 0.55 }
-.chart .call { --tone: var(--success) }
-.chart .call.refused { --tone: var(--destructive) }
-.chart .call line { stroke: var(--tone); stroke-width: 2 }
-.chart .call text { fill: var(--tone); font-weight: 600; text-anchor: end; paint-order: stroke; stroke: var(--card); stroke-width: 3 }
-.chart .call .early { text-anchor: start }
+.chart :is(.call, .called) { --tone: var(--success) }
+.chart :is(.cancellation, .canceled) { --tone: var(--canceled) }
+.chart .refused { --tone: var(--destructive) }
+.chart :is(.call, .cancellation) line { stroke: var(--tone); stroke-width: 2 }
+.chart .cancellation line { stroke-dasharray: 2 2 }
+.chart :is(.call, .cancellation) text { fill: var(--tone); font-weight: 600; text-anchor: end; paint-order: stroke; stroke: var(--card); stroke-width: 3 }
+.chart :is(.call, .cancellation) .early { text-anchor: start }
 .chart .stretched { overflow: visible }
 .playhead { stroke: var(--foreground); fill: var(--card) }
 circle.playhead { stroke-width: 2 }

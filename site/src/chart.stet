@@ -28,6 +28,8 @@ pub view Chart() {
       <span class="dwell">"dwell"</span>
       <span class="closing">"closing"</span>
       <span class="last">"last moment to call a floor, and the stop that follows"</span>
+      <span class="called">"call"</span>
+      <span class="canceled">"cancellation"</span>
     </p>
     for lane in Lane.all {
       <div class="lane {lane.name}">

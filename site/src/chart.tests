@@ -220,3 +220,39 @@ test "an early call's label stays on the chart" {
   tab.click("Call at 4")
   expect tab.bounding_box(css(".call text")).x >= tab.bounding_box(css(".lane.speed .plot")).x
 }
+
+// The clock has room for 25.656 s.
+test "a cancellation is marked apart from a call, and so is one that came too late" {
+  tab = open_tab("/")
+  tab.type("Clock", "5000")
+  tab.click("Call at 4")
+  tab.type("Clock", "6000")
+  tab.click("Call at 4")
+  expect place(tab, ".call:not(.refused) line", "x1") == "19.489%"
+  expect place(tab, ".cancellation:not(.refused) line", "x1") == "23.386%"
+  expect tab.texts(css(":is(.call, .cancellation) text")) == ["4 canceled"]
+
+  // What's drawn is the direct trip, with 4 among the floors that it passes.
+  expect points(tab, ".lane.height .trace.stopping").last() == "55.029,0"
+  expect tab.texts(css(".cutoff:not(.gone) text")) == ["4", "5"]
+
+  tab.type("Clock", "5999")
+  expect tab.count(css(".cancellation")) == 0 and tab.texts(css(".call text")) == ["call at 4"]
+  tab.click("Call at 6")
+  tab.type("Clock", "8000")
+  tab.click("Call at 4")
+  expect place(tab, ".cancellation.refused line", "x1") == "31.182%"
+  expect tab.texts(css(":is(.call, .cancellation) text")) == ["too late to cancel 4"]
+}
+
+test "on a phone, a cancellation's label stays on the chart" {
+  tab = open_tab("/")
+  tab.resize(360, 740)
+  tab.type("Clock", "1")
+  tab.click("Call at M")
+  tab.type("Clock", "3000")
+  tab.click("Call at M")
+  (label, plot) =
+    (tab.bounding_box(css(".cancellation text")), tab.bounding_box(css(".speed .plot")))
+  expect plot.x <= label.x and label.x + label.width <= plot.x + plot.width
+}

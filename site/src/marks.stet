@@ -1,5 +1,6 @@
 // What the trip's chart shows about late calls.
 import ./axis { Axis }
+import ./calls { Verdict }
 import ./doors { Stage }
 import ./journey { Flight, LastMoment }
 import ./lanes { Lane }
@@ -73,19 +74,35 @@ pub view Cutoffs(seconds: Axis, down: Axis) {
   }
 }
 
-// Marks each call. Only the latest has a label, since quick presses would pile them up.
+fn label(verdict: Verdict) -> Text {
+  name = playback.planned.building.floors[verdict.call.floor].name
+  match verdict.answer {
+    :canceled(_) => "{name} canceled"
+    :too_late_to_cancel(_) => "too late to cancel {name}"
+    else => "call at {name}"
+  }
+}
+
+// Marks each call and cancellation. Only the latest has a label, since quick presses would pile
+// them up.
 pub view Calls(seconds: Axis) {
-  live judged =
-    playback.verdicts.filter(verdict => verdict.answer is :accepted(_) | :too_late(_, _))
+  live judged = playback.verdicts.filter(verdict => {
+    verdict.answer is :accepted(_) | :too_late(_, _) | :canceled(_) | :too_late_to_cancel(_)
+  })
 
   for index, verdict in @judged key index {
     x = seconds.at(F64(verdict.call.time) / 1000.0)
-    <g class="call" class.refused={verdict.answer is not :accepted(_)}>
+    is_cancellation = verdict.answer is :canceled(_) | :too_late_to_cancel(_)
+    <g
+      class={if is_cancellation { "cancellation" } else { "call" }}
+      class.refused={verdict.answer is :too_late(_, _) | :too_late_to_cancel(_)}
+    >
       <line x1={x} x2={x} y1="0" y2="100%"/>
       if index == @judged.size - 1 {
-        is_early = verdict.call.time < playback.span / 10
+        // A cancellation's label is longer, so it goes on whichever side has more room.
+        is_early = verdict.call.time < playback.span / if is_cancellation { 2 } else { 10 }
         <text class.early={is_early} x={x} y="100%" dx={if is_early { "4" } else { "-4" }} dy="-5">
-          "call at {playback.planned.building.floors[verdict.call.floor].name}"
+          {label(verdict)}
         </text>
       }
     </g>
