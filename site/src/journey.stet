@@ -172,7 +172,14 @@ pub fn Journey.last_moments(self) -> List<LastMoment> { @flights.flat_map(it => 
 // The flight that would take the place of this one and the next, if the car didn't stop in between.
 fn Journey.through(self, index: Size) -> Flight {
   require index + 1 < @flights.size
+  claim never panics
+  claim terminates
+  claim result.sets_off == @flights[index].sets_off and is_along(result.ride, @direct)
+  claim result.ride.from == @flights[index].ride.from
+  claim result.ride.to == @flights[index + 1].ride.to
+  claim result.ride.passes(@flights[index].ride.to)
 
+  proof times_are_bounded(self)
   (first, second) = (@flights[index], @flights[index + 1])
   Flight(
     Ride(first.ride.trip.shape, first.ride.building, first.ride.from, second.ride.to),
@@ -240,6 +247,7 @@ pub fn Journey.answer(self, floor: Size, time: Size) -> Answer {
   proof flights_cover_the_way(self, @flight_at(time), floor)
   proof times_are_bounded(self)
   proof passed_only_once(self, floor)
+  proof stops_only_once(self)
   current = @flights[@flight_at(time)]
   if floor == current.ride.from and time <= current.sets_off { return :standing_there }
   if floor == @direct.to { return :already_a_stop }
@@ -316,7 +324,12 @@ pub fn Journey.after_call(self, floor: Size, time: Size) -> Journey {
     :canceled(_) => {
       index =
         @flights.find_where(it => it.ride.to == floor) else panic("a canceled floor is a stop")
-      @join(index)
+      after = @join(index)
+      proof split_adds_one_stop(after, self, index, floor)
+      proof passed_only_once(after, floor)
+      proof split_keeps_the_past(after, self, index, floor, time)
+      proof alike_both_ways(after, self, time)
+      after
     }
     else => self
   }
@@ -345,14 +358,30 @@ fn Journey.split(self, index: Size, floor: Size) -> Journey {
 // Makes one flight of this one and the next, which brings forward all those after them.
 fn Journey.join(self, index: Size) -> Journey {
   require index + 1 < @flights.size
+  claim never panics
+  claim terminates
+  claim result.flights[index] == @through(index)
+  claim @duration() - result.duration() == @flights[index + 1].arrives - @through(index).arrives
 
+  // It undoes a split, so what's proved about that holds the other way round.
+  claim is_split(result, self, index, @flights[index].ride.to)
+
+  proof times_are_bounded(self)
   whole = @through(index)
+  proof ride.one_ride_per_pair(@flights[index].ride, whole.ride.as_far_as(@flights[index].ride.to))
+  proof ride.one_ride_per_pair(
+    @flights[index + 1].ride,
+    whole.ride.onward_from(@flights[index].ride.to),
+  )
   flights = List.filled_by(@flights.size - 1, at => {
     if at < index { return @flights[at] }
     if at == index { return whole }
     @flights[at + 1].delayed(whole.arrives - @flights[index + 1].arrives)
   })
 
+  prove every at in 1..flights.size { flights[at].follows(flights[at - 1], @doors) }
+  prove every at in 0..flights.size { is_along(flights[at].ride, @direct) }
+  proof followers_are_in_order(flights, @direct, @doors, flights.size)
   Journey { direct: copy @direct, doors: @doors, flights }
 }
 

@@ -109,7 +109,8 @@ pub fn choose_to(floor: Size) {
   choose(if floor == @route.0 { @route.1 } else { @route.0 }, floor)
 }
 
-// A floor's button makes a late call or cancels one during a journey, and otherwise sends the car there.
+// A floor's button makes a late call or cancels one during a journey, and otherwise sends the car
+// there.
 pub fn press(floor: Size) {
   if @is_under_way {
     @calls_made.truncate(@heard_count)

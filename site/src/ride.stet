@@ -98,6 +98,14 @@ pub fn Ride.onward_from(self, floor: Size) -> Ride {
   Ride { ..self, from: floor, trip: @trip.cut_short(@building.distance(floor, @to)) }
 }
 
+// However a ride was come by, it's the ordinary one for its floors.
+pub proof fn one_ride_per_pair(a: Ride, b: Ride) {
+  require a.trip.shape == b.trip.shape, a.building == b.building, a.from == b.from, a.to == b.to
+  claim a == b
+
+  trip.one_trip_per_distance(a.trip, b.trip)
+}
+
 // A floor on the way, the last moment to call the car there, and the trip that it would then take.
 pub data Cutoff { key floor: Size, time: Int, trip: Trip }
 

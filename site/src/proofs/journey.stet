@@ -59,6 +59,33 @@ proof fn passed_only_once(going: Journey, floor: Size) {
   }
 }
 
+proof fn stops_only_once(going: Journey) {
+  claim every index, flight in going.flights {
+    every at, other in going.flights { at == index or flight.ride.to != other.ride.to }
+  }
+
+  claim every index, flight in going.flights {
+    (flight.ride.to == going.direct.to) == (index == going.flights.size - 1)
+  }
+}
+
+// If each flight follows the one before, it's after all those before.
+proof fn followers_are_in_order(flights: [Flight], direct: Ride, doors: Doors, count: Size) {
+  require count <= flights.size
+  require every at in 0..flights.size { is_along(flights[at].ride, direct) }
+  require every at in 1..flights.size { flights[at].follows(flights[at - 1], doors) }
+  claim every later in 0..count {
+    every earlier in 0..later { flights[later].is_after(flights[earlier]) }
+  }
+
+  if count > 0 { followers_are_in_order(flights, direct, doors, count - 1) }
+}
+
+proof fn alike_both_ways(a: Journey, b: Journey, until: Int) {
+  require move_alike(a, b, until)
+  claim move_alike(b, a, until)
+}
+
 // What `split` makes of a journey.
 spec fn is_split(before: Journey, after: Journey, index: Size, floor: Size) -> Bool {
   index < before.flights.size
@@ -92,7 +119,8 @@ proof fn split_keeps_the_past(
 ) {
   require is_split(before, after, index, floor)
   require time <= before.flights[index].sets_off + before.flights[index].ride.last_call(floor)
-  claim time < after.duration() and move_alike(before, after, time)
+  claim time < before.duration() and time < after.duration()
+  claim move_alike(before, after, time)
   claim every earlier in 0..=time { after.doors_at(earlier) == before.doors_at(earlier) }
 
   (whole, first) = (before.flights[index], after.flights[index])

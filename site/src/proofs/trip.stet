@@ -43,7 +43,7 @@ proof fn too_long_for_less(shape: Shape, distance: Distance, less: Distance, pus
   claim is_too_long(shape, less, push)
 }
 
-proof fn one_trip_per_distance(a: Trip, b: Trip) {
+pub proof fn one_trip_per_distance(a: Trip, b: Trip) {
   require a.shape == b.shape, a.distance == b.distance
   claim a == b
 
