@@ -267,6 +267,25 @@ pub fn Journey.answer(self, floor: Size, time: Size) -> Answer {
   :too_late(by: -spare, overshoot: passing.nearest_stop(time) - distance)
 }
 
+// A cancellation is too late only once the car has left the trip that would pass that floor.
+pub proof fn cancels_while_it_can(going: Journey, index: Size, time: Size) {
+  require index + 1 < going.flights.size, time < going.flights[index].arrives
+
+  spec (stopping, passing) = (going.flights[index], going.through(index))
+  claim (going.answer(stopping.ride.to, time) is :canceled(_))
+    == cutoff.move_alike(passing.ride.trip, stopping.ride.trip, time - stopping.sets_off)
+
+  floor = stopping.ride.to
+  (last, elapsed) = (passing.ride.last_call(floor), time - stopping.sets_off)
+  ride.one_ride_per_pair(stopping.ride, passing.ride.as_far_as(floor))
+  stops_only_once(going)
+  if elapsed <= last {
+    cutoff.alike_earlier(passing.ride.trip, stopping.ride.trip, last, elapsed)
+  } else {
+    cutoff.parted_after_last_call(passing.ride.trip, passing.ride.distance_to(floor), elapsed)
+  }
+}
+
 // Whether two journeys are one and the same motion until this time. They've begun the same flights,
 // and each is either unchanged or alike so far.
 spec fn move_alike(a: Journey, b: Journey, until: Int) -> Bool {

@@ -101,3 +101,26 @@ pub proof fn alike_earlier(a: Trip, b: Trip, until: Int, earlier: Int) {
   cruises_at_pace(a.profile, earlier)
   cruises_at_pace(b.profile, until)
 }
+
+// A millisecond after its last moment, the nearer trip has eased off or braked and the other
+// hasn't.
+pub proof fn parted_after_last_call(going: Trip, distance: Distance, time: Int) {
+  require distance < going.distance, time > last_call(going, distance)
+  claim not move_alike(going, going.cut_short(distance), time)
+
+  (nearer, next) = (going.cut_short(distance), last_call(going, distance) + 1)
+  if nearer.push() < going.push() { eases_off_first(going, nearer) }
+
+  prove not move_alike(going, nearer, next)
+  if move_alike(going, nearer, time) { alike_earlier(going, nearer, time, next) }
+}
+
+proof fn eases_off_first(going: Trip, nearer: Trip) {
+  require nearer.shape == going.shape, nearer.push() < going.push()
+  claim not physics.accelerate_alike(going.profile, nearer.profile, nearer.push() + 1)
+
+  (a, b) = (going.profile, nearer.profile)
+  curves.starts_grow(going.shape, b.start, b.peak, a.start, a.peak)
+  alike_while_pushing(going, nearer)
+  prove physics.accelerate_alike(a, b, b.push())
+}
