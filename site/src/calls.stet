@@ -2,6 +2,8 @@
 import ./figures
 import ./journey { Answer, Journey }
 
+part proofs/calls
+
 // Any press is a Call. Whether it asks for a stop or cancels one depends on the journey that it
 // finds.
 pub data Call { floor: Size, time: Size }
@@ -78,7 +80,10 @@ pub fn replay(planned: Journey, calls: [Call]) -> Outcome {
     }
 
     if call.floor >= going.direct.building.floors.size or call.time >= going.duration() { continue }
+    spec earlier = verdicts
     verdicts.push(Verdict { call, answer: going.answer(call.floor, call.time), before: going })
+    proof one_more_verdict(earlier, verdicts, verdicts[earlier.size])
+    proof one_more_link(planned, earlier, verdicts, verdicts[earlier.size])
     spec found = going
     going = going.after_call(call.floor, call.time)
 

@@ -398,7 +398,6 @@ fn Journey.join(self, index: Size) -> Journey {
     @flights[at + 1].delayed(whole.arrives - @flights[index + 1].arrives)
   })
 
-  prove every at in 1..flights.size { flights[at].follows(flights[at - 1], @doors) }
   prove every at in 0..flights.size { is_along(flights[at].ride, @direct) }
   proof followers_are_in_order(flights, @direct, @doors, flights.size)
   Journey { direct: copy @direct, doors: @doors, flights }

@@ -112,7 +112,6 @@ pub proof fn parted_after_last_call(going: Trip, distance: Distance, time: Int) 
   if nearer.push() < going.push() { eases_off_first(going, nearer) }
 
   prove not move_alike(going, nearer, next)
-  if move_alike(going, nearer, time) { alike_earlier(going, nearer, time, next) }
 }
 
 proof fn eases_off_first(going: Trip, nearer: Trip) {
@@ -122,5 +121,4 @@ proof fn eases_off_first(going: Trip, nearer: Trip) {
   (a, b) = (going.profile, nearer.profile)
   curves.starts_grow(going.shape, b.start, b.peak, a.start, a.peak)
   alike_while_pushing(going, nearer)
-  prove physics.accelerate_alike(a, b, b.push())
 }
