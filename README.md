@@ -13,7 +13,7 @@ Drag an elevator's acceleration ramps, and see the trip between every pair of fl
 - **Type numbers** for a limit, a curve or a door time with a point and at most two decimals, and never a comma. A floor takes whole millimeters, as 4620 or 4,620. That holds whatever the browser's language. Any other entry changes nothing, and unless it's blank the page says what the field takes.
 - **Pick a trip** from the table of times, and run it or drag across its chart.
 - **Make a late call** by pressing a floor at any time between setting off and the final arrival. Each floor shows the last moment at which that works. The car stops there, works its doors and goes on, and the page lists the stops and says what they cost.
-- **Cancel a stop** by pressing its floor again. The car passes it, and the page says what that saves.
+- **Cancel a stop** by pressing its floor again. The car passes it, and the page says what that saves. The chart marks a call with a solid line and a cancellation with a dotted one, in red if it came too late.
 - **Download** every trip time and every last moment as CSV, or the design itself. The design is also saved in the browser, and changes can be undone until the page is reloaded or another tab makes one. The page asks before an example or a file replaces your own design, and says so if the saved one can't be read.
 - **Look floors up by name** in the CSV files. A name that a spreadsheet would run or change, such as =1+1, +1 or -01, has an apostrophe before it. A basement's name is written as it is, if it's a minus sign and then only digits, the first not 0.
 
@@ -23,16 +23,17 @@ These are proved, for every shape and building that the page accepts.
 
 1. **Every trip ends at rest at its floor's exact height.** Its ramps, plateaus and cruise, added up by the laws of motion, come to exactly that many millimeters, with no speed or acceleration left. This uses exact fractions, and has no tolerance.
 2. **No trip exceeds the speed, acceleration or jerk limit,** however much it's shortened. Nor is it higher or steeper than the drawn curves.
-3. **A late call is accepted only if the car can stop there within the limits.** The car changes to the trip that it would have been given for that floor, which keeps rules 1 and 2, and is the same motion as the old one up to the moment of the call. A refused call changes nothing. Several calls are answered in turn, each by the journey that the one before it left. Given them in order of time, just those that fall before the journey's end are answered, however long the calls have made it.
+3. **A late call is accepted only if the car can stop there within the limits.** The car changes to the trip that it would have been given for that floor, which keeps rules 1 and 2, and is the same motion as the old one up to the moment of the call. A refused call changes nothing. Several presses are answered in turn, each by the journey that the one before it left. Given them in order of time, just those that fall before the journey's end are answered, however long or short the presses have made it.
 4. **The last moment is the last one.** It's counted from when the trip that passes the floor sets off. A call at a floor on the way that isn't yet a stop is accepted at any time up to it. At every later time, easing off and braking along the drawn curves would overshoot. Each trip lists the last moment of every floor that it passes, and a refusal says exactly how late the call was. The nearest place that the car can stop is right to the millimeter, from 100 mm on.
 5. **There's always a trip, and it's trimmed no more than it has to be.** Planning one never fails or hangs. Staying on the starting ramp or plateau for any more milliseconds would overshoot or break the speed limit.
 6. **A trip follows the drawn curves to the millisecond,** which is what rules 4 and 5 mean by them. A start climbs at the drawn slope, and holds only when one more millisecond of climbing would pass the plateau or force the car over the speed limit. Its ramp out, and both ramps of a stop, last as long as the drawn slopes need, rounded up. A stop holds for no longer than its plateau needs. No other two ramps and a hold under the stopping curve, however finely they're timed, stop the car sooner by more than it cruises in 2 ms.
 7. **A trip's time is the first whole millisecond at which it has arrived.** The table of times has that of each pair's own trip. "Reaches full speed" means that one more millisecond at the peak acceleration would pass the speed limit. Such a trip cruises within 3 mm/s of the limit, and within 1% of it.
 8. **The curves stay inside the limits, and the floors stay in order,** with different names. A part of a curve that would be over a limit is held at it, and the other parts are kept. Changing a height or a rise gives just the heights that were asked for, and removing a floor keeps the distances between the others. Those are refused only if floors would be out of order, under 100 mm apart or over 1 km high, if the lowest wouldn't be at 0, or if just one would be left. Naming or adding a floor moves no floor.
 9. **No row of a CSV file has a cell that could run as a formula,** whatever the floors are called, by the CSV library's definition of one. Putting the rows together into a file is only tested, and so is which names get an apostrophe.
-10. **The car stops once at every floor whose call was accepted,** in the order that it meets them, then at its destination, and nowhere else. Each of those trips keeps rules 1 and 2. The first sets off at 0, and each other one after just the three door times. A call is told that the car is there, that it's already stopping there or that the floor isn't on the way just when that's so, and then changes nothing.
+10. **The car stops once at every floor whose call was accepted and hasn't since been canceled,** in the order that it meets them, then at its destination, and nowhere else. Each of those trips keeps rules 1 and 2. The first sets off at 0, and each other one after just the three door times. A press is told that the car is there, that the floor isn't on the way or, for the destination, that it's already stopping there just when that's so, and then changes nothing.
 11. **The car never moves unless its doors are fully shut.** At every stop on the way they open, dwell and close, each for its own time. How far apart they're drawn is only tested.
-12. **A call never changes what the car or its doors have already done.** Up to the call, the same trips have set off at the same times with the same motion, and the doors were at the same stage at every millisecond.
+12. **A call or a cancellation never changes what the car or its doors have already done.** Up to the press, the same trips have set off at the same times with the same motion, and the doors were at the same stage at every millisecond.
+13. **Canceling one stop drops no other, and never the destination.** A stop that's still ahead is canceled just if the car has so far moved exactly as it would on the ordinary trip from the stop before to the stop after. Otherwise the press changes nothing, and says exactly how late it was. The saving is the journey's time before the press, less its time after. That it's more than nothing is only tested.
 
 The claims are in site/src: trip, cutoff, ride, journey, doors, calls, braking, timetable, shape, building and reports. Those about motion rest on two short files that a reader has to agree with. physics.stet states the laws of motion, and curves.stet states rule 6. Acceleration is straight between a curve's corners, so the limits are stated at the corners. Apart from rule 9, the proofs stop at whole numbers, and don't cover the text or the drawing that's made from them.
 
@@ -42,8 +43,8 @@ The rest is only tested:
 
 - How much whole milliseconds add to a trip's time. Times and last moments are compared with a model of the drawn curves that has no rounding, for generated and extreme shapes, and with hand-worked answers. The model is compared with the textbook's formulas.
 - All that's drawn or played back, which uses floating point. Tests add up that motion for generated and extreme shapes, and check that it lands and keeps the limits.
-- That a press reaches the journey as a call with the right floor and time. After every event in a page test, playback.stet's tested claims check that the journey is for the design on show, that calls are in order, that each one that's marked or answered falls before the end, and that the car is at rest at its floor during a stop, once it has arrived and whenever its doors are drawn open.
-- The list of stops, a refusal's overshoot, the summary and the time from door to door. Answers and stops are compared with a model that plans the whole journey afresh, for generated calls on each side of every last moment, arrival and departure.
+- That a press reaches the journey as a call with the right floor and time. After every event in a page test, playback.stet's tested claims check that the journey is for the design on show, that presses are in order, that each one that's marked or answered falls before the end, that the clock has room for the journey, and that the car is at rest at its floor during a stop, once it has arrived and whenever its doors are drawn open.
+- The list of stops, a refusal's overshoot, the summary and the time from door to door. Answers and stops are compared with a model that plans the whole journey afresh, for generated presses on each side of every last moment to call or cancel, arrival and departure.
 - Dragging, the sliders' keys, the fields and how they read numbers, which names are accepted, a new floor's name and height, keeping the trip through edits, saving, asking before a design is replaced, undo, the totals, and how the tables and downloads are written. Page tests read back their figures and drawings.
 
 Run `stet prove --thorough`, and then `stet test --thorough --scripts`.
@@ -61,7 +62,7 @@ Run `stet prove --thorough`, and then `stet test --thorough --scripts`.
 - **Changing the shape or the door times** judges every press again, in order, each by the journey as it then finds it. So a press may be a call under one design and a cancellation under another. Replay forgets the presses.
 - **The trimmed curves in the editor** are those of the trip that the car is on, or is about to set off on.
 - **The table of times, the late calls and the CSV files are about direct trips.** "Costs" is how much later the destination is reached if that's the only stop. "Door to door" is closing, the trip and opening.
-- **A call that falls at or after the journey's end** gets no mark and no answer. It's remembered, and is judged again if a change puts it back within the journey.
+- **A press that falls at or after the journey's end** gets no mark and no answer. It's remembered, and is judged again if a change puts it back within the journey.
 - **Up and down are alike.** Speed, acceleration and jerk are measured the way that the car is going. A trip's time is for motion alone, and no time allows for leveling.
 - **Ramps and plateaus last whole milliseconds,** rounded toward a gentler ride, and a cruise of any length makes up the distance. So even a hop may cruise for an instant, and a start that's drawn with no plateau may hold its peak briefly to get to full speed. Trip times are rounded up to a millisecond, and last moments down.
 - **That rounding makes a trip a little slower than the drawn curves.** Every trip in the examples is within 20 ms of them. It costs most when the starting ramp in lasts only 10 or 20 ms, since one millisecond is then a large part of it. The worst that a search found is 10%: a hop of 110 mm that takes 2.568 s in place of 2.339 s. With such lopsided ramps, a farther floor can even be reached sooner: 140 mm in 2.761 s, and 141 mm in 2.543 s. Landings and limits aren't affected.
