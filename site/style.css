@@ -125,7 +125,8 @@ main > * { grid-column: 2 }
 
 .chart { display: grid; gap: 14px; margin-top: 10px }
 .key { display: flex; flex-wrap: wrap; gap: 2px 14px; font-size: 11px; color: var(--muted-foreground) }
-.chart .key { margin: 0 0 -4px 134px }
+/* It reaches over the readings, since a second line would push the clock off a laptop's screen. */
+.chart .key { margin: 0 0 -4px auto }
 .key span::before { content: ""; display: inline-block; width: 14px; height: 3px; margin-right: 5px; border-radius: 4px; background: var(--tone); vertical-align: middle }
 .key :is(.opening, .dwell, .closing)::before { height: 10px; border-bottom: 2px solid var(--tone); border-radius: 0; background: color-mix(in srgb, var(--tone) 22%, transparent) }
 .key .last::before { width: 7px; height: 7px; background: var(--success-mark) }

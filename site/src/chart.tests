@@ -256,3 +256,10 @@ test "on a phone, a cancellation's label stays on the chart" {
     (tab.bounding_box(css(".cancellation text")), tab.bounding_box(css(".speed .plot")))
   expect plot.x <= label.x and label.x + label.width <= plot.x + plot.width
 }
+
+test "the clock fits on a laptop's first screen" {
+  tab = open_tab("/")
+  tab.resize(1280, 800)
+  clock = tab.bounding_box("Clock")
+  expect clock.y + clock.height <= 800.0
+}
