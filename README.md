@@ -19,23 +19,37 @@ Drag an elevator's acceleration ramps, and see the trip between every pair of fl
 
 ## The rules
 
-These are proved, for every shape and building that the page accepts.
+These are proved, for every shape and building that the page accepts. A *trip* runs from rest to rest, and a *journey* is the trips and stops on the way to the destination.
 
 1. **Every trip ends at rest at its floor's exact height.** Its ramps, plateaus and cruise, added up by the laws of motion, come to exactly that many millimeters, with no speed or acceleration left. This uses exact fractions, and has no tolerance.
 2. **No trip exceeds the speed, acceleration or jerk limit,** however much it's shortened. Nor is it higher or steeper than the drawn curves.
-3. **A late call is accepted only if the car can stop there within the limits.** The car changes to the trip that it would have been given for that floor, which keeps rules 1 and 2, and is the same motion as the old one up to the moment of the call. A refused call changes nothing. Several presses are answered in turn, each by the journey that the one before it left. Given them in order of time, just those that fall before the journey's end are answered, however long or short the presses have made it.
-4. **The last moment is the last one.** It's counted from when the trip that passes the floor sets off. A call at a floor on the way that isn't yet a stop is accepted at any time up to it. At every later time, easing off and braking along the drawn curves would overshoot. Each trip lists the last moment of every floor that it passes, and a refusal says exactly how late the call was. The nearest place that the car can stop is right to the millimeter, from 100 mm on.
-5. **There's always a trip, and it's trimmed no more than it has to be.** Planning one never fails or hangs. Staying on the starting ramp or plateau for any more milliseconds would overshoot or break the speed limit.
-6. **A trip follows the drawn curves to the millisecond,** which is what rules 4 and 5 mean by them. A start climbs at the drawn slope, and holds only when one more millisecond of climbing would pass the plateau or force the car over the speed limit. Its ramp out, and both ramps of a stop, last as long as the drawn slopes need, rounded up. A stop holds for no longer than its plateau needs. No other two ramps and a hold under the stopping curve, however finely they're timed, stop the car sooner by more than it cruises in 2 ms.
-7. **A trip's time is the first whole millisecond at which it has arrived.** The table of times has that of each pair's own trip. "Reaches full speed" means that one more millisecond at the peak acceleration would pass the speed limit. Such a trip cruises within 3 mm/s of the limit, and within 1% of it.
-8. **The curves stay inside the limits, and the floors stay in order,** with different names. A part of a curve that would be over a limit is held at it, and the other parts are kept. Changing a height or a rise gives just the heights that were asked for, and removing a floor keeps the distances between the others. Those are refused only if floors would be out of order, under 100 mm apart or over 1 km high, if the lowest wouldn't be at 0, or if just one would be left. Naming or adding a floor moves no floor.
+3. **A late call is accepted only if the car can stop there within the limits.** The car changes to the ordinary trip to that floor, which keeps rules 1 and 2, and is the same motion as the old one up to the call. A refused call leaves the journey as it was.
+4. **A floor's last moment really is the last.** A call at a floor on the way that isn't yet a stop is accepted at any time up to it. Any later, easing off and braking along the drawn curves would overshoot, and the refusal says exactly how late the call was. Every floor that a trip passes has a last moment, counted from when that trip sets off. The nearest place that the car can stop is right to the millimeter, once that's 100 mm or more into the trip.
+5. **There's always a trip, and it's trimmed no more than it has to be.** Planning one never fails or hangs. Staying any longer on the starting ramp or plateau, in whole milliseconds, would overshoot or break the speed limit.
+6. **A trip follows the drawn curves, with each ramp and plateau rounded to whole milliseconds.** That's what "the drawn curves" means in rules 4 and 5. How much the rounding slows a trip is only tested, and with very lopsided ramps it can be 10%.
+   - A start climbs at the drawn slope. It levels off only when one more millisecond of climbing would pass the plateau, or force the car over the speed limit.
+   - Its ramp out, and both ramps of a stop, last as long as the drawn slopes need, rounded up. A stop stays on its plateau no longer than it needs to.
+   - No other stop made of two ramps and a plateau under the stopping curve, however finely it's timed, is shorter by more than the car cruises in 2 ms.
+7. **A trip's time is the first whole millisecond at which it has arrived.** The table of times has each pair's own trip, which it shows to the nearest 0.01 s. "Reaches full speed" means that one more millisecond at the peak acceleration would pass the speed limit. Such a trip cruises within 3 mm/s of the limit, and within 1% of it.
+8. **The curves stay inside the limits, and the floors stay in order,** with different names.
+   - A part of a curve that would be over a limit is held at it, and the other parts are kept.
+   - Changing a height or a rise gives just the heights that were asked for, and removing a floor keeps the distances between the others. Naming or adding a floor moves no floor.
+   - A height, a rise or a removal is refused only if floors would be out of order, under 100 mm apart or over 1 km high, if the lowest wouldn't be at 0, or if just one would be left.
 9. **No row of a CSV file has a cell that could run as a formula,** whatever the floors are called, by the CSV library's definition of one. Putting the rows together into a file is only tested, and so is which names get an apostrophe.
-10. **The car stops once at every floor whose call was accepted and hasn't since been canceled,** in the order that it meets them, then at its destination, and nowhere else. Each of those trips keeps rules 1 and 2. The first sets off at 0, and each other one after just the three door times. A press is told that the car is there, that the floor isn't on the way or, for the destination, that it's already stopping there just when that's so, and then changes nothing.
-11. **The car never moves unless its doors are fully shut.** At every stop on the way they open, dwell and close, each for its own time. How far apart they're drawn is only tested.
+10. **The car stops once at every floor whose call was accepted and hasn't since been canceled,** in the order that it meets them, then at its destination, and nowhere else.
+    - Each of those trips keeps rules 1 and 2. The first sets off at 0, and each later one exactly the three door times after the car arrives.
+    - Presses are answered in turn, each by the journey that the one before it left. Those before the journey's end are all answered, and no others.
+    - The answers "the car is there", "it isn't on the way" and, for the destination, "it's already stopping there" are given just when they're true. They leave the journey as it was.
+11. **The car never moves unless its doors are fully shut.** At every stop on the way they open, dwell and close, each for its own time.
 12. **A call or a cancellation never changes what the car or its doors have already done.** Up to the press, the same trips have set off at the same times with the same motion, and the doors were at the same stage at every millisecond.
-13. **Canceling one stop drops no other, and never the destination.** A stop that's still ahead is canceled just if the car has so far moved exactly as it would on the ordinary trip from the stop before to the stop after. Otherwise the press changes nothing, and says exactly how late it was. The saving is the journey's time before the press, less its time after. That it's more than nothing is only tested.
+13. **Canceling one stop drops no other, and never the destination.** A stop can be canceled for just as long as the car has moved exactly as it would have without that stop. A later press leaves the journey as it was, and is told exactly how late it came. The saving is the journey's time before the press, less its time after. That it's more than zero is only tested.
 
-The claims are in site/src: trip, cutoff, ride, journey, doors, calls, braking, timetable, shape, building and reports. Those about motion rest on two short files that a reader has to agree with. physics.stet states the laws of motion, and curves.stet states rule 6. Acceleration is straight between a curve's corners, so the limits are stated at the corners. Apart from rule 9, the proofs stop at whole numbers, and don't cover the text or the drawing that's made from them.
+The proofs leave two gaps:
+
+- **They take the presses as given, in order of time.** Which presses the page keeps, and which floors it takes them for, is only tested. After the clock is wound back, any press erases the later ones, even a press that's refused. Adding or removing a floor erases them all.
+- **They stop at whole numbers.** Apart from rule 9, they don't cover the text or the drawing that's made from those numbers, such as how far apart the doors are drawn.
+
+The claims are in site/src: trip, cutoff, ride, journey, doors, calls, braking, timetable, shape, building and reports. Those about motion rest on two short files that a reader has to agree with. physics.stet states the laws of motion, and curves.stet states rule 6. Acceleration is straight between a curve's corners, so the limits are stated at the corners.
 
 A saved design or a file is checked against rule 8's limits, order and names, and the door times' range, at run time, as it's read.
 
