@@ -35,3 +35,43 @@ All of it was on the built page, in Chromium, apart from the two searches.
 - Odd numbers and floor names, damaged files, the same file twice, full storage, an unreadable save, two tabs, two floors, a phone's screen, and 20 runs of random steps.
 
 No spreadsheet program was at hand, so the CSV files were read only as text.
+
+## 2027-01-09, at 8ee710a
+
+A second look at the same code, where the review above didn't go. Two bugs, both on a touch screen. No wrong figure was found.
+
+### Bugs
+
+Each starts from the office block, with the trip from G to 6, and uses a finger.
+
+1. **Scrolling over the chart pauses the run and moves the clock, so calls are refused or lost.** On a screen of 390 × 800, the chart lies between Run and the floors' buttons, and they're more than a screen apart. Scroll until Run is at the top, and tap it. After a second, swipe straight up from the Jerk lane, 300 px from the screen's left edge, to reach the building. Tap 4 a second later.
+   - **Right:** the page scrolls, the car runs on, and the call is accepted, since 4 can be called until 7.194 s. README.md has the clock moved by a drag across the chart. A scroll that begins on a limit's slider rightly changes nothing.
+   - **Seen:** the page scrolls, but the run pauses, and the clock jumps from 1.166 s to 11.286 s. The page says "Refused. The call at 4 was 4.092 s late".
+   - **It also loses stops.** Call 4 at 5.000 s, and put the clock at 6.000 s. Swipe up in the same way, 100 px from the edge, and tap 5. The clock has gone back to 3.629 s, and the call at 4 is erased for good. The car stops only at 5, and the journey takes 25.422 s in place of 36.725 s.
+   - A scroll that begins on the Height lane or the clock's slider moves the clock too.
+2. **A ramp or a plateau that's dragged by its line springs back.** Put a finger on the middle of the starting curve's ramp in, move it 40 px to the right, and lift it.
+   - **Right:** the ramp stays where it was dragged, as SPEC.md and README.md say. At 390 × 800, the same drag with a mouse takes it from 1.00 to 0.59 m/s³.
+   - **Seen:** the ramp follows the finger for a moment, and then goes back to 1.00, with no message. All four ramps do that, at widths of 390, 820 and 1,400 px. The starting plateau's line can't be dragged either. The handles can.
+
+### For the owner to decide
+
+Each starts from the office block, with the trip from G to 6.
+
+- **The page doesn't say what a last moment assumes.** Only README.md says that it allows nothing for the controller's reaction, and that it brakes along the drawn curve. A call at 4 at 7.195 s is told that "the car would overshoot by 2 mm", though braking at the limits takes it with 0.560 s to spare.
+- **Choosing a time in the table of late calls erases every press.** Call 4 and 5 at 1.000 s, and choose 2's time. The car now stops only at 2, and Undo is disabled. Neither the page nor README.md warns of that.
+- **Stepping From past the destination with the arrow keys changes the destination.** Press Up nine times on From. The trip is now from 8 to 5, and not from 8 to 6.
+- **"Add a floor on top" can move from under the pointer.** At 1,920 × 1,080, choose "Edit floors", and click that button eight times without moving the mouse. One floor is added.
+- **Some names that a spreadsheet may change get no apostrophe in the CSV files:** MAR1, 1 A, 2 P, £5 and #N/A. README.md says that such names get one. It isn't listed as a bug, since no spreadsheet program was at hand to see them changed.
+- **A browser that's killed can lose an edit with no message.** A floor's new name was gone after a kill 2 s later, and was kept after one 15 s later. README.md says so.
+
+### What was tried
+
+All of it was on the built page, in Chromium. Touches went through Chromium's own touch input, and no real phone was at hand.
+
+- Taps, drags and scrolls by finger on the handles, lines, sliders and chart, and two fingers at once.
+- The other figures, in 60 generated designs. Speeds, peaks and fits in 4,256 CSV rows, and 780 readings of the chart, matched a model with no rounding, apart from what whole milliseconds cost. The table of times, its totals, and the late calls' distances, speeds and costs agreed with them.
+- 500 random edits, presses and choices of trip, then undone to the start, redone and reloaded. Every design came back, and each edit kept the trip between its floors.
+- A tab that's frozen, or left and reached again by Back, while another tab saves.
+- Tabbing between a rise and its height, typing during a run, Escape and Ctrl+Z with nothing focused, and the three playback speeds.
+- Files in other encodings, or with repeated, missing or too precise fields. Numbers at the ends of 53 and 64 bits.
+- Dark mode, forced colors, and dragging and running with 40 floors and 19 stops.
