@@ -78,3 +78,130 @@ test "scrolling from a limit's slider doesn't stop the run" {
   expect tab.is_visible("Pause") and 12_500 < clock(tab) < 13_000
   expect summary(tab)[0] == "14.119 s" and tab.is_disabled("Undo")
 }
+
+// All that follows a finger sideways, and lets it scroll up and down.
+const sliding: List<Text> = [
+  ".lane.height .plot",
+  ".lane.speed .plot",
+  ".lane.acceleration .plot",
+  ".lane.jerk .plot",
+  "[aria-label='Clock']",
+  "[aria-label='Speed limit']",
+  "[aria-label='Acceleration limit']",
+  "[aria-label='Jerk limit']",
+]
+
+// One of each other kind of thing that a finger can land on.
+const others: List<Text> = [
+  ".starting .plot",
+  ".stopping .plot",
+  "[aria-label='Dwell time in s']",
+  "[aria-label='To']",
+  ".run",
+  "[aria-label='Call at 5']",
+  "[aria-label='G to 2']",
+  "[aria-label='Call 2 at the last moment']",
+  "[aria-label='Remove 8']",
+]
+
+// The corners of swipes that scroll: straight, after a wobble, and on the diagonal.
+const swipes: List<List<(F64, F64)>> = [
+  [(0.0, -60.0)],
+  [(10.0, 0.0), (10.0, -60.0)],
+  [(-48.0, -48.0)],
+]
+
+// The design, the journey, the latest answer and whether the car is running.
+fn state(tab: BrowserTab) -> List<Text> {
+  tab.texts(css(".shaper, .trip dd, .stops td, .advice, .run"))
+    + [tab.stored(:local, "elevator-ride") else ""]
+}
+
+test "wherever a scroll begins, it never changes the design, the clock, the run or the presses" {
+  set_time_limit(300s)
+  is_running = each(false, true)
+  tab = open_phone()
+  expect tab.count(css(".lane .plot, [type=range]")) == sliding.size
+  call(tab, "4", 5000)
+  call(tab, "5", 20_000)
+  tab.type("Clock", "12000")
+  tab.click("¼×")
+  if is_running { tab.click("Run") }
+  before = state(tab)
+
+  for target in (sliding + others).map(selector => css(selector)) {
+    for corners in swipes {
+      center(tab, target)
+      (box, began) = (tab.bounding_box(target), clock(tab))
+      (x, y) = (box.width * 0.9, box.height / 2.0)
+      tab.finger_down(target, x, y)
+      expect state(tab) == before
+      for (right, down) in corners { tab.finger_move(target, x + right, y + down) }
+      tab.finger_up()
+      expect tab.bounding_box(target) != box and state(tab) == before
+      expect 0 <= clock(tab) - began <= if is_running { 200 } else { 0 }
+    }
+  }
+
+  tab.type("Clock", "20000")
+  expect summary(tab)[0] == "36.725 s" and tab.is_disabled("Undo")
+}
+
+test "a second finger that comes down during a scroll does nothing" {
+  set_time_limit(240s)
+  tab = open_phone()
+  before = (readings(tab), state(tab))
+  for target in sliding.map(selector => css(selector)) {
+    center(tab, target)
+    box = tab.bounding_box(target)
+    tab.finger_down(css("html"), 4.0, box.y - tab.bounding_box(css("html")).y)
+    tab.finger_move(target, 4.0 - box.x, -60.0)
+    tab.finger_down(target, 200.0, 8.0, finger: 2)
+    tab.finger_up(finger: 2)
+    tab.finger_up()
+    expect tab.bounding_box(target) != box and (readings(tab), state(tab)) == before
+  }
+}
+
+test "a finger that stops a moving page isn't a tap" {
+  set_time_limit(240s)
+  tab = open_phone()
+  before = (readings(tab), state(tab))
+  for target in sliding.map(selector => css(selector)) {
+    center(tab, target)
+
+    // A test's page never coasts, so it's only told that it has moved.
+    tab.fire_event(css("html"), "scroll")
+    tab.tap(target)
+    expect (readings(tab), state(tab)) == before
+  }
+
+  wait(200ms)
+  tab.tap("Jerk limit")
+  expect state(tab) != before.1
+}
+
+test "a tap or a sideways drag does just what the mouse does" {
+  set_time_limit(240s)
+  (phone, desk) = (open_phone(), test_tabs.open_tab("/", browser: "desk"))
+  desk.resize(390, 800)
+  for target in sliding.map(selector => css(selector)) {
+    for (from, to) in [(200.0, 200.0), (150.0, 90.0)] {
+      before = (readings(phone), state(phone))
+      center(phone, target)
+      phone.finger_down(target, from, 8.0)
+      desk.point_at(target, from, 8.0)
+      desk.pointer_down()
+      if to != from {
+        phone.finger_move(target, to, 12.0)
+        desk.point_at(target, to, 12.0)
+        expect (readings(phone), state(phone)) == (readings(desk), state(desk))
+      }
+
+      phone.finger_up()
+      desk.pointer_up()
+      expect (readings(phone), state(phone)) == (readings(desk), state(desk))
+      expect (readings(phone), state(phone)) != before
+    }
+  }
+}
