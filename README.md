@@ -12,6 +12,7 @@ Drag an elevator's acceleration ramps, and see the trip between every pair of fl
 - **Set the door times:** opening, dwell and closing. They're part of the design, and one that was saved without them gets 2.00, 3.00 and 2.50 s.
 - **Type numbers** for a limit, a curve or a door time with a point and at most two decimals, and never a comma. A floor takes whole millimeters, as 4620 or 4,620. That holds whatever the browser's language. Any other entry changes nothing, and unless it's blank the page says what the field takes.
 - **Pick a trip** from the table of times, and run it or drag across its chart.
+- **Scroll by finger** from anywhere but a curve's handles and lines. That never changes the design, the clock, the run or the presses. So on the chart and the sliders, a finger does nothing until it's lifted or has gone 16 px sideways, and one that stops a moving page isn't a tap.
 - **Make a late call** by pressing a floor at any time between setting off and the final arrival. Each floor shows the last moment at which that works. The car stops there, works its doors and goes on, and the page lists the stops and says what they cost.
 - **Cancel a stop** by pressing its floor again. The car passes it, and the page says what that saves. The chart marks a call with a solid line and a cancellation with a dotted one, in red if it came too late.
 - **Download** every trip time and every last moment as CSV, or the design itself. The design is also saved in the browser, and changes can be undone until the page is reloaded or another tab makes one. The page asks before an example or a file replaces your own design, and says so if the saved one can't be read.
@@ -95,11 +96,11 @@ It's all in site/src.
 | What its claims mean, and their proofs | physics, curves, braking, arithmetic, proofs/ |
 | Other plain functions | motion, reports, design, outline, lanes, axis, figures, numerals |
 | The page's state | studio has the design, and playback has the journey that's on show |
-| Views | app, toolbar, editor, limits, door_fields, entries, controls, chart, marks, drawing, shaft, stops, matrix, deadlines, floors |
+| Views | app, toolbar, editor, limits, door_fields, entries, controls, chart, fingers, marks, drawing, shaft, stops, matrix, deadlines, floors |
 
 The page uses Stet's look, data_table, undo, dialog, menus, toasts, tooltips, shortcuts, uploads and icons. It leaves out a few parts that might have fit:
 
 - data_table's grid, since plain fields make it clearer that a floor can be edited.
 - extra/sortable, since the floors' order comes from their heights.
-- extra/gestures and zoomable, since the handles move one number each and nothing pans or zooms.
+- extra/gestures and zoomable, since the handles move one number each, nothing pans or zooms, and the chart has to let a finger scroll.
 - tabs and extra/panes, since the panels are meant to be seen together, in one column that scrolls.

@@ -1,8 +1,10 @@
 // The journey against time. Dragging across it moves the car.
+import browser
 import ./axis { Axis }
 import ./doors { Stage }
 import ./drawing { Rule, Stretched, TimeGrid }
 import ./figures
+import ./fingers
 import ./lanes { Lane, Phase }
 import ./marks
 import ./playback
@@ -11,11 +13,13 @@ import ./studio
 live seconds = Axis { from: 0.0, to: F64(playback.span) / 1000.0 }
 live traces = Phase.all.map(phase => playback.current.flights.map(it => phase.trace(it.ride.trip)))
 
+live winder = fingers.guard<Int>(on.pass: playback.seek(value))
+
 var is_scrubbing = false
 
 fn scrub(event: PointerEvent) {
   if not @is_scrubbing { return }
-  playback.seek((F64(playback.span) * event.x / event.width).round().to_int_clamped())
+  @winder.ask((F64(playback.span) * event.x / event.width).round().to_int_clamped())
 }
 
 pub view Chart() {
@@ -42,13 +46,15 @@ pub view Chart() {
         <span>"Clock"</span><b>"{figures.seconds(playback.now)} "<small>"s"</small></b>
       </p>
       <input
+        key={@winder.scrolls}
         type="range"
         aria-label="Clock"
         aria-valuetext="{figures.seconds(playback.now)} s"
         min="0"
         max={playback.span}
         value={playback.now}
-        on.input={playback.seek(value)}
+        on.mount={@winder.watch(element)}
+        on.input={@winder.ask(value)}
       />
     </div>
   </div>
@@ -67,6 +73,7 @@ view Plot(lane: Lane) {
 
   <div
     class="plot"
+    on.mount={@winder.watch(element)}
     on.pointerdown={
       @is_scrubbing = event.button == 0
       scrub(event)

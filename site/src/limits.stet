@@ -1,6 +1,8 @@
 // The fields for the three limits.
+import browser
 import widgets/toasts
 import ./entries { HundredthsField }
+import ./fingers
 import ./outline
 import ./shape { Hundredths, Limits, Shape }
 import ./studio
@@ -65,27 +67,34 @@ pub view LimitFields() {
             <span>{limit.unit}</span>
           </span>
         </label>
-        <input
-          // The browser's own drag can only be ended by replacing the slider.
-          key={studio.drags_given_up}
-          type="range"
-          aria-label="{limit.label} limit"
-          min="{outline.least}"
-          max="{limit.most}"
-          step="0.05"
-          value={amount(limit)}
-          on.input={slide(limit, value)}
-          on.change={set(limit, value)}
-          // A slider that's replaced gets no blur, so the last run is ended on coming back.
-          on.focus={studio.end_run()}
-          on.keydown={@is_key_down = moving_keys.has(event.key)}
-          on.keyup={@is_key_down = false}
-          on.pointerdown={@is_key_down = false}
-          // A slider that ends where it began sends no change.
-          on.pointerup={studio.keep_preview()}
-          on.pointercancel={studio.drop_preview()}
-        />
+        <Slider limit={limit}/>
       </div>
     }
   </section>
+}
+
+view Slider(limit: Limit) {
+  live guard = fingers.guard<Hundredths>(on.pass: slide(limit, value))
+
+  <input
+    // The browser's own drag can only be ended by replacing the slider.
+    key={studio.drags_given_up + @guard.scrolls}
+    type="range"
+    aria-label="{limit.label} limit"
+    min="{outline.least}"
+    max="{limit.most}"
+    step="0.05"
+    value={amount(limit)}
+    on.mount={@guard.watch(element)}
+    on.input={@guard.ask(value)}
+    on.change={studio.keep_preview()}
+    // A slider that's replaced gets no blur, so the last run is ended on coming back.
+    on.focus={studio.end_run()}
+    on.keydown={@is_key_down = moving_keys.has(event.key)}
+    on.keyup={@is_key_down = false}
+    on.pointerdown={@is_key_down = false}
+    // A slider that ends where it began sends no change.
+    on.pointerup={studio.keep_preview()}
+    on.pointercancel={studio.drop_preview()}
+  />
 }
