@@ -194,3 +194,38 @@ test "however another design is opened, the engineer's own stays saved until the
     expect saved_design(tab) == other
   }
 }
+
+// Presses a button's keys until it's disabled, and lists the design after each press.
+fn designs_from(tab: BrowserTab, button: Str, keys: Str) -> List<Design?> {
+  var designs = List<Design?>()
+  while tab.is_enabled(button) {
+    tab.press(keys)
+    designs.push(saved_design(tab))
+  }
+
+  designs
+}
+
+test "Undo and Redo reach through every change, with 1,050 steps on a slider" {
+  set_time_limit(20m)
+  tab = open_tab("/")
+  enter(tab, "Name of M", "Mezz")
+  var designs: List<Design?> = [design.office, saved_design(tab)]
+  tab.click("Examples")
+  tab.click("Hospital, with a gentle ride")
+  tab.click("Replace")
+  designs.push(saved_design(tab))
+  tab.focus("Speed limit")
+  for key in ["right", "left", "right"] {
+    for _ in 0..350 {
+      tab.press(key)
+      designs.push(saved_design(tab))
+    }
+  }
+
+  undone = designs_from(tab, "Undo", "ctrl+z")
+  expect undone.size == 1052
+  expect undone == designs.reversed()[1..] and tab.is_visible("Call at M")
+  expect designs_from(tab, "Redo", "ctrl+shift+z") == designs[1..]
+  expect tab.is_visible("Call at Heli") and tab.value("Speed limit in m/s") == "19.10"
+}
