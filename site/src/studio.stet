@@ -9,7 +9,8 @@ import ./design { Design, Example }
 import ./doors { Doors }
 import ./shape { Limits, Shape }
 
-var history = undo.History<Design>.new()
+// No step is ever too old to undo, since it may be all that's left of a design that was replaced.
+var history = undo.History<Design>.new(max_steps: Size.largest())
 
 // The shape that a drag has got to. It shows everywhere, but isn't kept until the drag ends.
 var draft: Shape? = none
