@@ -10,7 +10,7 @@ import ./shaft { advice, call, door_gap, note }
 with test_tabs
 
 // Each stop's floor, arrival and departure.
-fn listed(tab: BrowserTab) -> List<Text> {
+pub fn listed(tab: BrowserTab) -> List<Text> {
   tab.texts(css(".stops td")).chunks(3).map(row => row.join(" "))
 }
 
