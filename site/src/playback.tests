@@ -2,6 +2,7 @@ import json
 import test_tabs { BrowserTab, css, open_tab }
 import ./chart { readings, summary }
 import ./design { Design }
+import ./doors { Doors }
 import ./floors { enter }
 import ./shaft { advice, call }
 import ./stops { listed }
@@ -57,4 +58,86 @@ test "naming a floor keeps its stop, and so does undoing that" {
   expect listed(tab) == ["Lab 11.387 18.887"]
   tab.click("Undo")
   expect listed(tab) == ["4 11.387 18.887"] and readings(tab)[4] == "5.000 s"
+}
+
+fn saved(tab: BrowserTab) -> Design { saved_design(tab) else panic("nothing was saved") }
+
+// Each change that can be made to a design, and whether its floors stay the same floors.
+table Change | is_to_floors: Bool | keeps_presses: Bool {
+  name       | true               | true
+  example    | true               | false
+  height     | true               | true
+  file_alike | false              | false
+  shape      | false              | true
+  added      | true               | false
+  rise       | true               | true
+  removed    | true               | false
+  file_moved | true               | false
+  doors      | false              | true
+}
+
+fn make(tab: BrowserTab, change: Change) {
+  before = saved(tab)
+  (lowest, pressed) = (before.building.floors[0].name, before.building.floors[4])
+  match change {
+    :name => enter(tab, "Name of {pressed.name}", "New")
+    :example => open_hospital(tab)
+    :height => enter(tab, "Height of {pressed.name} in mm", "{pressed.height + 1}")
+    :file_alike => open_file(tab, Design { ..before, doors: Doors { ..before.doors, opening: 1 } })
+    :shape => enter(tab, "Stopping plateau in m/s²", "0.45")
+    :added => tab.click("Add a floor on top")
+    :rise => enter(tab, "Rise to {pressed.name} in mm", "4000")
+    :removed => tab.click("Remove {lowest}")
+    :file_moved => {
+      open_file(tab, Design { ..before, building: before.building.without(0).with_new_top() })
+    }
+    :doors => enter(tab, "Dwell time in s", "4")
+  }
+}
+
+fn open_file(tab: BrowserTab, opened: Design) {
+  choose_file(tab, "ride.json", json.encode(opened))
+  tab.click("Replace")
+}
+
+// Calls the fifth floor, and then takes a step. That stop has to be all that's kept, or nothing is.
+fn check_step(tab: BrowserTab, keeps_presses: Bool, step: fn()) {
+  floors = saved(tab).building.floors
+  tab.click("{floors[0].name} to {floors[floors.size - 1].name}")
+  call(tab, floors[4].name, 1000)
+  expect tab.texts(css(".stop button")) == [floors[4].name]
+
+  step()
+  if not keeps_presses { return check_forgotten(tab) }
+  expect tab.texts(css(".stop button")) == [saved(tab).building.floors[4].name]
+  expect readings(tab)[4] == "1.000 s"
+}
+
+test "through every change, its Undo and its Redo, a press stays at its floor or is forgotten" {
+  set_time_limit(300s)
+  tab = open_with_eight_floors()
+  for change in Change.all {
+    check_step(tab, change.keeps_presses, () => make(tab, change))
+  }
+
+  for change in reverse Change.all {
+    check_step(tab, change.keeps_presses, () => tab.click("Undo"))
+  }
+
+  for change in Change.all {
+    check_step(tab, change.keeps_presses, () => tab.click("Redo"))
+  }
+}
+
+test "another tab's change forgets the presses just if it's to the floors" {
+  set_time_limit(300s)
+  (tab, other) = (open_with_eight_floors(), open_tab("/"))
+  for change in Change.all {
+    check_step(tab, not change.is_to_floors, () => make(other, change))
+  }
+
+  // What this tab does next is judged by itself.
+  check_step(tab, true, () => make(tab, :name))
+  check_step(tab, true, () => tab.click("Undo"))
+  check_step(tab, true, () => enter(other, "Dwell time in s", "5"))
 }
