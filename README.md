@@ -15,7 +15,7 @@ Drag an elevator's acceleration ramps, and see the trip between every pair of fl
 - **Scroll by finger** from anywhere but a curve's handles and lines. That never changes the design, the clock, the run or the presses. So on the chart and the sliders, a finger does nothing until it's lifted or has gone 16 px sideways, and one that stops a moving page isn't a tap.
 - **Make a late call** by pressing a floor at any time between setting off and the final arrival. Each floor shows the last moment at which that works. The car stops there, works its doors and goes on, and the page lists the stops and says what they cost.
 - **Cancel a stop** by pressing its floor again. The car passes it, and the page says what that saves. The chart marks a call with a solid line and a cancellation with a dotted one, in red if it came too late.
-- **Download** every trip time and every last moment as CSV, or the design itself. The design is also saved in the browser, and changes can be undone until the page is reloaded or another tab makes one. The page asks before an example or a file replaces your own design, and says so if the saved one can't be read.
+- **Download** every trip time and every last moment as CSV, or the design itself. The design is also saved in the browser, and every change can be undone, however many there are, until the page is reloaded or another tab makes one. The page asks before an example or a file replaces your own design, and says so if the saved one can't be read.
 - **Look floors up by name** in the CSV files. A name that a spreadsheet would run or change, such as =1+1, +1 or -01, has an apostrophe before it. A basement's name is written as it is, if it's a minus sign and then only digits, the first not 0.
 
 ## The rules
@@ -47,7 +47,7 @@ These are proved, for every shape and building that the page accepts. A *trip* r
 
 The proofs leave two gaps:
 
-- **They take the presses as given, in order of time.** Which presses the page keeps, and which floors it takes them for, is only tested. After the clock is wound back, any press erases the later ones, even a press that's refused. Adding or removing a floor erases them all.
+- **They take the presses as given, in order of time.** Which presses the page keeps, and which floors it takes them for, is only tested. After the clock is wound back, any press erases the later ones, even a press that's refused.
 - **They stop at whole numbers.** Apart from rule 9, they don't cover the text or the drawing that's made from those numbers, such as how far apart the doors are drawn.
 
 The claims are in site/src: trip, cutoff, ride, journey, doors, calls, braking, timetable, shape, building and reports. Those about motion rest on two short files that a reader has to agree with. physics.stet states the laws of motion, and curves.stet states rule 6. Acceleration is straight between a curve's corners, so the limits are stated at the corners.
@@ -74,7 +74,8 @@ Run `stet prove --thorough`, and then `stet test --thorough --scripts`.
 - **It can be too late to cancel.** Once the car has begun to ease off or brake for a stop, it can't make the ordinary trip past it without changing what it has already done. So the last moment to cancel is the one at which that floor could be called on the longer trip. A later press is refused, and the page says by how much. From G to 6 in the office block, a stop at 4 can be canceled until 7.194 s, though the car gets there at 11.387 s.
 - **A floor is on the way** if it's between the last floor that the car stood at and the destination. A press for the destination, or for the floor where the car stands, changes nothing. With the clock at 0, or once the journey is over, a press sends the car on a new trip.
 - **Winding the clock back** takes back a call or a cancellation, until the clock gets there again or another press is made. The chart and the clock keep room for the longest that the presses make the journey at any time, so their scale doesn't jump during a drag. After a cancellation, that leaves room beyond the arrival.
-- **Changing the shape or the door times** judges every press again, in order, each by the journey as it then finds it. So a press may be a call under one design and a cancellation under another. Replay forgets the presses.
+- **Changing the shape, the door times, or a floor's name or height** keeps the presses, and so does undoing or redoing that. Every press is judged again, in order, each by the journey as it then finds it. So a press may be a call under one design and a cancellation under another.
+- **A press never becomes a press at another floor.** So the presses are forgotten, and the clock goes to 0, when a floor is added or removed or an example or a file is opened, when any of those is undone or redone, and when another tab makes any change to the floors. Choosing a trip forgets them too, and so does Replay.
 - **The trimmed curves in the editor** are those of the trip that the car is on, or is about to set off on.
 - **The table of times, the late calls and the CSV files are about direct trips.** "Costs" is how much later the destination is reached if that's the only stop. "Door to door" is closing, the trip and opening.
 - **A press that falls at or after the journey's end** gets no mark and no answer. It's remembered, and is judged again if a change puts it back within the journey.

@@ -143,9 +143,10 @@ task follow_ends {
   @chosen = (end_at(@route.0), end_at(@route.1))
 }
 
-// Calls know their floors by place in the list, which changes when floors come and go.
+// Calls know their floors by place in the list. A place means another floor once floors have come
+// or gone, or the building has been swapped for another.
 task forget_calls {
-  restart on studio.building.floors.size
+  restart on studio.building.floors.size, studio.edition
 
   start_over()
 }

@@ -9,8 +9,14 @@ import ./design { Design, Example }
 import ./doors { Doors }
 import ./shape { Limits, Shape }
 
+// An edit keeps this number. It changes when a design is opened, or another tab changes the floors,
+// since there's then no telling which floor is which.
+pub var edition = 0
+
+data Version { design: Design, edition: Int }
+
 // No step is ever too old to undo, since it may be all that's left of a design that was replaced.
-var history = undo.History<Design>.new(max_steps: Size.largest())
+var history = undo.History<Version>.new(max_steps: Size.largest())
 
 // The shape that a drag has got to. It shows everywhere, but isn't kept until the drag ends.
 var draft: Shape? = none
@@ -23,10 +29,15 @@ pub var drags_given_up = 0
 
 live store = storage.slot("elevator-ride", design.office, on.outside_change: hear_other_tab())
 
+// The floors as they were before any change that another tab has just made.
+var known_building = @store.value.building
+
 // Undo is forgotten when another tab saves, since it would erase that tab's work.
 fn hear_other_tab() {
   @history.clear()
   end_run()
+  if @building != @known_building { @edition += 1 }
+  @known_building = @building
 }
 
 pub live kept = @store.value
@@ -77,7 +88,7 @@ pub fn set_doors(changed: Doors) { set_design(Design { ..@kept, doors: changed }
 pub fn replace_design(other: Design) -> Bool {
   is_own_work = Example.all.all(example => example.design() != @kept)
   if is_own_work and not await agrees_to_replace() { return false }
-  set_design(other)
+  set_design(other, is_opened: true)
   true
 }
 
@@ -90,24 +101,28 @@ fn agrees_to_replace() -> Bool {
   )
 }
 
-fn set_design(changed: Design) {
+live version = Version { design: @kept, edition: @edition }
+
+fn set_design(changed: Design, is_opened: Bool = false) {
   @draft = none
   if changed == @kept { return }
-  @history.record(@kept)
-  save(changed)
+  @history.record(@version)
+  save(Version { design: changed, edition: if is_opened { @edition + 1 } else { @edition } })
 }
 
-fn save(changed: Design) {
+fn save(changed: Version) {
   end_run()
-  @store.set(changed)
+  @edition = changed.edition
+  @known_building = changed.design.building
+  @store.set(changed.design)
 }
 
 pub fn undo_change() {
-  var earlier = copy @kept
+  var earlier = copy @version
   if @history.undo(edit earlier) { save(earlier) }
 }
 
 pub fn redo_change() {
-  var later = copy @kept
+  var later = copy @version
   if @history.redo(edit later) { save(later) }
 }
