@@ -1,4 +1,6 @@
 import test_tabs { BrowserTab, css, open_tab }
+import ./chart { points }
+import ./fingers { open_phone }
 
 with test_tabs
 
@@ -137,4 +139,36 @@ test "pulling on a plateau that the ramps don't reach never makes it gentler" {
   expect tab.count(css(".stopping .plateau.held")) == 1
   tab.pointer_up()
   expect parts(tab, "Stopping") == ["1.00", "0.80", "0.60"]
+}
+
+// A point of a curve's line, in pixels from its plot's corner. `share` is how far along the line it
+// is.
+fn on_line(tab: BrowserTab, side: Str, part: Str, share: F64) -> (F64, F64) {
+  box = tab.bounding_box(css(".{side} .plot"))
+  ends = points(tab, ".{side} .edge.{part}").map(point => {
+    point.split(',').list().map(percent => (percent.to_float() else panic("it's a number")) / 100.0)
+  })
+
+  between = [0, 1].map(axis => ends[0][axis] + share * (ends[1][axis] - ends[0][axis]))
+  (between[0] * box.width, between[1] * box.height)
+}
+
+test "a finger drags a ramp or a plateau by its line, as one step to undo" {
+  tab = open_phone()
+  plot = css(".starting .plot")
+  (x, y) = on_line(tab, "starting", "build", 0.5)
+  tab.finger_down(plot, x, y)
+  tab.finger_move(plot, x + 40.0, y)
+  tab.finger_up()
+  expect parts(tab, "Starting") == ["0.59", "1.00", "1.00"]
+  tab.tap("Undo")
+  expect parts(tab, "Starting") == ["1.00", "1.00", "1.00"] and tab.is_disabled("Undo")
+
+  // The page is scrolled a little, so that a finger going down could scroll it back.
+  tab.scroll_by(plot, 0.0, 50.0)
+  (box, (clear_x, level)) = (tab.bounding_box(plot), on_line(tab, "starting", "plateau", 0.92))
+  tab.finger_down(plot, clear_x, level)
+  tab.finger_move(plot, clear_x, level + 20.0)
+  tab.finger_up()
+  expect parts(tab, "Starting") == ["1.00", "0.81", "1.00"] and tab.bounding_box(plot) == box
 }
