@@ -1,6 +1,8 @@
 import test_tabs { BrowserTab, css, open_tab }
 import ./chart { points }
-import ./fingers { open_phone }
+import ./design
+import ./fingers { center, open_phone }
+import ./toolbar { saved_design }
 
 with test_tabs
 
@@ -166,9 +168,61 @@ test "a finger drags a ramp or a plateau by its line, as one step to undo" {
 
   // The page is scrolled a little, so that a finger going down could scroll it back.
   tab.scroll_by(plot, 0.0, 50.0)
-  (box, (clear_x, level)) = (tab.bounding_box(plot), on_line(tab, "starting", "plateau", 0.92))
+  (box, (clear_x, level)) = (tab.bounding_box(plot), on_line(tab, "starting", "plateau", 0.86))
   tab.finger_down(plot, clear_x, level)
   tab.finger_move(plot, clear_x, level + 20.0)
   tab.finger_up()
   expect parts(tab, "Starting") == ["1.00", "0.81", "1.00"] and tab.bounding_box(plot) == box
+}
+
+test "a finger drags every line and handle just as a mouse does, whichever way it goes" {
+  set_time_limit(300s)
+  (phone, desk) = (open_phone(), open_tab("/", browser: "desk"))
+  desk.resize(390, 800)
+  for side in ["starting", "stopping"] {
+    plot = css(".{side} .plot")
+    places = [
+      on_line(phone, side, "build", 0.5), on_line(phone, side, "build", 1.0),
+      on_line(phone, side, "plateau", 0.86), on_line(phone, side, "plateau", 0.5),
+      on_line(phone, side, "ease", 0.5), on_line(phone, side, "ease", 1.0),
+    ]
+
+    for (x, y) in places {
+      for (right, down) in [(40.0, 10.0), (-10.0, -40.0)] {
+        center(phone, plot)
+        box = phone.bounding_box(plot)
+        phone.finger_down(plot, x, y)
+        phone.finger_move(plot, x + right, y + down)
+        phone.finger_up()
+        desk.point_at(plot, x, y)
+        desk.pointer_down()
+        desk.point_at(plot, x + right, y + down)
+        desk.pointer_up()
+        expect phone.bounding_box(plot) == box and saved_design(phone) == saved_design(desk)
+        for tab in [phone, desk] {
+          tab.click("Undo")
+          expect saved_design(tab) == design.office and tab.is_disabled("Undo")
+        }
+      }
+    }
+  }
+}
+
+test "a swipe from an empty part of a curve's drawing scrolls the page" {
+  set_time_limit(120s)
+  tab = open_phone()
+  for side in ["starting", "stopping"] {
+    plot = css(".{side} .plot")
+    (x, y) = on_line(tab, side, "ease", 0.5)
+
+    // Under the curve, on each side of a ramp, and far from it all.
+    for right in [-80.0, -26.0, 26.0, 90.0] {
+      center(tab, plot)
+      box = tab.bounding_box(plot)
+      tab.finger_down(plot, x + right, y)
+      tab.finger_move(plot, x + right, y - 60.0)
+      tab.finger_up()
+      expect tab.bounding_box(plot).y < box.y and tab.is_disabled("Undo")
+    }
+  }
 }
