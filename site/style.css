@@ -74,7 +74,10 @@ main > * { grid-column: 2 }
 .curve .trimmed-name { fill: var(--foreground); text-anchor: middle }
 .curve .out-of-bounds { fill: color-mix(in srgb, var(--limit) 8%, transparent) }
 .curve .limit-name { fill: var(--limit); text-anchor: end; dominant-baseline: central }
-.curve .edge { stroke: transparent; stroke-width: 16; stroke-linecap: round; cursor: ew-resize; touch-action: none }
+/* A shape's own touch-action is ignored, so the svg has it. Only its edges can be touched, which
+   leaves a finger free to scroll from the rest. */
+.curve .plot > svg { touch-action: none; pointer-events: none }
+.curve .edge { stroke: transparent; stroke-width: 16; stroke-linecap: round; cursor: ew-resize; pointer-events: stroke }
 .curve .edge:hover { stroke: color-mix(in srgb, var(--tone) 20%, transparent) }
 .curve .plateau { cursor: ns-resize }
 
