@@ -254,3 +254,30 @@ test "38 stops are all listed on a phone, and adding them doesn't move the butto
   expect summary(tab)[0] == "672.153 s" and not tab.overflows_horizontally(css("html"))
   expect tab.bounding_boxes(css(".stops td")).all(cell => cell.x + cell.width <= 340.0)
 }
+
+test "after winding back, only a press that adds or cancels a stop erases the later ones" {
+  tab = stopping_at_4()
+  check_canceled(tab, "4", 6000, "11.537")
+  call(tab, "6", 5500)
+  expect advice(tab) == "The car is already stopping at 6."
+  tab.click("Call at 2")
+  expect advice(tab).starts_with("Refused. The call at 2 was 1.226 s late")
+  tab.type("Clock", "7000")
+  expect advice(tab).starts_with("Canceled. The car won't stop at 4")
+  expect summary(tab)[0] == "14.119 s"
+
+  check_accepted(tab, "5", 5500, "14.765")
+  tab.type("Clock", "7000")
+  expect tab.count(css(".cancellation")) == 0 and summary(tab)[0] == "36.725 s"
+}
+
+test "a refused press takes its place by its time, and is judged again there" {
+  tab = open_tab("/")
+  check_accepted(tab, "5", 6000, "2.560")
+  call(tab, "2", 4300)
+  expect advice(tab).starts_with("Refused. The call at 2 was 0.026 s late")
+  enter(tab, "Speed limit in m/s", "2")
+  expect advice(tab).starts_with("Accepted. The call at 2")
+  tab.type("Clock", "6000")
+  expect tab.texts(css(".stop button")) == ["5", "2"]
+}
