@@ -44,6 +44,24 @@ spec fn are_in_order(calls: [Call]) -> Bool {
   }
 }
 
+// The calls that are kept once one more is made, perhaps after winding back. `found` is the journey
+// as that one finds it.
+pub fn with_call(calls: [Call], call: Call, found: Journey) -> List<Call> {
+  require call.time < found.duration()
+  spec after = found.after_call(call.floor, call.time)
+  spec keeps_stops = every floor: Size { after.stops_at(floor) == found.stops_at(floor) }
+
+  // A call that neither adds nor cancels a stop erases no other.
+  claim if keeps_stops { is_permutation(result, calls + [call]) }
+
+  // It takes its place by its time. If it does add or cancel a stop, just the later ones go.
+  spec later = if keeps_stops { calls.filter(it => it.time > call.time) } else { [] }
+  claim result == calls.filter(it => it.time <= call.time) + [call] + later
+  claim if are_in_order(calls) { are_in_order(result) }
+
+  calls.filter(it => it.time <= call.time) + [call]
+}
+
 // Only the calls are kept, and not their answers. So if the design changes, they're judged afresh.
 pub fn replay(planned: Journey, calls: [Call]) -> Outcome {
   // A call at a floor that's there gets an answer just if it comes before the journey's end,

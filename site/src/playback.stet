@@ -113,8 +113,7 @@ pub fn choose_to(floor: Size) {
 // there.
 pub fn press(floor: Size) {
   if @is_under_way {
-    @calls_made.truncate(@heard_count)
-    @calls_made.push(Call { floor, time: @now })
+    @calls_made = calls.with_call(@calls_made, Call { floor, time: @now }, @current)
     return
   }
 
