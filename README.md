@@ -44,10 +44,11 @@ These are proved, for every shape and building that the page accepts. A *trip* r
 11. **The car never moves unless its doors are fully shut.** At every stop on the way they open, dwell and close, each for its own time.
 12. **A call or a cancellation never changes what the car or its doors have already done.** Up to the press, the same trips have set off at the same times with the same motion, and the doors were at the same stage at every millisecond.
 13. **Canceling one stop drops no other, and never the destination.** A stop can be canceled for just as long as the car has moved exactly as it would have without that stop. A later press leaves the journey as it was, and is told exactly how late it came. The saving is the journey's time before the press, less its time after. That it's more than zero is only tested.
+14. **During a journey, a press that neither adds nor cancels a stop erases no other press.** It takes its place among them by its time, after any that were made at the same moment. One that does add or cancel a stop erases just the later ones.
 
 The proofs leave two gaps:
 
-- **They take the presses as given, in order of time.** Which presses the page keeps, and which floors it takes them for, is only tested. After the clock is wound back, any press erases the later ones, even a press that's refused.
+- **They take each press's floor and time as given,** and the journey that it finds. That the page supplies the right ones is only tested, and so is when it forgets all the presses.
 - **They stop at whole numbers.** Apart from rule 9, they don't cover the text or the drawing that's made from those numbers, such as how far apart the doors are drawn.
 
 The claims are in site/src: trip, cutoff, ride, journey, doors, calls, braking, timetable, shape, building and reports. Those about motion rest on two short files that a reader has to agree with. physics.stet states the laws of motion, and curves.stet states rule 6. Acceleration is straight between a curve's corners, so the limits are stated at the corners.
@@ -72,8 +73,8 @@ Run `stet prove --thorough`, and then `stet test --thorough --scripts`.
 - **An accepted call adds a stop to the journey,** and drops none. Between stops the car makes the ordinary trip. At each stop on the way its doors open, dwell and close, and it stands there from the millisecond it arrives to the one it sets off, both included. There's no door time at either end, so there they're drawn open, and shut at once as the car sets off.
 - **Pressing a stop that's still ahead cancels it,** unless it's the destination. The car makes the ordinary trip from the stop before to the stop after, and every other stop is kept. The saving is the journey's time before the press, less its time after. The floor can then be called and canceled again, any number of times.
 - **It can be too late to cancel.** Once the car has begun to ease off or brake for a stop, it can't make the ordinary trip past it without changing what it has already done. So the last moment to cancel is the one at which that floor could be called on the longer trip. A later press is refused, and the page says by how much. From G to 6 in the office block, a stop at 4 can be canceled until 7.194 s, though the car gets there at 11.387 s.
-- **A floor is on the way** if it's between the last floor that the car stood at and the destination. A press for the destination, or for the floor where the car stands, changes nothing. With the clock at 0, or once the journey is over, a press sends the car on a new trip.
-- **Winding the clock back** takes back a call or a cancellation, until the clock gets there again or another press is made. The chart and the clock keep room for the longest that the presses make the journey at any time, so their scale doesn't jump during a drag. After a cancellation, that leaves room beyond the arrival.
+- **A floor is on the way** if it's between the last floor that the car stood at and the destination. A press for the destination, or for the floor where the car stands, changes nothing. With the clock at 0, or once the journey is over, a press for any floor but the one where it stands sends the car on a new trip, which forgets the presses.
+- **Winding the clock back** takes back a call or a cancellation, until the clock gets there again. A press that adds or cancels a stop meanwhile erases it for good. Any other press keeps it, and is itself kept and judged again after a change. The chart and the clock keep room for the longest that the presses make the journey at any time, so their scale doesn't jump during a drag. After a cancellation, that leaves room beyond the arrival.
 - **Changing the shape, the door times, or a floor's name or height** keeps the presses, and so does undoing or redoing that. Every press is judged again, in order, each by the journey as it then finds it. So a press may be a call under one design and a cancellation under another.
 - **A press never becomes a press at another floor.** So the presses are forgotten, and the clock goes to 0, when a floor is added or removed or an example or a file is opened, when any of those is undone or redone, and when another tab makes any change to the floors. Choosing a trip forgets them too, and so does Replay.
 - **The trimmed curves in the editor** are those of the trip that the car is on, or is about to set off on.

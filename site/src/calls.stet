@@ -59,7 +59,10 @@ pub fn with_call(calls: [Call], call: Call, found: Journey) -> List<Call> {
   claim result == calls.filter(it => it.time <= call.time) + [call] + later
   claim if are_in_order(calls) { are_in_order(result) }
 
-  calls.filter(it => it.time <= call.time) + [call]
+  proof if are_in_order(calls) { inserted_in_order(calls, call) }
+  so_far = calls.filter(it => it.time <= call.time) + [call]
+  if found.answer(call.floor, call.time) is :accepted(_) | :canceled(_) { return so_far }
+  so_far + calls.filter(it => it.time > call.time)
 }
 
 // Only the calls are kept, and not their answers. So if the design changes, they're judged afresh.

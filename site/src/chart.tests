@@ -135,7 +135,9 @@ test "the clock keeps its scale when it's wound back past a call" {
   tab.type("Clock", "4999")
   expect summary(tab)[0] == "14.119 s" and tab.attribute("Clock", "max") == "25656"
   tab.click("Call at 7")
-  expect tab.attribute("Clock", "max") == "14119"
+  expect tab.attribute("Clock", "max") == "25656"
+  tab.click("Call at 5")
+  expect tab.attribute("Clock", "max") == "25422"
 }
 
 test "the clock keeps its scale when it's wound back past a cancellation" {
@@ -238,7 +240,9 @@ test "a cancellation is marked apart from a call, and so is one that came too la
 
   tab.type("Clock", "5999")
   expect tab.count(css(".cancellation")) == 0 and tab.texts(css(".call text")) == ["call at 4"]
-  tab.click("Call at 6")
+
+  // Canceling 4 and calling it again erases the later cancellation.
+  for _ in 0..2 { tab.click("Call at 4") }
   tab.type("Clock", "8000")
   tab.click("Call at 4")
   expect place(tab, ".cancellation.refused line", "x1") == "31.182%"
