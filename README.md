@@ -16,7 +16,7 @@ Drag an elevator's acceleration ramps, and see the trip between every pair of fl
 - **Make a late call** by pressing a floor at any time between setting off and the final arrival. Each floor shows the last moment at which that works. The car stops there, works its doors and goes on, and the page lists the stops and says what they cost.
 - **Cancel a stop** by pressing its floor again. The car passes it, and the page says what that saves. The chart marks a call with a solid line and a cancellation with a dotted one, in red if it came too late.
 - **Download** every trip time and every last moment as CSV, or the design itself. The design is also saved in the browser, and every change can be undone, however many there are, until the page is reloaded or another tab makes one. The page asks before an example or a file replaces your own design, and says so if the saved one can't be read.
-- **Look floors up by name** in the CSV files. A name that a spreadsheet would run or change, such as =1+1, +1 or -01, has an apostrophe before it. A basement's name is written as it is, if it's a minus sign and then only digits, the first not 0.
+- **Look floors up by name** in the CSV files. A few names, such as =1+1, +1 and -01, get an apostrophe, and [the list is below](#names-in-the-csv-files). Plain numbers such as 12 and -1 don't.
 
 ## The rules
 
@@ -77,6 +77,7 @@ Run `stet prove --thorough`, and then `stet test --thorough --scripts`.
 - **Winding the clock back** takes back a call or a cancellation, until the clock gets there again. A press that adds or cancels a stop meanwhile erases it for good. Any other press keeps it, and is itself kept and judged again after a change. The chart and the clock keep room for the longest that the presses make the journey at any time, so their scale doesn't jump during a drag. After a cancellation, that leaves room beyond the arrival.
 - **Changing the shape, the door times, or a floor's name or height** keeps the presses, and so does undoing or redoing that. Every press is judged again, in order, each by the journey as it then finds it. So a press may be a call under one design and a cancellation under another.
 - **A press never becomes a press at another floor.** So the presses are forgotten, and the clock goes to 0, when a floor is added or removed or an example or a file is opened, when any of those is undone or redone, and when another tab makes any change to the floors. Choosing a trip forgets them too, and so does Replay.
+- **Choosing a time in the table of late calls forgets the presses,** and makes that call alone. Undo doesn't bring them back.
 - **The trimmed curves in the editor** are those of the trip that the car is on, or is about to set off on.
 - **The table of times, the late calls and the CSV files are about direct trips.** "Costs" is how much later the destination is reached if that's the only stop. "Door to door" is closing, the trip and opening.
 - **A press that falls at or after the journey's end** gets no mark and no answer. It's remembered, and is judged again if a change puts it back within the journey.
@@ -87,6 +88,21 @@ Run `stet prove --thorough`, and then `stet test --thorough --scripts`.
 - **The ranges** are 0.1 to 20 m/s, 0.1 to 3 m/s², 0.1 to 10 m/s³ and 0 to 60 s for each door time, in steps of 0.01. A building has 2 to 40 floors, at least 100 mm apart and within 1 km, with names of up to 4 characters. With more than 16, the table of times updates when a drag ends.
 - **Heights are measured from the lowest floor,** so a basement's height can't be negative, and removing the lowest floor changes every height. Floors are added only on top, so a new mezzanine means retyping the floors above it.
 - **A browser that's killed may lose its latest saves,** up to about a minute of them. Download the design to be sure of keeping it.
+
+## Names in the CSV files
+
+Exactly these names get an apostrophe in front. A digit is one of 0 to 9, and a *plain number* is 0, or digits that don't start with 0.
+
+1. **A name that's written like a number,** such as 01, 1.5, +1, -01, 3-4 or 1E5. That's one with a digit, and nothing but digits, spaces and `$ % ( ) + , - . / : e E`. A plain number gets none, and nor does a basement, which is a minus sign and then digits that don't start with 0.
+2. **The word true,** in any mix of capitals.
+3. **A name that starts with a tab, a line break or a formula's sign,** such as =A1, @B or -A. The signs are `= @ ＝ ＠ ＋ －`, and `+` or `-` unless the rest of the name is an *amount*, as in -£5.
+4. **A name that starts with apostrophes,** if the rest comes under 2 or 3, or has a digit and isn't a plain number.
+
+A formula's sign also gets one inside a name, wherever a spreadsheet might start a cell. That's after a comma, a semicolon, a tab or a line break, and after any double quotes that follow one of those or start the name. So `A,=B` is written `A,'=B`. Apostrophes that are already before the sign make no difference.
+
+An amount is one or more digits, points, commas, percent signs, no-break spaces (U+00A0 and U+202F) and currency signs (`$ ¢ £ ¤ ¥ ֏ ؋ ৳ ฿ ៛ ￥ ￦`, and U+20A0 to U+20CF). It may also have a space anywhere but first, and an e or E after a digit. A comma in it can be followed only by a digit or one of `. , % $`.
+
+Every other name, such as MAR1, 1 A, £5 or #N/A, is written as it is. Nothing is promised about what a spreadsheet makes of it.
 
 ## The code
 

@@ -1,6 +1,7 @@
 import test_tabs { BrowserTab, css, open_tab }
 import ./chart { readings }
 import ./floors { enter }
+import ./shaft { call }
 
 with test_tabs
 
@@ -52,4 +53,13 @@ test "each floor costs what it would as the only stop, whatever has been called"
   expect tab.texts(css(".deadlines td")) == direct
   enter(tab, "Dwell time in s", "4")
   expect column(tab, 6)[0] == "12.449"
+}
+
+test "choosing a time forgets the earlier presses and the later ones" {
+  tab = open_tab("/")
+  call(tab, "4", 1000)
+  call(tab, "5", 12_000)
+  tab.click("Call 2 at the last moment")
+  tab.type("Clock", "13000")
+  expect tab.texts(css(".stop button")) == ["2"] and tab.count(css(".call")) == 1
 }

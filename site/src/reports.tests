@@ -75,3 +75,82 @@ test "only a basement's name goes unmarked, whatever names share its row" {
       == [[low, middle], [low, high], [middle, low], [middle, high], [high, low], [high, middle]]
   }
 }
+
+// From here on is README.md's list of the names that get an apostrophe, which asks nothing of the
+// library.
+fn is_digits(text: Str) -> Bool { not text.is_empty() and text.bytes.all(it => it.is_digit()) }
+
+fn is_plain_number(text: Str) -> Bool { text == "0" or (is_digits(text) and text[0] != '0') }
+
+fn is_one_of(letter: Char, letters: Str) -> Bool { letters.contains("{letter}") }
+
+fn is_amount(letters: [Char]) -> Bool {
+  for at, letter in letters {
+    is_sign =
+      is_one_of(letter, ".,%\u{a0}\u{202f}$¢£¤¥֏؋৳฿៛￥￦") or letter is '\u{20a0}'..='\u{20cf}'
+    is_within =
+      at > 0 and (letter == ' ' or (is_one_of(letter, "eE") and letters[at - 1].is_digit()))
+    if not (letter.is_digit() or is_sign or is_within) { return false }
+    if at > 0 and letters[at - 1] == ',' and not is_one_of(letter, "0123456789.,%$") {
+      return false
+    }
+  }
+
+  not letters.is_empty()
+}
+
+fn starts_with_sign(letters: [Char]) -> Bool {
+  first = letters.first() else return false
+  is_one_of(first, "=@＝＠＋－") or (is_one_of(first, "+-") and not is_amount(letters[1..]))
+}
+
+fn past_apostrophes(letters: [Char]) -> [Char] {
+  letters[(letters.find_where(it => it != '\'') else letters.size)..]
+}
+
+fn is_marked_in_front(name: Str) -> Bool {
+  all = name.chars.list()
+  letters = past_apostrophes(all)
+  rest = letters.map(it => "{it}").join("")
+  is_below_ground =
+    name.strip_prefix("-") is some(depth) and is_plain_number(depth) and depth != "0"
+  is_numeric = letters.any(it => it.is_digit())
+    and (rest != name or letters.all(it => is_one_of(it, "0123456789 $%()+,-./:eE")))
+
+  (is_numeric and not is_plain_number(rest) and not is_below_ground)
+    or rest.lower_ascii() == "true"
+    or starts_with_sign(letters)
+    or (letters.first() is some(first) and is_one_of(first, "\t\r\n"))
+}
+
+fn as_listed(name: Str) -> Text {
+  letters = name.chars.list()
+  var cell: Text = if is_marked_in_front(name) { "'" } else { "" }, may_start_cell = true
+  for at, letter in letters {
+    if at > 0 and may_start_cell and starts_with_sign(past_apostrophes(letters[at..])) {
+      cell += "'"
+    }
+
+    cell.push_char(letter)
+    may_start_cell = is_one_of(letter, ",;\t\r\n") or (may_start_cell and letter == '"')
+  }
+
+  cell
+}
+
+fn spellings(letters: Str, length: Int) -> List<Text> {
+  if length == 0 { return [""] }
+  spellings(letters, length - 1).flat_map(start => letters.chars.list().map(it => "{start}{it}"))
+}
+
+test "just the names that README.md lists get an apostrophe" {
+  set_time_limit(240s)
+  wide = "-+=@＝＠＋－01 .,;'\"eE$%()/:A#\t\r\n£€½１\u{a0}\u{202f}"
+  ends = "¢¤¥֏؋৳฿៛￥￦₠\u{20cf}\u{209f}\u{20d0}＄23456789"
+  var names: List<Text> = ["true", "TRUE", "tRue", "tru", "MAR1", "#N/A", "=1+1"]
+  for length in 1..=3 { names.append(spellings(wide, length)) }
+  names.append(spellings("-=01 ,'\"eA£", 4) + ends.chars.list().map(it => "-{it}"))
+  for name in names {
+    expect (name, csv.rows(row([name], ["1"]), ',')[0][0]) == (name, as_listed(name))
+  }
+}
