@@ -26,17 +26,4 @@ proof fn inserted_in_order(calls: [Call], call: Call) {
   spec before = calls.filter(it => it.time <= call.time)
   spec after = calls.filter(it => it.time > call.time)
   claim are_in_order(before + [call] + after)
-
-  prove are_in_order(before) and are_in_order(after)
-  joined_in_order(before, [call])
-  joined_in_order(before + [call], after)
-}
-
-proof fn joined_in_order(first: [Call], second: [Call]) {
-  require are_in_order(first), are_in_order(second)
-  require every earlier in first {
-    every later in second { earlier.time <= later.time }
-  }
-
-  claim are_in_order(first + second)
 }
