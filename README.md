@@ -7,7 +7,7 @@ Drag an elevator's acceleration ramps, and see the trip between every pair of fl
 
 ## Using it
 
-- **Shape the ride.** Drag the ramps and the plateau of the starting and stopping curves, move their handles with the arrow keys, or type the numbers. A ramp's slope is its jerk. The area under a curve is the top speed, so a higher plateau is a shorter one. Escape gives up a drag, there or on a limit's slider.
+- **Shape the ride.** Drag the ramps and the plateau of the starting and stopping curves by their lines or handles, with a mouse or a finger. Or move the handles with the arrow keys, or type the numbers. A ramp's slope is its jerk. The area under a curve is the top speed, so a higher plateau is a shorter one. Escape gives up a drag, there or on a limit's slider.
 - **Enter the floors** in millimeters, by height or by the rise from the floor below. The trip on show stays between the same two floors while they're both there.
 - **Set the door times:** opening, dwell and closing. They're part of the design, and one that was saved without them gets 2.00, 3.00 and 2.50 s.
 - **Type numbers** for a limit, a curve or a door time with a point and at most two decimals, and never a comma. A floor takes whole millimeters, as 4620 or 4,620. That holds whatever the browser's language. Any other entry changes nothing, and unless it's blank the page says what the field takes.
@@ -61,9 +61,11 @@ The rest is only tested:
 - All that's drawn or played back, which uses floating point. Tests add up that motion for generated and extreme shapes, and check that it lands and keeps the limits.
 - That a press reaches the journey as a call with the right floor and time. After every event in a page test, playback.stet's tested claims check that the journey is for the design on show, that presses are in order, that each one that's marked or answered falls before the end, that the clock has room for the journey, and that the car is at rest at its floor during a stop, once it has arrived and whenever its doors are drawn open.
 - The list of stops, a refusal's overshoot, the summary and the time from door to door. Answers and stops are compared with a model that plans the whole journey afresh, for generated presses on each side of every last moment to call or cancel, arrival and departure.
+- That a press never moves to another floor. Each kind of change is made, undone, redone and made from another tab, with a press in place.
+- That scrolling changes nothing, and that a finger taps and drags as the mouse does. Tests use Chromium's touch input on every lane, slider, line and handle. No real phone or pen has been tried.
 - Dragging, the sliders' keys, the fields and how they read numbers, which names are accepted, a new floor's name and height, keeping the trip through edits, saving, asking before a design is replaced, undo, the totals, and how the tables and downloads are written. Page tests read back their figures and drawings.
 
-Run `stet prove --thorough`, and then `stet test --thorough --scripts`.
+Run `stet prove --thorough`, and then `stet test --thorough --scripts`. The test of Undo makes over 3,000 key presses, and takes about four minutes.
 
 ## The page's choices and limits
 
