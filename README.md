@@ -16,7 +16,7 @@ Drag an elevator's acceleration ramps, and see the trip between every pair of fl
 - **Make a late call** by pressing a floor at any time between setting off and the final arrival. Each floor shows the last moment at which that works. The car stops there, works its doors and goes on, and the page lists the stops and says what they cost.
 - **Cancel a stop** by pressing its floor again. The car passes it, and the page says what that saves. The chart marks a call with a solid line and a cancellation with a dotted one, in red if it came too late.
 - **Download** every trip time and every last moment as CSV, or the design itself. The design is also saved in the browser, and every change can be undone, however many there are, until the page is reloaded or another tab makes one. The page asks before an example or a file replaces your own design, and says so if the saved one can't be read.
-- **Look floors up by name** in the CSV files. A few names, such as =1+1, +1 and -01, get an apostrophe, and [the list is below](#names-in-the-csv-files). Plain numbers such as 12 and -1 don't.
+- **Look floors up by name** in the CSV files. A few names, such as =1+1, +1 and -01, get an apostrophe, and [the list is below](#names-in-the-csv-files). Names such as G, 12 and -1 don't.
 
 ## The rules
 
@@ -97,7 +97,7 @@ Exactly these names get an apostrophe in front. A digit is one of 0 to 9, and a 
 
 1. **A name that's written like a number,** such as 01, 1.5, +1, -01, 3-4 or 1E5. That's one with a digit, and nothing but digits, spaces and `$ % ( ) + , - . / : e E`. A plain number gets none, and nor does a basement, which is a minus sign and then digits that don't start with 0.
 2. **The word true,** in any mix of capitals.
-3. **A name that starts with a tab, a line break or a formula's sign,** such as =A1, @B or -A. The signs are `= @ ＝ ＠ ＋ －`, and `+` or `-` unless the rest of the name is an *amount*, as in -£5.
+3. **A name that starts with a tab, a line break or a formula's sign,** such as =A1, @B or -A. The signs are `= @ ＝ ＠ ＋ －`, and `+` or `-` unless the rest of the name is an *amount*. So -£5 gets none.
 4. **A name that starts with apostrophes,** if the rest comes under 2 or 3, or has a digit and isn't a plain number.
 
 A formula's sign also gets one inside a name, wherever a spreadsheet might start a cell. That's after a comma, a semicolon, a tab or a line break, and after any double quotes that follow one of those or start the name. So `A,=B` is written `A,'=B`. Apostrophes that are already before the sign make no difference.
