@@ -1,6 +1,6 @@
 import test_tabs { BrowserTab, css, open_blank_tab, open_tab, wait }
 import ./design { Example }
-import ./floors { enter }
+import ./helpers { enter }
 
 with test_tabs
 

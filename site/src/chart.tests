@@ -1,13 +1,7 @@
 import test_tabs { BrowserTab, css, open_tab, wait }
-import ./floors { enter }
+import ./helpers { enter, points, readings, summary }
 
 with test_tabs
-
-// The height, speed, acceleration, jerk and clock.
-pub fn readings(tab: BrowserTab) -> List<Text> { tab.texts(css(".reading b")) }
-
-// The journey's time, distance and top speed, and its fit or what its stops cost.
-pub fn summary(tab: BrowserTab) -> List<Text> { tab.texts(css(".trip dd")) }
 
 // From G to 6 is 25,385 mm. The start takes 3.5 s and 4.375 m, and the stop 4.192 s and 4.944 m,
 // which leaves 6.4263 s of cruising.
@@ -17,12 +11,6 @@ test "the first trip's figures are right" {
   expect readings(tab) == ["3,850 mm", "0.00 m/s", "0.00 m/s²", "0.00 m/s³", "0.000 s"]
   tab.type("Clock", "3000")
   expect readings(tab) == ["6,996 mm", "2.38 m/s", "0.50 m/s²", "−1.00 m/s³", "3.000 s"]
-}
-
-// The points of a path, in percent of its plot.
-pub fn points(tab: BrowserTab, selector: Str) -> List<Text> {
-  path = tab.attribute(css(selector), "d") else panic("that isn't a path")
-  path.replace("M", "").split(' ').list().map(point => Text(point))
 }
 
 test "each lane is drawn from its own quantity, between its limits" {

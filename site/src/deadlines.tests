@@ -1,7 +1,5 @@
 import test_tabs { BrowserTab, css, open_tab }
-import ./chart { readings }
-import ./floors { enter }
-import ./shaft { call }
+import ./helpers { call, enter, readings }
 
 with test_tabs
 

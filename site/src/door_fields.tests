@@ -1,19 +1,11 @@
 import test_tabs { BrowserTab, css, open_tab }
 import ./design { Example }
-import ./editor { parts }
-import ./floors { enter }
-import ./toolbar { choose_file, fetch }
+import ./helpers { choose_file, enter, fetch, parts, set_door_times }
 
 with test_tabs
 
 fn times(tab: BrowserTab) -> List<Text> {
   ["Opening", "Dwell", "Closing"].map(stage => tab.value("{stage} time in s"))
-}
-
-pub fn set_times(tab: BrowserTab, opening: Str, dwell: Str, closing: Str) {
-  enter(tab, "Opening time in s", opening)
-  enter(tab, "Dwell time in s", dwell)
-  enter(tab, "Closing time in s", closing)
 }
 
 const range = "A door time can be from 0.00 to 60.00 s."
@@ -49,7 +41,7 @@ test "a door time is refused, held in range and saved as a limit is, and an old 
 
 test "both ends of the range are taken, and each entry is one step to undo" {
   tab = open_tab("/")
-  set_times(tab, "0", "60", "1.5")
+  set_door_times(tab, "0", "60", "1.5")
   expect times(tab) == ["0.00", "60.00", "1.50"] and not tab.is_visible(range)
   enter(tab, "Closing time in s", "-0.01")
   expect times(tab) == ["0.00", "60.00", "0.00"] and tab.is_visible(range)
@@ -70,7 +62,7 @@ test "the examples, and a design that was saved without door times, have the usu
 
 test "a downloaded design has its door times, and is refused if one is out of range" {
   tab = open_tab("/")
-  set_times(tab, "11.11", "22.22", "33.33")
+  set_door_times(tab, "11.11", "22.22", "33.33")
   file = fetch(tab, "This design, to open later")
 
   other = open_tab("/", browser: "other")

@@ -1,27 +1,8 @@
 import test_tabs { BrowserTab, css, open_tab }
-import ./chart { points }
 import ./design
-import ./fingers { center, open_phone }
-import ./toolbar { saved_design }
+import ./helpers { center, open_phone, parts, points, pull, saved_design }
 
 with test_tabs
-
-// The three numbers under a curve.
-pub fn parts(tab: BrowserTab, side: Str) -> List<Text> {
-  ["in", "", "out"].map(ramp => {
-    tab.value(if ramp == "" { "{side} plateau in m/s²" } else { "{side} ramp {ramp} in m/s³" })
-  })
-}
-
-// Takes hold of a handle, and moves it by a share of its plot's width and height.
-pub fn pull(tab: BrowserTab, side: Str, part: Str, right: F64, down: F64) {
-  plot = css(".{side} .plot")
-  (box, handle) = (tab.bounding_box(plot), tab.bounding_box(css(".{side} .handle.{part}")))
-  (x, y) = (handle.x + handle.width / 2.0 - box.x, handle.y + handle.height / 2.0 - box.y)
-  tab.point_at(plot, x, y)
-  tab.pointer_down()
-  tab.point_at(plot, x + right * box.width, y + down * box.height)
-}
 
 test "each curve is drawn from its own numbers" {
   tab = open_tab("/")

@@ -1,27 +1,11 @@
-import test_tabs { BrowserTab, css, open_blank_tab, wait }
-import ./chart { readings, summary }
-import ./shaft { advice, call }
+import test_tabs { BrowserTab, css, open_tab, wait }
+import ./helpers { advice, call, center, clock, open_phone, readings, summary }
 
 with test_tabs
 
-pub fn open_phone() -> BrowserTab {
-  tab = open_blank_tab()
-  tab.add_touch_screen()
-  tab.resize(390, 800)
-  tab.visit("/")
-  tab.set_frame_rate(10)
-  tab
-}
-
-// Turns the wheel until the target is about halfway down the screen, so a finger has room to move.
-pub fn center(tab: BrowserTab, target: Str) {
-  tab.hover(target)
-  tab.scroll_by(target, 0.0, tab.bounding_box(target).y - 400.0)
-}
-
 // Swipes straight up from halfway down a target, this far from the screen's left edge. The page has
 // to scroll.
-pub fn swipe_up(tab: BrowserTab, target: Str, from_edge: F64) {
+fn swipe_up(tab: BrowserTab, target: Str, from_edge: F64) {
   center(tab, target)
   box = tab.bounding_box(target)
   (x, y) = (from_edge - box.x, box.height / 2.0)
@@ -30,10 +14,6 @@ pub fn swipe_up(tab: BrowserTab, target: Str, from_edge: F64) {
   tab.finger_move(target, x, y - 80.0)
   tab.finger_up()
   expect tab.bounding_box(css("main")).y < top
-}
-
-fn clock(tab: BrowserTab) -> Int {
-  tab.value("Clock").to_int() else panic("the clock is a number")
 }
 
 test "the car runs on while a finger scrolls past the chart to make a call" {
@@ -183,7 +163,7 @@ test "a finger that stops a moving page isn't a tap" {
 
 test "a tap or a sideways drag does just what the mouse does" {
   set_time_limit(240s)
-  (phone, desk) = (open_phone(), test_tabs.open_tab("/", browser: "desk"))
+  (phone, desk) = (open_phone(), open_tab("/", browser: "desk"))
   desk.resize(390, 800)
   for target in sliding.map(selector => css(selector)) {
     for (from, to) in [(200.0, 200.0), (150.0, 90.0)] {

@@ -1,13 +1,8 @@
 import random
 import test_tabs { BrowserTab, css, open_tab }
-import ./chart { summary }
+import ./helpers { enter, summary }
 
 with test_tabs
-
-pub fn enter(tab: BrowserTab, field: Str, text: Str) {
-  tab.type(field, text)
-  tab.press("enter")
-}
 
 test "a new rise moves the floors above, and the trip lands on the new height" {
   tab = open_tab("/")

@@ -1,10 +1,6 @@
-import json
 import test_tabs { BrowserTab, css, open_tab, wait }
-import ./chart { summary }
 import ./design { Design }
-import ./editor { parts }
-import ./floors { enter }
-import ./toolbar { saved_design }
+import ./helpers { enter, parts, saved_design, store_design, summary }
 
 with test_tabs
 
@@ -86,14 +82,12 @@ test "leaving a slider ends its run of keys" {
   expect accelerations(tab) == ["1.20", "0.80"]
 }
 
-fn saved(tab: BrowserTab) -> Design { saved_design(tab) else panic("nothing was saved") }
-
 // Each key has to move the limit, and at once save the curves of `began` under the new limit.
 fn check_steps(tab: BrowserTab, keys: Str, began: Shape) {
   for key in keys.split(' ') {
-    before = saved(tab).shape
+    before = saved_design(tab).shape
     tab.press(key)
-    after = saved(tab).shape
+    after = saved_design(tab).shape
     expect after.limits != before.limits and after == began.with_limits(after.limits)
   }
 }
@@ -111,7 +105,7 @@ table Interruption | ends_run: Bool {
 }
 
 fn interrupt(tab: BrowserTab, slider: Str, interruption: Interruption) {
-  before = saved(tab)
+  before = saved_design(tab)
   match interruption {
     :nothing => {}
     :idle_keys => for key in ["escape", "a", "ctrl+shift+z"] { tab.press(key) }
@@ -122,15 +116,15 @@ fn interrupt(tab: BrowserTab, slider: Str, interruption: Interruption) {
       tab.point_at(slider, 1.0, 8.0)
       tab.pointer_down()
       tab.point_at(slider, 90.0, 8.0)
-      expect saved(tab) == before
+      expect saved_design(tab) == before
       if interruption == :drag_given_up { tab.press("escape") }
       tab.pointer_up()
-      expect saved(tab).shape == before.shape.with_limits(saved(tab).shape.limits)
+      expect saved_design(tab).shape == before.shape.with_limits(saved_design(tab).shape.limits)
       tab.focus(slider)
     }
     :other_tab => {
       changed = Design { ..before, building: before.building.with_new_top() }
-      tab.store(:local, "elevator-ride", json.encode(changed))
+      store_design(tab, changed)
     }
   }
 }
@@ -140,11 +134,11 @@ test "every key on a slider works from the curves as they were when its run bega
   tab = open_tab("/")
   for interruption in Interruption.all {
     for slider in ["Acceleration limit", "Jerk limit"] {
-      tab.store(:local, "elevator-ride", json.encode(design.office))
+      store_design(tab, design.office)
       tab.focus(slider)
       check_steps(tab, "left down pagedown left", design.office.shape)
       interrupt(tab, slider, interruption)
-      began = if interruption.ends_run { saved(tab).shape } else { design.office.shape }
+      began = if interruption.ends_run { saved_design(tab).shape } else { design.office.shape }
       check_steps(tab, "right up pageup home end", began)
     }
   }

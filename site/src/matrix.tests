@@ -1,6 +1,5 @@
 import test_tabs { css, open_tab }
-import ./chart { summary }
-import ./editor { pull }
+import ./helpers { pull, summary }
 
 with test_tabs
 

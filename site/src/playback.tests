@@ -1,12 +1,8 @@
 import json
 import test_tabs { BrowserTab, css, open_tab }
-import ./chart { readings, summary }
 import ./design { Design }
 import ./doors { Doors }
-import ./floors { enter }
-import ./shaft { advice, call }
-import ./stops { listed }
-import ./toolbar { choose_file, saved_design }
+import ./helpers { advice, call, choose_file, enter, listed_stops, readings, saved_design, summary }
 
 with test_tabs
 
@@ -27,7 +23,7 @@ fn open_hospital(tab: BrowserTab) {
 fn check_forgotten(tab: BrowserTab) {
   expect readings(tab)[4] == "0.000 s" and tab.is_visible("Run")
   tab.type("Clock", tab.attribute("Clock", "max") else panic("the clock has an end"))
-  expect advice(tab).starts_with("Press a floor to send the car.") and listed(tab).is_empty()
+  expect advice(tab).starts_with("Press a floor to send the car.") and listed_stops(tab).is_empty()
 }
 
 test "undoing or redoing the opening of an example forgets the presses" {
@@ -55,12 +51,10 @@ test "naming a floor keeps its stop, and so does undoing that" {
   tab = open_tab("/")
   call(tab, "4", 5000)
   enter(tab, "Name of 4", "Lab")
-  expect listed(tab) == ["Lab 11.387 18.887"]
+  expect listed_stops(tab) == ["Lab 11.387 18.887"]
   tab.click("Undo")
-  expect listed(tab) == ["4 11.387 18.887"] and readings(tab)[4] == "5.000 s"
+  expect listed_stops(tab) == ["4 11.387 18.887"] and readings(tab)[4] == "5.000 s"
 }
-
-fn saved(tab: BrowserTab) -> Design { saved_design(tab) else panic("nothing was saved") }
 
 // Each change that can be made to a design, and whether its floors stay the same floors.
 table Change | is_to_floors: Bool | keeps_presses: Bool {
@@ -77,7 +71,7 @@ table Change | is_to_floors: Bool | keeps_presses: Bool {
 }
 
 fn make(tab: BrowserTab, change: Change) {
-  before = saved(tab)
+  before = saved_design(tab)
   (lowest, pressed) = (before.building.floors[0].name, before.building.floors[4])
   match change {
     :name => enter(tab, "Name of {pressed.name}", "New")
@@ -102,14 +96,14 @@ fn open_file(tab: BrowserTab, opened: Design) {
 
 // Calls the fifth floor, and then takes a step. That stop has to be all that's kept, or nothing is.
 fn check_step(tab: BrowserTab, keeps_presses: Bool, step: fn()) {
-  floors = saved(tab).building.floors
+  floors = saved_design(tab).building.floors
   tab.click("{floors[0].name} to {floors[floors.size - 1].name}")
   call(tab, floors[4].name, 1000)
   expect tab.texts(css(".stop button")) == [floors[4].name]
 
   step()
   if not keeps_presses { return check_forgotten(tab) }
-  expect tab.texts(css(".stop button")) == [saved(tab).building.floors[4].name]
+  expect tab.texts(css(".stop button")) == [saved_design(tab).building.floors[4].name]
   expect readings(tab)[4] == "1.000 s"
 }
 

@@ -1,7 +1,6 @@
 import test_tabs { BrowserTab, css, open_tab, wait }
-import ./chart { readings, summary }
 import ./figures
-import ./floors { enter }
+import ./helpers { advice, call, door_gap, enter, no_answer, note, readings, summary }
 
 with test_tabs
 
@@ -34,13 +33,6 @@ test "the floors are drawn to scale, and the car stands on them" {
   expect bottom(tab, ".car").is_near(levels[2], 0.6)
   tab.type("Clock", "14119")
   expect bottom(tab, ".car").is_near(levels[9], 0.6)
-}
-
-pub fn advice(tab: BrowserTab) -> Text { tab.texts(css(".advice"))[0] }
-
-pub fn call(tab: BrowserTab, floor: Str, milliseconds: Int) {
-  tab.type("Clock", "{milliseconds}")
-  tab.click("Call at {floor}")
 }
 
 fn next_stop(tab: BrowserTab) -> Text? {
@@ -179,8 +171,6 @@ test "a button is level with its floor, unless its neighbors are too close" {
   expect upper.y + upper.height <= lower.y
 }
 
-const no_answer = "Press a floor to send the car. On the way, press another to make a late call, and again to cancel it."
-
 test "the hint says how to cancel, before the car sets off and on the way" {
   tab = open_tab("/")
   expect advice(tab) == no_answer
@@ -242,17 +232,6 @@ test "a call is judged again even if the car was running when its trip got short
   expect advice(tab) == no_answer and tab.is_visible("Replay")
   enter(tab, "Speed limit in m/s", "0.5")
   expect advice(tab) == "Accepted. The call at 5 came with 3.911 s to spare."
-}
-
-// The words beside a floor's button.
-pub fn note(tab: BrowserTab, floor: Str) -> Text {
-  tab.texts(css("[aria-label='Call at {floor}'] + span"))[0]
-}
-
-// How far open the car's doors are drawn.
-pub fn door_gap(tab: BrowserTab) -> Text? {
-  style = try tab.attribute(css(".car"), "style")
-  Text((try style.cut_text("--open:").1).cut(';').0.trim())
 }
 
 test "every stop is marked, and says how far the car has got with it" {

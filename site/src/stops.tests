@@ -1,18 +1,12 @@
-import json
 import test_tabs { BrowserTab, css, open_tab }
 import ./building { Floor }
-import ./chart { readings, summary }
 import ./design { Design }
-import ./door_fields { set_times }
-import ./floors { enter }
-import ./shaft { advice, call, door_gap, note }
+import ./helpers {
+  advice, call, door_gap, enter, listed_stops, note, readings, set_door_times, store_design,
+  summary,
+}
 
 with test_tabs
-
-// Each stop's floor, arrival and departure.
-pub fn listed(tab: BrowserTab) -> List<Text> {
-  tab.texts(css(".stops td")).chunks(3).map(row => row.join(" "))
-}
 
 fn check_accepted(tab: BrowserTab, floor: Str, milliseconds: Int, spare: Str) {
   call(tab, floor, milliseconds)
@@ -27,7 +21,7 @@ fn stopping_at_4() -> BrowserTab {
 
 test "the car stops for a call, works its doors and goes on, until the clock is wound back" {
   tab = stopping_at_4()
-  expect listed(tab) == ["4 11.387 18.887"]
+  expect listed_stops(tab) == ["4 11.387 18.887"]
   expect summary(tab) == ["25.656 s", "25,385 mm", "2.50 m/s", "11.537 s"]
   expect tab.is_visible("Stops cost") and not tab.is_visible("Fit")
   for (time, gap) in [
@@ -51,7 +45,7 @@ test "a floor can be called while the doors are opening" {
   tab = stopping_at_4()
   expect note(tab, "5") == "call by 20.265 s"
   check_accepted(tab, "5", 12_000, "8.265")
-  expect listed(tab) == ["4 11.387 18.887", "5 24.056 31.556"]
+  expect listed_stops(tab) == ["4 11.387 18.887", "5 24.056 31.556"]
   expect summary(tab) == ["36.725 s", "25,385 mm", "2.50 m/s", "22.606 s"]
 }
 
@@ -68,7 +62,7 @@ test "a call that adds no stop is answered, and changes nothing" {
   ] {
     call(tab, floor, 17_000)
     expect advice(tab) == answer and door_gap(tab) == "75.48%"
-    expect listed(tab) == ["4 11.387 18.887"] and summary(tab)[0] == "25.656 s"
+    expect listed_stops(tab) == ["4 11.387 18.887"] and summary(tab)[0] == "25.656 s"
   }
 
   tab.click("Call at 4")
@@ -92,17 +86,17 @@ test "stops are made in the order that the car meets them" {
   check_accepted(tab, "4", 1000, "6.194")
   check_accepted(tab, "5", 2000, "18.265")
   check_accepted(tab, "2", 3000, "1.274")
-  expect listed(tab) == ["2 8.467 15.967", "4 22.922 30.422", "5 35.591 43.091"]
+  expect listed_stops(tab) == ["2 8.467 15.967", "4 22.922 30.422", "5 35.591 43.091"]
   expect summary(tab)[0] == "48.260 s" and note(tab, "3") == "call by 17.402 s"
 }
 
 test "with no door time, the car leaves a stop as it arrives" {
   tab = open_tab("/")
-  set_times(tab, "0", "0", "0")
+  set_door_times(tab, "0", "0", "0")
   tab.click("8 to B")
   check_accepted(tab, "G", 1000, "12.384")
   check_accepted(tab, "D", 2000, "16.400")
-  expect listed(tab) == ["G 17.577 17.577", "D 21.128 21.128"]
+  expect listed_stops(tab) == ["G 17.577 17.577", "D 21.128 21.128"]
   expect summary(tab) == ["25.872 s", "37,880 mm", "2.50 m/s", "6.755 s"]
 }
 
@@ -120,16 +114,16 @@ test "pressing a stop again cancels it, until the clock is wound back" {
     == ["call by 7.194 s", "call by 8.560 s", "next stop"]
 
   tab.type("Clock", "5999")
-  expect listed(tab) == ["4 11.387 18.887"] and summary(tab)[0] == "25.656 s"
+  expect listed_stops(tab) == ["4 11.387 18.887"] and summary(tab)[0] == "25.656 s"
 }
 
 test "a canceled floor can be called again, and canceled again" {
   tab = stopping_at_4()
   check_canceled(tab, "4", 6000, "11.537")
   check_accepted(tab, "4", 6500, "0.694")
-  expect listed(tab) == ["4 11.387 18.887"] and summary(tab)[0] == "25.656 s"
+  expect listed_stops(tab) == ["4 11.387 18.887"] and summary(tab)[0] == "25.656 s"
   check_canceled(tab, "4", 6500, "11.537")
-  expect listed(tab).is_empty() and summary(tab)[0] == "14.119 s"
+  expect listed_stops(tab).is_empty() and summary(tab)[0] == "14.119 s"
 }
 
 fn stopping_at_2_4_and_5() -> BrowserTab {
@@ -142,13 +136,14 @@ fn stopping_at_2_4_and_5() -> BrowserTab {
 test "canceling the next stop brings the others forward" {
   tab = stopping_at_2_4_and_5()
   check_canceled(tab, "2", 3500, "11.535")
-  expect listed(tab) == ["4 11.387 18.887", "5 24.056 31.556"] and summary(tab)[0] == "36.725 s"
+  expect listed_stops(tab) == ["4 11.387 18.887", "5 24.056 31.556"]
+    and summary(tab)[0] == "36.725 s"
 }
 
 test "a stop can be canceled while the doors are opening at the one before" {
   tab = stopping_at_2_4_and_5()
   check_canceled(tab, "4", 10_000, "11.373")
-  expect listed(tab) == ["2 8.467 15.967", "5 24.218 31.718"]
+  expect listed_stops(tab) == ["2 8.467 15.967", "5 24.218 31.718"]
   expect summary(tab) == ["36.887 s", "25,385 mm", "2.50 m/s", "22.768 s"]
   expect note(tab, "4") == "call by 18.138 s" and note(tab, "2") == "doors opening"
 }
@@ -162,7 +157,7 @@ test "the destination can't be canceled, and nor can a stop that the car has rea
   ] {
     call(tab, floor, time)
     expect advice(tab) == answer
-    expect listed(tab) == ["4 11.387 18.887"] and summary(tab)[0] == "25.656 s"
+    expect listed_stops(tab) == ["4 11.387 18.887"] and summary(tab)[0] == "25.656 s"
   }
 }
 
@@ -172,7 +167,7 @@ test "a stop can be canceled on the way down" {
   call(tab, "G", 1000)
   call(tab, "D", 2000)
   check_canceled(tab, "G", 3000, "10.591")
-  expect listed(tab) == ["D 18.037 25.537"] and summary(tab)[0] == "30.281 s"
+  expect listed_stops(tab) == ["D 18.037 25.537"] and summary(tab)[0] == "30.281 s"
 }
 
 test "two refused calls become a call and its cancellation when a door time changes" {
@@ -199,7 +194,7 @@ test "a stop can't be canceled once the car is braking for it" {
     tab.click("Call at 4")
     expect advice(tab)
       == "Refused. It was {late} s too late to cancel 4, since the car was committed to that stop."
-    expect readings(tab) == before and listed(tab) == ["4 11.387 18.887"]
+    expect readings(tab) == before and listed_stops(tab) == ["4 11.387 18.887"]
     expect tab.count(css(".advice.refused")) == 1
   }
 
@@ -233,11 +228,7 @@ test "38 stops are all listed on a phone, and adding them doesn't move the butto
   stack = List.filled_by(40, floor => Floor { name: "F{floor}", height: floor * 14_905 })
   tab = open_tab("/")
   tab.resize(360, 740)
-  tab.store(:local, "elevator-ride", json.encode(Design {
-    ..design.office,
-    building: building.of(stack),
-  }))
-
+  store_design(tab, Design { ..design.office, building: building.of(stack) })
   tab.type("From", "F0")
   tab.type("To", "F39")
   tab.type("Clock", "1")
@@ -246,7 +237,7 @@ test "38 stops are all listed on a phone, and adding them doesn't move the butto
   expect tab.bounding_box(css(".shaft")).y - tab.bounding_box(css("main")).y == above
 
   // Each trip takes 9.927 s, and each stop 7.5 s.
-  expect listed(tab) == List.filled_by(38, index => {
+  expect listed_stops(tab) == List.filled_by(38, index => {
     leaves = (index + 1) * 17_427
     "F{index + 1} {figures.seconds(leaves - 7500)} {figures.seconds(leaves)}"
   })

@@ -1,10 +1,8 @@
 import csv
 import json
 import test_tabs { BrowserTab, css, open_tab }
-import ./chart { summary }
-import ./design { Example }
-import ./editor { parts, pull }
-import ./floors { enter }
+import ./design { Design, Example }
+import ./helpers { choose_file, enter, fetch, parts, pull, saved_design, summary }
 
 with test_tabs
 
@@ -88,17 +86,6 @@ test "two tabs share the design, and neither can undo the other's work" {
   expect first.is_disabled("Undo") and second.is_enabled("Undo")
 }
 
-pub fn fetch(tab: BrowserTab, item: Str) -> Text {
-  tab.click("Download")
-  tab.click(item)
-  (tab.downloads().last() else panic("nothing was downloaded")).text()
-}
-
-pub fn choose_file(tab: BrowserTab, name: Str, text: Str) {
-  tab.add_file(name, "application/json", text.bytes)
-  tab.type(css("input[type=file]"), name)
-}
-
 test "the spreadsheets agree with the page" {
   tab = open_tab("/")
   expect fetch(tab, "All trip times (CSV)").contains("\nG,6,25385,14.119,2.500,")
@@ -168,10 +155,6 @@ fn open_another(tab: BrowserTab, way: Int) -> Design {
   Example.tower.design()
 }
 
-pub fn saved_design(tab: BrowserTab) -> Design? {
-  json.try_decode<Design>(try tab.stored(:local, "elevator-ride"))
-}
-
 test "however another design is opened, the engineer's own stays saved until they agree" {
   set_time_limit(120s)
   tab = open_tab("/")
@@ -183,7 +166,7 @@ test "however another design is opened, the engineer's own stays saved until the
       tab.click("Remove G")
     }
 
-    own = saved_design(tab) else panic("nothing was saved")
+    own = saved_design(tab)
     _ = open_another(tab, way)
     expect saved_design(tab) == own
     tab.click("Cancel")
@@ -196,8 +179,8 @@ test "however another design is opened, the engineer's own stays saved until the
 }
 
 // Presses a button's keys until it's disabled, and lists the design after each press.
-fn designs_from(tab: BrowserTab, button: Str, keys: Str) -> List<Design?> {
-  var designs = List<Design?>()
+fn designs_from(tab: BrowserTab, button: Str, keys: Str) -> List<Design> {
+  var designs = List<Design>()
   while tab.is_enabled(button) {
     tab.press(keys)
     designs.push(saved_design(tab))
@@ -210,7 +193,7 @@ test "Undo and Redo reach through every change, with 1,050 steps on a slider" {
   set_time_limit(20m)
   tab = open_tab("/")
   enter(tab, "Name of M", "Mezz")
-  var designs: List<Design?> = [design.office, saved_design(tab)]
+  var designs: List<Design> = [design.office, saved_design(tab)]
   tab.click("Examples")
   tab.click("Hospital, with a gentle ride")
   tab.click("Replace")
