@@ -1,6 +1,6 @@
 import test_tabs { BrowserTab, css, open_blank_tab, open_tab, wait }
 import ./design { Example }
-import ./helpers { enter }
+import ./helpers { choose_example, enter }
 
 with test_tabs
 
@@ -8,8 +8,7 @@ test "every example fits a phone" {
   tab = open_tab("/")
   tab.resize(360, 740)
   for example in Example.all {
-    tab.click("Examples")
-    tab.click(example.label)
+    choose_example(tab, example.label)
     expect not tab.overflows_horizontally(css("html"))
   }
 }

@@ -1,6 +1,6 @@
 import test_tabs { BrowserTab, css, open_tab }
 import ./design
-import ./helpers { center, open_phone, parts, points, pull, saved_design }
+import ./helpers { center, enter, open_phone, parts, points, pull, saved_design }
 
 with test_tabs
 
@@ -59,16 +59,14 @@ test "the arrow keys move a handle the way that they point" {
 
 test "a number that's typed past the limit is held there, and the page says so" {
   tab = open_tab("/")
-  tab.type("Stopping ramp out in m/s³", "5")
-  tab.press("enter")
+  enter(tab, "Stopping ramp out in m/s³", "5")
   expect parts(tab, "Stopping") == ["1.00", "0.80", "1.60"]
   expect tab.is_visible("That's over the limit, so it stays at 1.60 m/s³.")
 }
 
 test "a curve whose ramps meet says that it has no plateau" {
   tab = open_tab("/")
-  tab.type("Starting ramp in in m/s³", "0.1")
-  tab.press("enter")
+  enter(tab, "Starting ramp in in m/s³", "0.1")
   expect tab.is_visible("7.42 s to full speed, with no plateau")
 }
 

@@ -1,6 +1,6 @@
 import random
 import test_tabs { BrowserTab, css, open_tab }
-import ./helpers { enter, summary }
+import ./helpers { call, enter, summary }
 
 with test_tabs
 
@@ -54,8 +54,7 @@ test "a floor can be added, renamed and ridden to" {
 
 test "removing a floor keeps the trip between the same two, and forgets its calls" {
   tab = open_tab("/")
-  tab.type("Clock", "1000")
-  tab.click("Call at 3")
+  call(tab, "3", 1000)
   tab.click("Remove B")
   tab.type("Clock", "2000")
   expect tab.is_visible("From G to 6") and summary(tab)[..2] == ["14.119 s", "25,385 mm"]

@@ -6,8 +6,7 @@ with test_tabs
 
 test "lowering a limit brings the curves under it" {
   tab = open_tab("/")
-  tab.type("Jerk limit in m/s³", "0.7")
-  tab.press("enter")
+  enter(tab, "Jerk limit in m/s³", "0.7")
   tab.type("Acceleration limit", "0.9")
   expect parts(tab, "Starting") == ["0.70", "0.90", "0.70"]
   expect parts(tab, "Stopping") == ["0.70", "0.80", "0.60"]
@@ -30,8 +29,7 @@ test "a slider that dips and comes back leaves the curves alone" {
 
 test "a limit that's out of range is held at the end of it, and words are ignored" {
   tab = open_tab("/")
-  tab.type("Speed limit in m/s", "0")
-  tab.press("enter")
+  enter(tab, "Speed limit in m/s", "0")
   expect tab.value("Speed limit in m/s") == "0.10"
   expect tab.is_visible("This limit can be from 0.10 to 20.00 m/s.")
 

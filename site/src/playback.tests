@@ -2,7 +2,7 @@ import json
 import test_tabs { BrowserTab, css, open_tab }
 import ./design { Design }
 import ./doors { Doors }
-import ./helpers { advice, call, choose_file, enter, listed_stops, readings, saved_design, summary }
+import ./helpers { advice, call, choose_example, choose_file, enter, listed_stops, readings, saved_design, summary }
 
 with test_tabs
 
@@ -14,8 +14,7 @@ fn open_with_eight_floors() -> BrowserTab {
 }
 
 fn open_hospital(tab: BrowserTab) {
-  tab.click("Examples")
-  tab.click("Hospital, with a gentle ride")
+  choose_example(tab, "Hospital, with a gentle ride")
   tab.click("Replace")
 }
 

@@ -59,7 +59,7 @@ fn name_cells(file: Str, columns: Size) -> List<List<Text>> {
   csv.rows(file, ',')[1..].map(row => row[..columns].list())
 }
 
-test "only a basement's name goes unmarked, whatever names share its row" {
+test "the CSV library decides how each name but a basement's is written, whatever shares its row" {
   set_time_limit(120s)
   for name in odd_names() {
     floors = [

@@ -1,6 +1,6 @@
 import test_tabs { BrowserTab, css, open_tab, wait }
 import ./figures
-import ./helpers { advice, call, door_gap, enter, no_answer, note, readings, summary }
+import ./helpers { advice, call, clock, door_gap, enter, no_answer, note, readings, summary }
 
 with test_tabs
 
@@ -101,7 +101,7 @@ test "a call to a running car is judged at the time on the clock" {
   tab.set_frame_rate(10)
   tab.click("Run")
   wait(5s)
-  time = tab.value("Clock").to_int() else panic("the clock is a number")
+  time = clock(tab)
   tab.click("Call at 2")
   expect advice(tab).starts_with("Refused. The call at 2 was {figures.seconds(time - 4274)} s late")
   tab.click("Call at 3")
@@ -148,8 +148,7 @@ test "winding back takes a call back, and a new call replaces it" {
 test "a call is judged again when the shape changes" {
   tab = open_tab("/")
   call(tab, "3", 5700)
-  tab.type("Stopping plateau in m/s²", "0.5")
-  tab.press("enter")
+  enter(tab, "Stopping plateau in m/s²", "0.5")
   expect advice(tab).starts_with("Refused. The call at 3 was ")
   expect next_stop(tab) == "6"
 }

@@ -1,10 +1,7 @@
 import test_tabs { BrowserTab, css, open_tab }
 import ./building { Floor }
 import ./design { Design }
-import ./helpers {
-  advice, call, door_gap, enter, listed_stops, note, readings, set_door_times, store_design,
-  summary,
-}
+import ./helpers { advice, call, door_gap, enter, listed_stops, note, readings, set_door_times, store_design, summary }
 
 with test_tabs
 

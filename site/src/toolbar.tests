@@ -2,7 +2,7 @@ import csv
 import json
 import test_tabs { BrowserTab, css, open_tab }
 import ./design { Design, Example }
-import ./helpers { choose_file, enter, fetch, parts, pull, saved_design, summary }
+import ./helpers { choose_example, choose_file, enter, fetch, parts, pull, saved_design, summary }
 
 with test_tabs
 
@@ -60,8 +60,7 @@ test "a whole drag is one step to undo" {
 test "an example replaces the design, until that's undone" {
   tab = open_tab("/")
   enter(tab, "Name of M", "Mezz")
-  tab.click("Examples")
-  tab.click("Tower, with an express zone")
+  choose_example(tab, "Tower, with an express zone")
   tab.click("Replace")
   expect tab.is_visible("From P to Sky") and summary(tab)[1..3] == ["202,675 mm", "7.00 m/s"]
   tab.click("Undo")
@@ -71,8 +70,7 @@ test "an example replaces the design, until that's undone" {
 test "one press on an example doesn't cost the engineer their design" {
   tab = open_tab("/")
   enter(tab, "Name of M", "Mezz")
-  tab.click("Examples")
-  tab.click("Tower, with an express zone")
+  choose_example(tab, "Tower, with an express zone")
   tab.reload()
   expect tab.is_visible("Call at Mezz")
 }
@@ -146,8 +144,7 @@ test "a downloaded design opens in another browser, and a damaged one doesn't" {
 // Opens each example from its menu, and then one from a file.
 fn open_another(tab: BrowserTab, way: Int) -> Design {
   if Example.all.get(way) is some(example) {
-    tab.click("Examples")
-    tab.click(example.label)
+    choose_example(tab, example.label)
     return example.design()
   }
 
@@ -194,8 +191,7 @@ test "Undo and Redo reach through every change, with 1,050 steps on a slider" {
   tab = open_tab("/")
   enter(tab, "Name of M", "Mezz")
   var designs: List<Design> = [design.office, saved_design(tab)]
-  tab.click("Examples")
-  tab.click("Hospital, with a gentle ride")
+  choose_example(tab, "Hospital, with a gentle ride")
   tab.click("Replace")
   designs.push(saved_design(tab))
   tab.focus("Speed limit")
