@@ -31,6 +31,11 @@ pub fn call(tab: BrowserTab, floor: Str, milliseconds: Int) {
   tab.click("Call at {floor}")
 }
 
+pub fn check_accepted(tab: BrowserTab, floor: Str, milliseconds: Int, spare: Str) {
+  call(tab, floor, milliseconds)
+  expect advice(tab) == "Accepted. The call at {floor} came with {spare} s to spare."
+}
+
 // Takes hold of a handle, and moves it by a share of its plot's width and height.
 pub fn pull(tab: BrowserTab, side: Str, part: Str, right: F64, down: F64) {
   plot = css(".{side} .plot")

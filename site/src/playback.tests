@@ -2,7 +2,9 @@ import json
 import test_tabs { BrowserTab, css, open_tab }
 import ./design { Design }
 import ./doors { Doors }
-import ./helpers { advice, call, choose_example, choose_file, enter, listed_stops, readings, saved_design, summary }
+import ./helpers {
+  advice, call, choose_example, choose_file, enter, listed_stops, readings, saved_design, summary,
+}
 
 with test_tabs
 

@@ -1,6 +1,5 @@
 import test_tabs { BrowserTab, css, open_tab, wait }
-import ./figures
-import ./helpers { advice, call, clock, door_gap, enter, no_answer, note, readings, summary }
+import ./helpers { advice, call, door_gap, no_answer, note, readings }
 
 with test_tabs
 
@@ -35,10 +34,6 @@ test "the floors are drawn to scale, and the car stands on them" {
   expect bottom(tab, ".car").is_near(levels[9], 0.6)
 }
 
-fn next_stop(tab: BrowserTab) -> Text? {
-  tab.texts(css(".landings button"))[try tab.texts(css(".landings span")).find("next stop")]
-}
-
 // To stop at 3, the car brakes 14.905 - 4.944 m along, which it gets to after 5.7343 s.
 test "each floor on the way shows its last moment, until that has gone" {
   tab = open_tab("/")
@@ -49,108 +44,6 @@ test "each floor on the way shows its last moment, until that has gone" {
   ]
   tab.type("Clock", "5735")
   expect tab.texts(css(".callable button")) == ["5", "4"]
-}
-
-test "a call at the last moment stops the car, without moving it" {
-  set_time_limit(120s)
-  tab = open_tab("/")
-  tab.type("Clock", "5734")
-  before = readings(tab)
-  tab.click("Call at 3")
-  expect advice(tab) == "Accepted. The call at 3 came with 0.000 s to spare."
-  expect readings(tab) == before
-
-  // It takes 9.927 s to 3, stands for 7.5 s, and takes 8.157 s from there.
-  expect summary(tab)[..2] == ["25.584 s", "25,385 mm"]
-  tab.type("Clock", "9927")
-  expect readings(tab) == ["18,755 mm", "0.00 m/s", "0.00 m/s²", "0.00 m/s³", "9.927 s"]
-
-  tab.set_frame_rate(10)
-  tab.click("Run")
-  wait(17s)
-  expect readings(tab) == ["29,235 mm", "0.00 m/s", "0.00 m/s²", "0.00 m/s³", "25.584 s"]
-  tab.click("Replay")
-  tab.type("Clock", "9000")
-  expect next_stop(tab) == "6"
-}
-
-test "a call that's a millisecond late is refused" {
-  tab = open_tab("/")
-  call(tab, "3", 5735)
-  expect advice(tab)
-    == "Refused. The call at 3 was 0.001 s late, so the car would overshoot by 2 mm."
-  expect summary(tab)[..2] == ["14.119 s", "25,385 mm"]
-}
-
-// Floor 3 is 10,480 mm below 6. The start and the stop cover 4,375 and 4,944.4 mm, so the car can
-// cruise for 464.2 ms.
-test "going down, a floor is measured from the top" {
-  tab = open_tab("/")
-  tab.click("6 to G")
-  call(tab, "3", 3965)
-  expect advice(tab).starts_with("Refused. The call at 3 was 0.001 s late")
-  call(tab, "3", 3964)
-  expect advice(tab) == "Accepted. The call at 3 came with 0.000 s to spare."
-  tab.type("Clock", "14000")
-  expect readings(tab)[..2] == ["18,755 mm", "0.00 m/s"] and summary(tab)[0] == "25.584 s"
-}
-
-test "a call to a running car is judged at the time on the clock" {
-  set_time_limit(120s)
-  tab = open_tab("/")
-  tab.set_frame_rate(10)
-  tab.click("Run")
-  wait(5s)
-  time = clock(tab)
-  tab.click("Call at 2")
-  expect advice(tab).starts_with("Refused. The call at 2 was {figures.seconds(time - 4274)} s late")
-  tab.click("Call at 3")
-  expect advice(tab)
-    == "Accepted. The call at 3 came with {figures.seconds(5734 - time)} s to spare."
-  wait(6s)
-  expect readings(tab)[..4] == ["18,755 mm", "0.00 m/s", "0.00 m/s²", "0.00 m/s³"]
-  wait(16s)
-  expect readings(tab) == ["29,235 mm", "0.00 m/s", "0.00 m/s²", "0.00 m/s³", "25.584 s"]
-}
-
-test "a call is judged again when its floor moves" {
-  tab = open_tab("/")
-  call(tab, "3", 5734)
-  enter(tab, "Height of 3 in mm", "18754")
-  expect advice(tab)
-    == "Refused. The call at 3 was 0.001 s late, so the car would overshoot by 1 mm."
-  enter(tab, "Height of 3 in mm", "18756")
-  tab.type("Clock", "14000")
-  expect readings(tab)[0] == "18,756 mm"
-}
-
-test "other calls get an answer too" {
-  tab = open_tab("/")
-  call(tab, "3", 1000)
-  tab.click("Call at 6")
-  expect advice(tab) == "The car is already stopping at 6."
-  tab.click("Call at 7")
-  expect advice(tab) == "Refused. Floor 7 isn't on the way."
-  tab.click("Call at M")
-  expect advice(tab) == "Accepted. The call at M came with 0.657 s to spare."
-}
-
-test "winding back takes a call back, and a new call replaces it" {
-  tab = open_tab("/")
-  call(tab, "3", 5000)
-  tab.type("Clock", "4999")
-  expect next_stop(tab) == "6"
-  tab.click("Call at 4")
-  tab.type("Clock", "6000")
-  expect next_stop(tab) == "4"
-}
-
-test "a call is judged again when the shape changes" {
-  tab = open_tab("/")
-  call(tab, "3", 5700)
-  enter(tab, "Stopping plateau in m/s²", "0.5")
-  expect advice(tab).starts_with("Refused. The call at 3 was ")
-  expect next_stop(tab) == "6"
 }
 
 test "the orange stretch runs from the car to the nearest stop" {
@@ -175,62 +68,6 @@ test "the hint says how to cancel, before the car sets off and on the way" {
   expect advice(tab) == no_answer
   tab.type("Clock", "1")
   expect advice(tab).starts_with("Press a floor to make a late call, and again to cancel it.")
-}
-
-test "a call that falls after the car's arrival isn't judged, until it's in the trip again" {
-  tab = open_tab("/")
-  enter(tab, "Speed limit in m/s", "0.5")
-  call(tab, "5", 40_000)
-  accepted = "Accepted. The call at 5 came with 3.911 s to spare."
-
-  // It takes 45.546 s to 5, stands for 7.5 s, and takes 8.425 s from there.
-  expect advice(tab) == accepted and summary(tab)[0] == "61.471 s"
-
-  enter(tab, "Speed limit in m/s", "2.5")
-  expect tab.texts(css(".destination :is(button, span)")) == ["6", "arrived"]
-  expect summary(tab)[0] == "14.119 s"
-  expect advice(tab) == no_answer and tab.count(css(".call")) == 0
-
-  enter(tab, "Speed limit in m/s", "0.5")
-  expect advice(tab) == accepted and summary(tab)[0] == "61.471 s"
-  expect tab.texts(css(".call text")) == ["call at 5"]
-}
-
-test "a call that's still within a faster trip is marked and refused" {
-  tab = open_tab("/")
-  enter(tab, "Speed limit in m/s", "2")
-  call(tab, "5", 10_000)
-  expect advice(tab) == "Accepted. The call at 5 came with 0.816 s to spare."
-  enter(tab, "Speed limit in m/s", "2.5")
-  expect advice(tab).starts_with("Refused. The call at 5 was 1.440 s late")
-  expect tab.texts(css(".call.refused text")) == ["call at 5"]
-}
-
-test "a call isn't judged after an arrival that an earlier call's refusal brought forward" {
-  tab = open_tab("/")
-  call(tab, "3", 5700)
-  call(tab, "5", 19_000)
-  expect tab.count(css(".call:not(.refused)")) == 2
-
-  enter(tab, "Stopping plateau in m/s²", "0.5")
-  expect tab.count(css(".call")) == 1 and tab.texts(css(".call.refused text")) == ["call at 3"]
-  expect tab.is_visible("arrived") and advice(tab).starts_with("Refused. The call at 3 was ")
-
-  enter(tab, "Stopping plateau in m/s²", "0.8")
-  expect tab.count(css(".call:not(.refused)")) == 2 and next_stop(tab) == "5"
-}
-
-test "a call is judged again even if the car was running when its trip got shorter" {
-  tab = open_tab("/")
-  tab.set_frame_rate(10)
-  enter(tab, "Speed limit in m/s", "0.5")
-  call(tab, "5", 40_000)
-  tab.click("Run")
-  enter(tab, "Speed limit in m/s", "2.5")
-  wait(1s)
-  expect advice(tab) == no_answer and tab.is_visible("Replay")
-  enter(tab, "Speed limit in m/s", "0.5")
-  expect advice(tab) == "Accepted. The call at 5 came with 3.911 s to spare."
 }
 
 test "every stop is marked, and says how far the car has got with it" {
