@@ -1,5 +1,5 @@
 import test_tabs { BrowserTab, css, open_tab }
-import ./helpers { call, enter, readings }
+import ./helpers { call, check_accepted, enter, listed_stops, note, readings }
 
 with test_tabs
 
@@ -60,4 +60,15 @@ test "choosing a time forgets the earlier presses and the later ones" {
   tab.click("Call 2 at the last moment")
   tab.type("Clock", "13000")
   expect tab.texts(css(".stop button")) == ["2"] and tab.count(css(".call")) == 1
+}
+
+test "after a call on the way down, the building follows the journey and the table the direct trip" {
+  tab = open_tab("/")
+  tab.click("6 to G")
+  check_accepted(tab, "3", 1000, "2.964")
+  expect listed_stops(tab) == ["3 8.157 15.657"]
+  expect ["5", "4", "2", "1", "M"].map(floor => note(tab, floor))
+    == ["1.378", "2.089", "17.092", "17.828", "19.543"].map(time => "call by {time} s")
+  expect tab.texts(css(".deadlines td")).chunks(6).map(row => row.join(" "))[3]
+    == "2 5.424 4,945 2.50 9.617 11.465"
 }

@@ -234,6 +234,40 @@ test "a stop can't be canceled once the car is braking for it" {
   expect readings(tab) == cruising
 }
 
+// The color of the answer on show.
+fn tone(tab: BrowserTab) -> Str {
+  match (tab.count(css(".advice.accepted")), tab.count(css(".advice.refused"))) {
+    (0, 0) => "neither"
+    (1, 0) => "green"
+    (0, 1) => "red"
+    else => "both"
+  }
+}
+
+// How many presses the chart marks, and how many of those in red.
+fn mark_counts(tab: BrowserTab) -> (Int, Int) {
+  (tab.count(css(".call, .cancellation")), tab.count(css(".chart .refused")))
+}
+
+test "a press gets a color and a mark only if it changes the stops or comes too late to" {
+  tab = stopping_at_4()
+  expect tone(tab) == "green" and mark_counts(tab) == (1, 0)
+  for (floor, time) in [("7", 5500), ("6", 6000)] {
+    call(tab, floor, time)
+    expect tone(tab) == "neither" and mark_counts(tab) == (1, 0)
+    expect tab.texts(css(".call text")) == ["call at 4"]
+  }
+
+  call(tab, "2", 6000)
+  expect tone(tab) == "red" and mark_counts(tab) == (2, 1)
+  call(tab, "4", 12_000)
+  expect advice(tab) == "The car is at 4."
+  expect tone(tab) == "neither" and mark_counts(tab) == (2, 1)
+  call(tab, "5", 13_000)
+  check_canceled(tab, "5", 14_000, "11.069")
+  expect tone(tab) == "green" and mark_counts(tab) == (4, 1)
+}
+
 // These press a floor after winding the clock back.
 
 test "winding back takes a call back, and a new call replaces it" {

@@ -38,6 +38,19 @@ test "a limit that's out of range is held at the end of it, and words are ignore
   expect tab.value("Speed limit in m/s") == "0.10"
 }
 
+test "each limit has its own upper end, and a curve has the same lower end as the limits" {
+  tab = open_tab("/")
+  for (field, entry, held, message) in [
+    ("Acceleration limit in m/s²", "5", "3.00", "This limit can be from 0.10 to 3.00 m/s²."),
+    ("Jerk limit in m/s³", "11", "10.00", "This limit can be from 0.10 to 10.00 m/s³."),
+    ("Speed limit in m/s", "25", "20.00", "This limit can be from 0.10 to 20.00 m/s."),
+    ("Starting ramp in in m/s³", "0.05", "0.10", "The least is 0.10 m/s³."),
+  ] {
+    enter(tab, field, entry)
+    expect tab.value(field) == held and tab.is_visible(message)
+  }
+}
+
 test "Escape gives up a slider's drag, even if the pointer moves before it's let go" {
   tab = open_tab("/")
   tab.point_at("Jerk limit", 35.0, 8.0)

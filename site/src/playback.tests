@@ -57,6 +57,55 @@ test "naming a floor keeps its stop, and so does undoing that" {
   expect listed_stops(tab) == ["4 11.387 18.887"] and readings(tab)[4] == "5.000 s"
 }
 
+test "opening the design that's on show forgets the presses, though there's nothing to undo" {
+  tab = open_tab("/")
+  call(tab, "4", 5000)
+  choose_example(tab, "Office block")
+  expect not tab.is_visible("Replace") and tab.is_disabled("Undo")
+  check_forgotten(tab)
+  expect tab.is_visible("From B to 8") and summary(tab)[0] == "19.117 s"
+}
+
+// The page has to be as a call at 4, at 5 s, left it.
+fn check_still_stopping(tab: BrowserTab) {
+  expect readings(tab)[4] == "5.000 s" and listed_stops(tab) == ["4 11.387 18.887"]
+}
+
+test "a change that's declined or refused keeps the presses, and isn't a step to undo" {
+  tab = open_tab("/")
+  enter(tab, "Name of M", "Mezz")
+  call(tab, "4", 5000)
+  choose_example(tab, "Hospital, with a gentle ride")
+  tab.click("Cancel")
+  check_still_stopping(tab)
+
+  choose_file(tab, "empty.json", `{}`)
+  expect tab.is_visible("That file isn't a valid design, so nothing has changed.")
+  check_still_stopping(tab)
+
+  enter(tab, "Name of Mezz", "G")
+  expect tab.is_visible("Another floor has that name.")
+  check_still_stopping(tab)
+
+  tab.click("Undo")
+  expect tab.is_visible("Call at M") and tab.is_disabled("Undo")
+}
+
+test "a building can't grow past 1 km or 40 floors, and a floor that's refused keeps the presses" {
+  set_time_limit(120s)
+  tab = open_tab("/")
+  enter(tab, "Height of 8 in mm", "1000001")
+  expect tab.value("Height of 8 in mm") == "37880"
+  expect tab.is_visible("The top floor can be up to 1,000,000 mm above the lowest.")
+
+  for _ in 0..28 { tab.click("Add a floor on top") }
+  call(tab, "4", 5000)
+  tab.click("Add a floor on top")
+  expect tab.is_visible("A building can have up to 40 floors.")
+  expect tab.count(css(".landings button")) == 40
+  check_still_stopping(tab)
+}
+
 // Each change that can be made to a design, and whether its floors stay the same floors.
 table Change | is_to_floors: Bool | keeps_presses: Bool {
   name       | true               | true
@@ -135,4 +184,30 @@ test "another tab's change forgets the presses just if it's to the floors" {
   check_step(tab, true, () => make(tab, :name))
   check_step(tab, true, () => tab.click("Undo"))
   check_step(tab, true, () => enter(other, "Dwell time in s", "5"))
+}
+
+test "when storage is full, changes are still undone, and keep or forget the presses as ever" {
+  tab = open_tab("/")
+  tab.set_storage_full(true)
+  call(tab, "4", 5000)
+  enter(tab, "Name of M", "Mezz")
+  check_still_stopping(tab)
+  tab.click("Remove 8")
+  check_forgotten(tab)
+  tab.click("Undo")
+  expect tab.is_visible("Call at 8") and tab.is_visible("Call at Mezz")
+}
+
+test "the presses outlast damage to the save, but not its erasure, which changes the floors" {
+  tab = open_tab("/")
+  enter(tab, "Name of M", "Mezz")
+  call(tab, "4", 5000)
+  tab.store(:local, "elevator-ride", "damaged")
+  expect tab.is_visible("Call at Mezz")
+  check_still_stopping(tab)
+
+  enter(tab, "Name of B", "Low")
+  tab.store(:local, "elevator-ride", none)
+  expect tab.is_visible("Call at M") and tab.is_disabled("Undo")
+  check_forgotten(tab)
 }
