@@ -69,7 +69,7 @@ fn type_part(side: Side, part: Part, wanted: Hundredths) {
     toasts.show("That's over the limit, so it stays at {most} {part.unit}.")
   }
 
-  if wanted < outline.least { toasts.show("The least is {outline.least} {part.unit}.") }
+  if wanted < shape.least { toasts.show("The least is {shape.least} {part.unit}.") }
 }
 
 // An arrow key moves a handle the way that it points. One that points across the handle's track
@@ -204,7 +204,7 @@ view Handle(side: Side, part: Part, at: Point) {
     tabindex="0"
     aria-label="{side.label} {part.label}"
     aria-orientation={if part == :plateau { "vertical" } else { "horizontal" }}
-    aria-valuemin="{outline.least}"
+    aria-valuemin="{shape.least}"
     aria-valuemax="{outline.most(studio.shape.limits, part)}"
     aria-valuenow="{@amount}"
     aria-valuetext="{@amount} {part.unit}"

@@ -3,14 +3,13 @@ import browser
 import widgets/toasts
 import ./entries { HundredthsField }
 import ./fingers
-import ./outline
 import ./shape { Hundredths, Limits, Shape }
 import ./studio
 
 table Limit    | label: Str     | unit: Str | most: Hundredths {
-  speed        | "Speed"        | "m/s"     | 20
-  acceleration | "Acceleration" | "m/s²"    | 3
-  jerk         | "Jerk"         | "m/s³"    | 10
+  speed        | "Speed"        | "m/s"     | shape.most_speed
+  acceleration | "Acceleration" | "m/s²"    | shape.most_acceleration
+  jerk         | "Jerk"         | "m/s³"    | shape.most_jerk
 }
 
 fn amount(limit: Limit) -> Hundredths {
@@ -24,7 +23,7 @@ fn amount(limit: Limit) -> Hundredths {
 // This starts from the kept shape, so a slider that goes down and back up doesn't flatten the
 // curves.
 fn limited(limit: Limit, wanted: Hundredths) -> Shape {
-  (limits, allowed) = (studio.kept.shape.limits, wanted.clamp(outline.least, limit.most))
+  (limits, allowed) = (studio.kept.shape.limits, wanted.clamp(shape.least, limit.most))
   studio.kept.shape.with_limits(match limit {
     :speed => Limits { ..limits, speed: allowed }
     :acceleration => Limits { ..limits, acceleration: allowed }
@@ -47,7 +46,7 @@ fn slide(limit: Limit, wanted: Hundredths) {
 fn set(limit: Limit, wanted: Hundredths) {
   studio.set_shape(limited(limit, wanted))
   if amount(limit) != wanted {
-    toasts.show("This limit can be from {outline.least} to {limit.most} {limit.unit}.")
+    toasts.show("This limit can be from {shape.least} to {limit.most} {limit.unit}.")
   }
 }
 
@@ -81,7 +80,7 @@ view Slider(limit: Limit) {
     key={studio.drags_given_up + @guard.scrolls}
     type="range"
     aria-label="{limit.label} limit"
-    min="{outline.least}"
+    min="{shape.least}"
     max="{limit.most}"
     step="0.05"
     value={amount(limit)}

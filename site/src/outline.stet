@@ -68,15 +68,13 @@ pub fn value(curve: Curve, part: Part) -> Hundredths {
   }
 }
 
-pub const least: Hundredths = 0.1
-
 pub fn most(limits: shape.Limits, part: Part) -> Hundredths {
   if part == :plateau { limits.acceleration } else { limits.jerk }
 }
 
 // Sets one part, as near to the wanted value as the limits allow.
 pub fn with_value(drawn: Shape, side: Side, part: Part, wanted: Hundredths) -> Shape {
-  allowed = wanted.clamp(least, most(drawn.limits, part))
+  allowed = wanted.clamp(shape.least, most(drawn.limits, part))
   curve = drawn.curve(side)
   drawn.with_curve(side, match part {
     :build => Curve { ..curve, build: allowed }
@@ -89,8 +87,8 @@ pub fn with_value(drawn: Shape, side: Side, part: Part, wanted: Hundredths) -> S
 // and the plateau moves up and down.
 pub fn dragged(drawn: Shape, side: Side, part: Part, by: Point) -> Shape {
   (from, before) = (handle_of(drawn, side, part), value(drawn.curve(side), part))
-  choices = List.filled_by(most(drawn.limits, part).units - least.units + 1, step => {
-    with_value(drawn, side, part, Hundredths.units(least.units + step))
+  choices = List.filled_by(most(drawn.limits, part).units - shape.least.units + 1, step => {
+    with_value(drawn, side, part, Hundredths.units(shape.least.units + step))
   })
 
   nearest = choices.min_by(choice => {

@@ -5,10 +5,15 @@ pub type Hundredths = Decimal(2)
 
 pub fn to_float(value: Hundredths) -> F64 { F64(value.units) / 100.0 }
 
-// Units are m/s, m/s² and m/s³.
-pub type Speed = Hundredths where 0.1 <= it <= 20, "Enter a speed from 0.1 to 20 m/s."
-pub type Acceleration = Hundredths where 0.1 <= it <= 3, "Enter 0.1 to 3 m/s²."
-pub type Jerk = Hundredths where 0.1 <= it <= 10, "Enter 0.1 to 10 m/s³."
+// Units are m/s, m/s² and m/s³. All three ranges have the same lower end.
+pub const least: Hundredths = 0.1
+pub const most_speed: Hundredths = 20
+pub const most_acceleration: Hundredths = 3
+pub const most_jerk: Hundredths = 10
+
+pub type Speed = Hundredths where least <= it <= most_speed
+pub type Acceleration = Hundredths where least <= it <= most_acceleration
+pub type Jerk = Hundredths where least <= it <= most_jerk
 
 pub data Limits { speed: Speed, acceleration: Acceleration, jerk: Jerk }
 
