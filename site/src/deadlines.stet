@@ -2,10 +2,9 @@
 import fields
 import extra/data_table
 import ./figures
-import ./journey
+import ./journey { Flight, LastMoment }
 import ./motion
 import ./playback
-import ./ride { Cutoff }
 import ./studio
 
 data Deadline {
@@ -31,15 +30,15 @@ const columns = [
 
 live floors = playback.planned.building.floors
 
-fn deadline(cutoff: Cutoff) -> Deadline {
-  car = motion.of(cutoff.trip).at(F64(cutoff.time) / 1000.0)
+fn deadline(cutoff: LastMoment) -> Deadline {
+  car = motion.car_at(cutoff.flight, cutoff.time)
   Deadline {
     floor: cutoff.floor,
     name: @floors[cutoff.floor].name,
     time: cutoff.time,
-    away: cutoff.trip.distance - (car.distance * 1000.0).round().to_int_clamped(),
+    away: cutoff.flight.ride.trip.distance - (car.distance * 1000.0).round().to_int_clamped(),
     speed: car.speed,
-    arrives: cutoff.trip.duration(),
+    arrives: cutoff.flight.arrives,
     costs: journey.cost_of_stop(playback.planned, studio.door_times, cutoff.floor),
   }
 }
@@ -52,7 +51,7 @@ fn try_call(row: Deadline) {
 }
 
 pub view Deadlines() {
-  live rows = playback.planned.cutoffs().map(cutoff => deadline(cutoff))
+  live rows = Flight(playback.planned, 0).last_moments().map(cutoff => deadline(cutoff))
   live table = data_table.table(@rows, row => "{row.floor}", columns, is_paged: false)
 
   <section class="panel sheet deadlines">

@@ -152,10 +152,14 @@ pub fn Journey.door_gap(self, time: Int) -> F64 {
 // A floor that's passed, the last moment to call the car there, and the flight that it would take.
 pub data LastMoment { key floor: Size, time: Int, flight: Flight }
 
-fn Flight.last_moments(self) -> List<LastMoment> {
+pub fn Flight.last_moments(self) -> List<LastMoment> {
   claim result.map(it => it.floor) == @ride.floors_passed()
   claim every it in result {
     @ride.passes(it.floor) and it.time == @sets_off + @ride.last_call(it.floor)
+  }
+
+  claim every it in result {
+    it.flight.sets_off == @sets_off and it.flight.ride.trip == @ride.trip_to(it.floor)
   }
 
   var moments = List<LastMoment>()

@@ -130,7 +130,8 @@ fn Model.edges(self) -> List<Int> {
   stands = @stands()
   var times = stands.flat_map(it => [it.arrives, (it.arrives + it.leaves) / 2, it.leaves])
   for index in 0..stands.size - 1 {
-    times.append(@ride(index).cutoffs().map(it => stands[index].leaves + it.time))
+    going = @ride(index)
+    times.append(going.floors_passed().map(it => stands[index].leaves + going.last_call(it)))
     if index > 0 { times.push(@last_to_cancel(index)) }
   }
 

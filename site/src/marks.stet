@@ -2,20 +2,16 @@
 import ./axis { Axis }
 import ./calls { Verdict }
 import ./doors { Stage }
-import ./journey { Flight, LastMoment }
+import ./journey { Flight }
 import ./lanes { Lane }
 import ./motion
 import ./playback
 
-// Where the car is on its flight at a floor's last moment.
-fn car_at(cutoff: LastMoment) -> motion.Sample {
-  motion.of(cutoff.flight.ride.trip).at(F64(cutoff.time - cutoff.flight.sets_off) / 1000.0)
-}
-
 // The way that the car would go from each floor's last moment, if it were called there.
 pub view Branches(lane: Lane, seconds: Axis, down: Axis) {
   for cutoff in playback.cutoffs {
-    samples = motion.of(cutoff.flight.ride.trip).trace(time: car_at(cutoff).time, per_leg: 8)
+    car = motion.car_at(cutoff.flight, cutoff.time)
+    samples = motion.of(cutoff.flight.ride.trip).trace(time: car.time, per_leg: 8)
     <path
       class="branch"
       class.gone={cutoff.time < playback.now}
@@ -61,8 +57,9 @@ pub view Cutoffs(seconds: Axis, down: Axis) {
   live has_room = axis.spaced_out(@times.map(time => seconds.percent(time)), 3.5)
 
   for index, cutoff in playback.cutoffs {
+    car = motion.car_at(cutoff.flight, cutoff.time)
     x = seconds.at(@times[index])
-    y = down.at(Lane.height.read(cutoff.flight.ride, car_at(cutoff)))
+    y = down.at(Lane.height.read(cutoff.flight.ride, car))
     <g class="cutoff" class.gone={cutoff.time < playback.now}>
       <circle cx={x} cy={y} r="3.5"/>
       if @has_room[index] {

@@ -1,4 +1,5 @@
 // A trip from moment to moment, in meters and seconds, for drawing and for playing back.
+import ./journey { Flight }
 import ./pulse { Pulse, acceleration_units, length_units, speed_units }
 import ./trip { Trip }
 
@@ -74,6 +75,11 @@ pub fn Motion.at(self, time: F64) -> Sample {
   if time >= @seconds() { return Sample { time, distance: @meters } }
   leg = @legs.last_where(it => it.from.time < time) else return Sample { time }
   leg.from.after(time - leg.from.time)
+}
+
+// Where the car is on a flight, at this many milliseconds on the journey's clock.
+pub fn car_at(flight: Flight, time: Int) -> Sample {
+  of(flight.ride.trip).at(F64(time - flight.sets_off) / 1000.0)
 }
 
 // Samples to draw a line through, from `time` on. Each corner is there twice, with the jerk from

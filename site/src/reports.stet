@@ -2,7 +2,7 @@
 import csv
 import ./design { Design }
 import ./figures
-import ./journey
+import ./journey { Flight }
 import ./motion
 import ./ride { Ride }
 
@@ -71,12 +71,12 @@ pub fn late_calls(drawn: Design) -> Text {
   var file =
     utf8_mark + row([], ["From", "To", "Floor passed", "Call by (s)", "Arrives (s)", "Costs (s)"])
   for going in all_rides(drawn) {
-    for cutoff in going.cutoffs() {
+    for cutoff in Flight(going, 0).last_moments() {
       file += row(
         [floors[going.from].name, floors[going.to].name, floors[cutoff.floor].name],
         [
           figures.seconds(cutoff.time),
-          figures.seconds(cutoff.trip.duration()),
+          figures.seconds(cutoff.flight.arrives),
           figures.seconds(journey.cost_of_stop(going, drawn.doors, cutoff.floor)),
         ],
       )

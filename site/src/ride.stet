@@ -106,18 +106,6 @@ pub proof fn one_ride_per_pair(a: Ride, b: Ride) {
   trip.one_trip_per_distance(a.trip, b.trip)
 }
 
-// A floor on the way, the last moment to call the car there, and the trip that it would then take.
-pub data Cutoff { key floor: Size, time: Int, trip: Trip }
-
-pub fn Ride.cutoffs(self) -> List<Cutoff> {
-  claim result.map(it => it.floor) == @floors_passed()
-  claim every it in result {
-    @passes(it.floor) and it.time == @last_call(it.floor) and it.trip == @trip_to(it.floor)
-  }
-
-  @floors_passed().map(floor => Cutoff { floor, time: @last_call(floor), trip: @trip_to(floor) })
-}
-
 // The height in millimeters that's so far along the way.
 pub fn Ride.height_after(self, millimeters: F64) -> F64 {
   F64(@building.floors[@from].height) + F64(@direction()) * millimeters
