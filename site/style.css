@@ -156,8 +156,8 @@ main > * { grid-column: 2 }
 .chart .area { fill: var(--tone); opacity: 0.13 }
 .chart .branch { stroke: var(--success-mark); stroke-width: 1.25; stroke-dasharray: 3 3 }
 .chart .abandoned { stroke: var(--input); stroke-width: 1.25; stroke-dasharray: 6 4 }
-.chart .cutoff circle { fill: var(--success-mark); stroke: var(--card); stroke-width: 1.5 }
-.chart .cutoff text { fill: var(--success); font-weight: 600; text-anchor: middle }
+.chart .last-moment circle { fill: var(--success-mark); stroke: var(--card); stroke-width: 1.5 }
+.chart .last-moment text { fill: var(--success); font-weight: 600; text-anchor: middle }
 .chart .gone { filter: grayscale(1); opacity: 0.55 }
 .chart :is(.call, .called) { --tone: var(--success) }
 .chart :is(.cancellation, .canceled) { --tone: var(--canceled) }

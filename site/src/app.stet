@@ -3,7 +3,7 @@ import widgets/toasts
 import widgets/tooltips
 import ./chart
 import ./controls
-import ./deadlines
+import ./late_calls
 import ./door_fields
 import ./editor
 import ./floors
@@ -40,7 +40,7 @@ view Page() {
       <stops.Stops/>
       <matrix.TripTimes/>
       <div class="pair">
-        <deadlines.Deadlines/>
+        <late_calls.LateCalls/>
         <floors.Floors/>
       </div>
     </main>

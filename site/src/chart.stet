@@ -101,7 +101,7 @@ view Plot(lane: Lane) {
           <Trace lane={lane} phase={phase} down={@down}/>
         }
       </Stretched>
-      if lane == :height { <marks.Cutoffs seconds={@seconds} down={@down}/> }
+      if lane == :height { <marks.LastMoments seconds={@seconds} down={@down}/> }
       if lane == :speed { <marks.Calls seconds={@seconds}/> }
       <line class="playhead" x1={@playhead} x2={@playhead} y1="-7" y2="100%"/>
       <circle

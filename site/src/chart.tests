@@ -88,11 +88,11 @@ test "dragging across a lane moves the car" {
 
 test "each floor's last moment is marked, with the way from there to the floor" {
   tab = open_tab("/")
-  expect tab.texts(css(".cutoff text")) == ["M", "1", "2", "3", "4", "5"]
+  expect tab.texts(css(".last-moment text")) == ["M", "1", "2", "3", "4", "5"]
   tab.type("To", "1")
 
   // The trip takes 7.072 s. At 1.657 s it has gone 0.711 of 7.605 m, and M is at 4.620 m.
-  expect tab.attribute(css(".cutoff circle"), "cx") == "23.43%"
+  expect tab.attribute(css(".last-moment circle"), "cx") == "23.43%"
   branch = points(tab, ".lane.height .branch")
   expect branch[0] == "23.43,90.651" and branch[branch.size - 1].ends_with(",39.25")
 }
@@ -108,10 +108,11 @@ test "after a call, the chart covers the whole journey and shows the trip that w
   expect points(tab, ".lane.height .trace.stopping").has("38.799,41.284")
   expect points(tab, ".lane.height .trace.starting").has("68.117,41.284")
   expect points(tab, ".lane.height .trace.stopping").last() == "99.997,0"
-  expect tab.count(css(".cutoff.gone")) == 2 and tab.texts(css(".cutoff.gone text")) == ["M"]
+  expect tab.count(css(".last-moment.gone")) == 2
+    and tab.texts(css(".last-moment.gone text")) == ["M"]
 
   // The last moment for 4 is 1.435 s after the car leaves 3, and its branch ends at that floor.
-  expect tab.count(css(`.cutoff circle[cx="73.726%"]`)) == 1
+  expect tab.count(css(`.last-moment circle[cx="73.726%"]`)) == 1
   expect points(tab, `.lane.height .branch[d^="M73.726,"]`).last()?.ends_with(",26.906") == true
 }
 
@@ -173,7 +174,7 @@ test "the limits, the playhead and the marks are each where they belong" {
   expect place(tab, ".acceleration circle.playhead", "cy") == "8.333%"
 
   // M's last moment is 0.711 m into 25.385 m.
-  expect place(tab, ".cutoff:first-of-type circle", "cy") == "97.199%"
+  expect place(tab, ".last-moment:first-of-type circle", "cy") == "97.199%"
   expect points(tab, ".lane.speed .abandoned").has("13.646,0")
 }
 
@@ -209,7 +210,7 @@ test "a cancellation is marked apart from a call, and so is one that came too la
 
   // What's drawn is the direct trip, with 4 among the floors that it passes.
   expect points(tab, ".lane.height .trace.stopping").last() == "55.029,0"
-  expect tab.texts(css(".cutoff:not(.gone) text")) == ["4", "5"]
+  expect tab.texts(css(".last-moment:not(.gone) text")) == ["4", "5"]
 
   tab.type("Clock", "5999")
   expect tab.count(css(".cancellation")) == 0 and tab.texts(css(".call text")) == ["call at 4"]

@@ -1,6 +1,6 @@
 // How numbers are written on the page.
 
-// Times are given in full, since a rounded deadline could be one that's too late.
+// Times are given in full, since a rounded last moment could be one that's too late.
 pub fn seconds(milliseconds: Int) -> Text {
   "{milliseconds / 1000}.{(milliseconds % 1000).zero_pad(3)}"
 }

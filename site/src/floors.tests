@@ -64,7 +64,7 @@ test "renaming an end of the trip keeps the trip, even after the floors have shi
   tab = open_tab("/")
   tab.click("Remove B")
   enter(tab, "Name of 6", "Six")
-  expect tab.texts(css(".deadlines header p")) == ["From G to Six"]
+  expect tab.texts(css(".late-calls header p")) == ["From G to Six"]
   expect summary(tab)[1] == "25,385 mm"
 }
 

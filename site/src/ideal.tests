@@ -1,5 +1,5 @@
 // The drawn curves with no rounding, in meters and seconds. It shares nothing with the planner.
-import ./cutoff
+import ./late_stop
 import ./design { Example }
 import ./motion
 import ./samples { abrupt, lopsided }
@@ -127,7 +127,7 @@ fn ideal_stop(shape: Shape, path: motion.Motion, milliseconds: Int) -> F64 {
 
 fn check_last_moment(shape: Shape, near: Distance, far: Distance) {
   going = trip.plan(shape, far)
-  (path, time, floor) = (motion.of(going), cutoff.last_call(going, near), F64(near) / 1000.0)
+  (path, time, floor) = (motion.of(going), late_stop.last_moment(going, near), F64(near) / 1000.0)
   expect ideal_stop(shape, path, time) <= floor + 1e-9
 
   // A car that has begun to brake for the far floor can't brake any sooner.

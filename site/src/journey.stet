@@ -1,6 +1,6 @@
 // A car's way to its destination, with the stops that calls have added and not canceled. All times
 // are in milliseconds since it first set off.
-import ./cutoff
+import ./late_stop
 import ./doors { Doors, Stage }
 import ./physics
 import ./ride { Ride }
@@ -20,15 +20,15 @@ fn Flight.delayed(self, by: Int) -> Flight {
   Flight { ride: @ride, sets_off: @sets_off + by, arrives: @arrives + by }
 }
 
-pub fn Flight.last_call(self, floor: Size) -> Int {
+pub fn Flight.last_moment(self, floor: Size) -> Int {
   require @ride.passes(floor)
 
-  @sets_off + @ride.last_call(floor)
+  @sets_off + @ride.last_moment(floor)
 }
 
 // How far along its ride the car would stop, if it were told to at this time.
 pub fn Flight.nearest_stop(self, time: Int) -> Int {
-  if time <= @sets_off { 0 } else { cutoff.nearest_stop(@ride.trip, time - @sets_off) }
+  if time <= @sets_off { 0 } else { late_stop.nearest_stop(@ride.trip, time - @sets_off) }
 }
 
 // `direct` is the ride that the passengers asked for.
@@ -155,7 +155,7 @@ pub data LastMoment { key floor: Size, time: Int, flight: Flight }
 pub fn Flight.last_moments(self) -> List<LastMoment> {
   claim result.map(it => it.floor) == @ride.floors_passed()
   claim every it in result {
-    @ride.passes(it.floor) and it.time == @sets_off + @ride.last_call(it.floor)
+    @ride.passes(it.floor) and it.time == @sets_off + @ride.last_moment(it.floor)
   }
 
   claim every it in result {
@@ -165,7 +165,7 @@ pub fn Flight.last_moments(self) -> List<LastMoment> {
   var moments = List<LastMoment>()
   for floor in @ride.floors_passed() {
     flight = Flight(@ride.as_far_as(floor), @sets_off)
-    moments.push(LastMoment { floor, time: @last_call(floor), flight })
+    moments.push(LastMoment { floor, time: @last_moment(floor), flight })
   }
 
   moments
@@ -223,7 +223,7 @@ pub fn Journey.answer(self, floor: Size, time: Size) -> Answer {
     == (is_ahead and @stops_at(floor) and floor != @direct.to)
   claim every index in 0..@flights.size - 1 {
     if is_ahead and @flights[index].ride.to == floor {
-      late = time - @flights[index].sets_off - @through(index).ride.last_call(floor)
+      late = time - @flights[index].sets_off - @through(index).ride.last_moment(floor)
       if late > 0 {
         result is :too_late_to_cancel(by) and by == late
       } else {
@@ -239,7 +239,7 @@ pub fn Journey.answer(self, floor: Size, time: Size) -> Answer {
 
   claim every flight in @flights {
     if is_ahead and flight.ride.passes(floor) {
-      late = time - flight.sets_off - flight.ride.last_call(floor)
+      late = time - flight.sets_off - flight.ride.last_moment(floor)
       if late > 0 {
         result is :too_late(by, _) and by == late
       } else {
@@ -257,7 +257,7 @@ pub fn Journey.answer(self, floor: Size, time: Size) -> Answer {
   if floor == @direct.to { return :already_a_stop }
   if @flights.find_where(it => time < it.arrives and it.ride.to == floor) is some(index) {
     through = @through(index)
-    late = time - through.last_call(floor)
+    late = time - through.last_moment(floor)
     if late > 0 { return :too_late_to_cancel(by: late) }
     return :canceled(saves: @flights[index + 1].arrives - through.arrives)
   }
@@ -265,7 +265,7 @@ pub fn Journey.answer(self, floor: Size, time: Size) -> Answer {
   passing = @flights.first_where(it => time < it.arrives and it.ride.passes(floor))
     else return :not_on_the_way
 
-  spare = passing.last_call(floor) - time
+  spare = passing.last_moment(floor) - time
   if spare >= 0 { return :accepted(spare) }
   distance = passing.ride.building.distance(passing.ride.from, floor)
   :too_late(by: -spare, overshoot: passing.nearest_stop(time) - distance)
@@ -277,16 +277,16 @@ pub proof fn cancels_while_it_can(going: Journey, index: Size, time: Size) {
 
   spec (stopping, passing) = (going.flights[index], going.through(index))
   claim (going.answer(stopping.ride.to, time) is :canceled(_))
-    == cutoff.move_alike(passing.ride.trip, stopping.ride.trip, time - stopping.sets_off)
+    == late_stop.move_alike(passing.ride.trip, stopping.ride.trip, time - stopping.sets_off)
 
   floor = stopping.ride.to
-  (last, elapsed) = (passing.ride.last_call(floor), time - stopping.sets_off)
+  (last, elapsed) = (passing.ride.last_moment(floor), time - stopping.sets_off)
   ride.one_ride_per_pair(stopping.ride, passing.ride.as_far_as(floor))
   stops_only_once(going)
   if elapsed <= last {
-    cutoff.alike_earlier(passing.ride.trip, stopping.ride.trip, last, elapsed)
+    late_stop.alike_earlier(passing.ride.trip, stopping.ride.trip, last, elapsed)
   } else {
-    cutoff.parted_after_last_call(passing.ride.trip, passing.ride.distance_to(floor), elapsed)
+    late_stop.parted_after_last_moment(passing.ride.trip, passing.ride.distance_to(floor), elapsed)
   }
 }
 
@@ -310,7 +310,7 @@ spec fn Flight.is_like(self, other: Flight, until: Int) -> Bool {
   self == other
     or (@sets_off == other.sets_off
       and @ride.from == other.ride.from
-      and cutoff.move_alike(@ride.trip, other.ride.trip, until - @sets_off))
+      and late_stop.move_alike(@ride.trip, other.ride.trip, until - @sets_off))
 }
 
 // The journey as a press leaves it.

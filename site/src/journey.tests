@@ -99,9 +99,9 @@ fn Model.call(edit self, floor: Size, time: Size) -> Answer {
 
   index = @floors.count(it => is_between(it, @floors[0], floor))
   going = @ride(index)
-  late = time - stands[index].leaves - going.last_call(floor)
+  late = time - stands[index].leaves - going.last_moment(floor)
   if late > 0 {
-    reach = cutoff.nearest_stop(going.trip, time - stands[index].leaves)
+    reach = late_stop.nearest_stop(going.trip, time - stands[index].leaves)
     return :too_late(by: late, overshoot: reach - house().distance(going.from, floor))
   }
 
@@ -114,7 +114,7 @@ fn Model.duration(self) -> Int { @stands()[@floors.size - 1].arrives }
 // A stop can be canceled for as long as it could be called, if it weren't one.
 fn Model.last_to_cancel(self, place: Size) -> Int {
   passing = Ride(@shape, house(), @floors[place - 1], @floors[place + 1])
-  @stands()[place - 1].leaves + passing.last_call(@floors[place])
+  @stands()[place - 1].leaves + passing.last_moment(@floors[place])
 }
 
 fn Model.cancel(edit self, place: Size, time: Size) -> Answer {
@@ -131,7 +131,7 @@ fn Model.edges(self) -> List<Int> {
   var times = stands.flat_map(it => [it.arrives, (it.arrives + it.leaves) / 2, it.leaves])
   for index in 0..stands.size - 1 {
     going = @ride(index)
-    times.append(going.floors_passed().map(it => stands[index].leaves + going.last_call(it)))
+    times.append(going.floors_passed().map(it => stands[index].leaves + going.last_moment(it)))
     if index > 0 { times.push(@last_to_cancel(index)) }
   }
 

@@ -9,13 +9,13 @@ import ./playback
 
 // The way that the car would go from each floor's last moment, if it were called there.
 pub view Branches(lane: Lane, seconds: Axis, down: Axis) {
-  for cutoff in playback.cutoffs {
-    car = motion.car_at(cutoff.flight, cutoff.time)
-    samples = motion.of(cutoff.flight.ride.trip).trace(time: car.time, per_leg: 8)
+  for moment in playback.last_moments {
+    car = motion.car_at(moment.flight, moment.time)
+    samples = motion.of(moment.flight.ride.trip).trace(time: car.time, per_leg: 8)
     <path
       class="branch"
-      class.gone={cutoff.time < playback.now}
-      d={axis.line(seconds, down, lane.points(cutoff.flight, samples))}
+      class.gone={moment.time < playback.now}
+      d={axis.line(seconds, down, lane.points(moment.flight, samples))}
     />
   }
 }
@@ -52,19 +52,19 @@ pub view Standing(lane: Lane, stage: Stage, seconds: Axis, down: Axis) {
 }
 
 // Marks where the car is at each floor's last moment.
-pub view Cutoffs(seconds: Axis, down: Axis) {
-  live times = playback.cutoffs.map(cutoff => F64(cutoff.time) / 1000.0)
+pub view LastMoments(seconds: Axis, down: Axis) {
+  live times = playback.last_moments.map(moment => F64(moment.time) / 1000.0)
   live has_room = axis.spaced_out(@times.map(time => seconds.percent(time)), 3.5)
 
-  for index, cutoff in playback.cutoffs {
-    car = motion.car_at(cutoff.flight, cutoff.time)
+  for index, moment in playback.last_moments {
+    car = motion.car_at(moment.flight, moment.time)
     x = seconds.at(@times[index])
-    y = down.at(Lane.height.read(cutoff.flight.ride, car))
-    <g class="cutoff" class.gone={cutoff.time < playback.now}>
+    y = down.at(Lane.height.read(moment.flight.ride, car))
+    <g class="last-moment" class.gone={moment.time < playback.now}>
       <circle cx={x} cy={y} r="3.5"/>
       if @has_room[index] {
         <text x={x} y={y} dy={if playback.planned.direction() > 0 { "-8" } else { "16" }}>
-          {playback.planned.building.floors[cutoff.floor].name}
+          {playback.planned.building.floors[moment.floor].name}
         </text>
       }
     </g>

@@ -42,7 +42,7 @@ live outcome = calls.replay(@nonstop, @calls_made[..@heard_count])
 pub live verdicts = @outcome.verdicts
 pub live current = @outcome.journey
 pub live stops = @current.stops()
-pub live cutoffs = @current.last_moments()
+pub live last_moments = @current.last_moments()
 
 // The clock has room for every journey that winding it can show, or its scale would jump in a drag.
 pub live span = calls.replay(@nonstop, @calls_made).longest()

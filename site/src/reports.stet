@@ -71,13 +71,13 @@ pub fn late_calls(drawn: Design) -> Text {
   var file =
     utf8_mark + row([], ["From", "To", "Floor passed", "Call by (s)", "Arrives (s)", "Costs (s)"])
   for going in all_rides(drawn) {
-    for cutoff in Flight(going, 0).last_moments() {
+    for moment in Flight(going, 0).last_moments() {
       file += row(
-        [floors[going.from].name, floors[going.to].name, floors[cutoff.floor].name],
+        [floors[going.from].name, floors[going.to].name, floors[moment.floor].name],
         [
-          figures.seconds(cutoff.time),
-          figures.seconds(cutoff.flight.arrives),
-          figures.seconds(journey.cost_of_stop(going, drawn.doors, cutoff.floor)),
+          figures.seconds(moment.time),
+          figures.seconds(moment.flight.arrives),
+          figures.seconds(journey.cost_of_stop(going, drawn.doors, moment.floor)),
         ],
       )
     }

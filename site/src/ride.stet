@@ -1,6 +1,6 @@
 // A car on its way between two floors, and how late it can be stopped at those in between.
 import ./building { Building }
-import ./cutoff
+import ./late_stop
 import ./shape { Shape }
 import ./trip { Trip }
 
@@ -54,16 +54,16 @@ pub fn Ride.floors_passed(self) -> List<Size> {
 }
 
 // The last millisecond at which a call can stop the car at a floor that it passes.
-pub fn Ride.last_call(self, floor: Size) -> Int {
+pub fn Ride.last_moment(self, floor: Size) -> Int {
   require @passes(floor)
   claim never panics
   claim terminates
-  claim result >= 1 and cutoff.move_alike(@trip, @trip_to(floor), result)
+  claim result >= 1 and late_stop.move_alike(@trip, @trip_to(floor), result)
   claim every time: Int {
-    cutoff.is_too_late(@trip, @distance_to(floor), time) == (time > result)
+    late_stop.is_too_late(@trip, @distance_to(floor), time) == (time > result)
   }
 
-  cutoff.last_call(@trip, @building.distance(@from, floor))
+  late_stop.last_moment(@trip, @building.distance(@from, floor))
 }
 
 // The trip that the car takes if it's stopped at a floor that it would have passed.

@@ -131,12 +131,12 @@ fn progress(stop: Stop) -> Text {
 view Landing(floor: Size, name: Str) {
   live is_destination = floor == playback.planned.to
   live stop = playback.stops.first_where(it => it.floor == floor)
-  live cutoff = playback.cutoffs.first_where(it => it.floor == floor)?.time
+  live last_moment = playback.last_moments.first_where(it => it.floor == floor)?.time
 
   <li
     class.destination={@is_destination}
     class.stop={@stop is not none}
-    class.callable={@cutoff is some(time) and playback.now <= time}
+    class.callable={@last_moment is some(time) and playback.now <= time}
     style.top="{@buttons.get(floor) else 0.0}%"
     style.height="{@button_size}%"
   >
@@ -150,7 +150,7 @@ view Landing(floor: Size, name: Str) {
         {progress(stop)}
       } else if floor == playback.planned.from {
         "start"
-      } else if @cutoff is some(time) {
+      } else if @last_moment is some(time) {
         if playback.now <= time { "call by {figures.seconds(time)} s" } else { "too late" }
       }
     </span>

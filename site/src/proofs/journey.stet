@@ -118,16 +118,16 @@ proof fn split_keeps_the_past(
   time: Size,
 ) {
   require is_split(before, after, index, floor)
-  require time <= before.flights[index].sets_off + before.flights[index].ride.last_call(floor)
+  require time <= before.flights[index].sets_off + before.flights[index].ride.last_moment(floor)
   claim time < before.duration() and time < after.duration()
   claim move_alike(before, after, time)
   claim every earlier in 0..=time { after.doors_at(earlier) == before.doors_at(earlier) }
 
   (whole, first) = (before.flights[index], after.flights[index])
-  cutoff.alike_earlier(
+  late_stop.alike_earlier(
     whole.ride.trip,
     first.ride.trip,
-    whole.ride.last_call(floor),
+    whole.ride.last_moment(floor),
     time - whole.sets_off,
   )
   parked_from_duration(whole.ride, time - whole.sets_off)

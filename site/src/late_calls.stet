@@ -7,17 +7,9 @@ import ./motion
 import ./playback
 import ./studio
 
-data Deadline {
-  floor: Size,
-  name: Text,
-  time: Int,
-  away: Int,
-  speed: F64,
-  arrives: Int,
-  costs: Int,
-}
+data Row { floor: Size, name: Text, time: Int, away: Int, speed: F64, arrives: Int, costs: Int }
 
-Deadline is fields.Fields
+Row is fields.Fields
 
 const columns = [
   data_table.column("name", "Floor", sortable: false),
@@ -30,31 +22,31 @@ const columns = [
 
 live floors = playback.planned.building.floors
 
-fn deadline(cutoff: LastMoment) -> Deadline {
-  car = motion.car_at(cutoff.flight, cutoff.time)
-  Deadline {
-    floor: cutoff.floor,
-    name: @floors[cutoff.floor].name,
-    time: cutoff.time,
-    away: cutoff.flight.ride.trip.distance - (car.distance * 1000.0).round().to_int_clamped(),
+fn row_for(moment: LastMoment) -> Row {
+  car = motion.car_at(moment.flight, moment.time)
+  Row {
+    floor: moment.floor,
+    name: @floors[moment.floor].name,
+    time: moment.time,
+    away: moment.flight.ride.trip.distance - (car.distance * 1000.0).round().to_int_clamped(),
     speed: car.speed,
-    arrives: cutoff.flight.arrives,
-    costs: journey.cost_of_stop(playback.planned, studio.door_times, cutoff.floor),
+    arrives: moment.flight.arrives,
+    costs: journey.cost_of_stop(playback.planned, studio.door_times, moment.floor),
   }
 }
 
-fn try_call(row: Deadline) {
+fn try_call(row: Row) {
   playback.start_over()
   playback.seek(row.time)
   playback.press(row.floor)
   Window.scroll_into_view("trip")
 }
 
-pub view Deadlines() {
-  live rows = Flight(playback.planned, 0).last_moments().map(cutoff => deadline(cutoff))
+pub view LateCalls() {
+  live rows = Flight(playback.planned, 0).last_moments().map(moment => row_for(moment))
   live table = data_table.table(@rows, row => "{row.floor}", columns, is_paged: false)
 
-  <section class="panel sheet deadlines">
+  <section class="panel sheet late-calls">
     <header>
       <h2>"Late calls"</h2>
       <p class="muted">

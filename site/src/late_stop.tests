@@ -4,13 +4,13 @@ import ./shape { Shape }
 
 test "a near floor has to be called before its own trip would ease off" {
   going = trip.plan(even, 20_000)
-  expect [250, 2000, 3750].map(distance => last_call(going, distance)) == [500, 1000, 1500]
+  expect [250, 2000, 3750].map(distance => last_moment(going, distance)) == [500, 1000, 1500]
 }
 
 test "a far floor can be called until its braking begins" {
   going = trip.plan(even, 20_000)
-  expect [6000, 10_000, 10_001].map(distance => last_call(going, distance)) == [3000, 5000, 5000]
-  expect last_call(trip.plan(lopsided, 30_000), 20_000) == 8734
+  expect [6000, 10_000, 10_001].map(distance => last_moment(going, distance)) == [3000, 5000, 5000]
+  expect last_moment(trip.plan(lopsided, 30_000), 20_000) == 8734
 }
 
 test "the nearest stop runs ahead of the car, and waits while it eases off" {
@@ -20,9 +20,9 @@ test "the nearest stop runs ahead of the car, and waits while it eases off" {
   expect stops == [0, 2000, 6000, 6000, 6000, 8000, 20_000, 20_000]
 }
 
-fn check_cutoff(shape: Shape, near: Distance, far: Distance) {
+fn check_last_moment(shape: Shape, near: Distance, far: Distance) {
   going = trip.plan(shape, far)
-  time = last_call(going, near)
+  time = last_moment(going, near)
   expect nearest_stop(going, Size(time)) <= near < nearest_stop(going, Size(time + 1))
 
   // A car that's stopped by a call rides just as one that was sent there would.
@@ -39,14 +39,14 @@ test "the last call is when the nearest stop passes the floor" (
   a: Distance,
   b: Distance,
 ) {
-  if a != b { check_cutoff(shape, min(a, b), max(a, b)) }
+  if a != b { check_last_moment(shape, min(a, b), max(a, b)) }
 }
 
 test "it is for the most extreme shapes too" {
   for shape in samples.extreme_shapes() {
-    check_cutoff(shape, 100, 101)
-    check_cutoff(shape, 3333, 1_000_000)
-    check_cutoff(shape, 999_999, 1_000_000)
+    check_last_moment(shape, 100, 101)
+    check_last_moment(shape, 3333, 1_000_000)
+    check_last_moment(shape, 999_999, 1_000_000)
   }
 }
 

@@ -4,7 +4,7 @@ import ./helpers { call, check_accepted, enter, listed_stops, note, readings }
 with test_tabs
 
 fn column(tab: BrowserTab, number: Int) -> List<Text> {
-  tab.texts(css(".deadlines td:nth-child({number})"))
+  tab.texts(css(".late-calls td:nth-child({number})"))
 }
 
 test "each floor that's passed has its last moment, and the car's state then" {
@@ -44,11 +44,11 @@ test "every listed moment is one at which the call is accepted" {
 
 test "each floor costs what it would as the only stop, whatever has been called" {
   tab = open_tab("/")
-  expect tab.texts(css(".deadlines th")).last() == "Costs (s)"
+  expect tab.texts(css(".late-calls th")).last() == "Costs (s)"
   expect column(tab, 6) == ["11.449", "11.530", "11.465", "11.465", "11.537", "11.303"]
-  direct = tab.texts(css(".deadlines td"))
+  direct = tab.texts(css(".late-calls td"))
   tab.click("Call 2 at the last moment")
-  expect tab.texts(css(".deadlines td")) == direct
+  expect tab.texts(css(".late-calls td")) == direct
   enter(tab, "Dwell time in s", "4")
   expect column(tab, 6)[0] == "12.449"
 }
@@ -69,6 +69,6 @@ test "after a call on the way down, the building follows the journey and the tab
   expect listed_stops(tab) == ["3 8.157 15.657"]
   expect ["5", "4", "2", "1", "M"].map(floor => note(tab, floor))
     == ["1.378", "2.089", "17.092", "17.828", "19.543"].map(time => "call by {time} s")
-  expect tab.texts(css(".deadlines td")).chunks(6).map(row => row.join(" "))[3]
+  expect tab.texts(css(".late-calls td")).chunks(6).map(row => row.join(" "))[3]
     == "2 5.424 4,945 2.50 9.617 11.465"
 }

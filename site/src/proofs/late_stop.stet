@@ -1,4 +1,4 @@
-part of cutoff
+part of late_stop
 
 // Two starts of one shape are the same until the shorter one eases off.
 proof fn alike_while_pushing(going: Trip, nearer: Trip) {
@@ -104,11 +104,11 @@ pub proof fn alike_earlier(a: Trip, b: Trip, until: Int, earlier: Int) {
 
 // A millisecond after its last moment, the nearer trip has eased off or braked and the other
 // hasn't.
-pub proof fn parted_after_last_call(going: Trip, distance: Distance, time: Int) {
-  require distance < going.distance, time > last_call(going, distance)
+pub proof fn parted_after_last_moment(going: Trip, distance: Distance, time: Int) {
+  require distance < going.distance, time > last_moment(going, distance)
   claim not move_alike(going, going.cut_short(distance), time)
 
-  (nearer, next) = (going.cut_short(distance), last_call(going, distance) + 1)
+  (nearer, next) = (going.cut_short(distance), last_moment(going, distance) + 1)
   if nearer.push() < going.push() { eases_off_first(going, nearer) }
 
   prove not move_alike(going, nearer, next)

@@ -7,7 +7,7 @@ import ./physics
 import ./profile { Profile }
 import ./trip { Distance, Trip }
 
-part proofs/cutoff
+part proofs/late_stop
 
 // Whether two trips are one and the same motion from setting off until this time.
 pub spec fn move_alike(a: Trip, b: Trip, until: Int) -> Bool {
@@ -27,7 +27,7 @@ pub spec fn is_too_late(going: Trip, distance: Distance, time: Int) -> Bool {
 }
 
 // The last millisecond at which a call can stop the car at this distance.
-pub fn last_call(going: Trip, distance: Distance) -> Int {
+pub fn last_moment(going: Trip, distance: Distance) -> Int {
   require distance < going.distance
   claim never panics
   claim terminates
