@@ -102,7 +102,7 @@ view Plot(lane: Lane) {
         }
       </Stretched>
       if lane == :height { <marks.LastMoments seconds={@seconds} down={@down}/> }
-      if lane == :speed { <marks.Calls seconds={@seconds}/> }
+      if lane == :speed { <marks.Presses seconds={@seconds}/> }
       <line class="playhead" x1={@playhead} x2={@playhead} y1="-7" y2="100%"/>
       <circle
         class="playhead"

@@ -1,5 +1,5 @@
 import test_tabs { BrowserTab, css, open_tab, wait }
-import ./helpers { call, clock, enter, points, readings, summary }
+import ./helpers { clock, enter, points, press_floor, readings, summary }
 
 with test_tabs
 
@@ -99,7 +99,7 @@ test "each floor's last moment is marked, with the way from there to the floor" 
 
 test "after a call, the chart covers the whole journey and shows the trip that was given up" {
   tab = open_tab("/")
-  call(tab, "M", 3000)
+  press_floor(tab, "M", 3000)
   expect tab.count(css(".abandoned")) == 0 and tab.texts(css(".call.refused text")) == ["call at M"]
   tab.click("Call at 3")
 
@@ -118,7 +118,7 @@ test "after a call, the chart covers the whole journey and shows the trip that w
 
 test "the clock keeps its scale when it's wound back past a call" {
   tab = open_tab("/")
-  call(tab, "4", 5000)
+  press_floor(tab, "4", 5000)
   tab.type("Clock", "4999")
   expect summary(tab)[0] == "14.119 s" and tab.attribute("Clock", "max") == "25656"
   tab.click("Call at 7")
@@ -129,7 +129,7 @@ test "the clock keeps its scale when it's wound back past a call" {
 
 test "the clock keeps its scale when it's wound back past a cancellation" {
   tab = open_tab("/")
-  for time in [5000, 6000] { call(tab, "4", time) }
+  for time in [5000, 6000] { press_floor(tab, "4", time) }
   for (time, duration) in [
     ("6000", "14.119 s"), ("5999", "25.656 s"), ("4999", "14.119 s"), ("25656", "14.119 s"),
   ] {
@@ -145,7 +145,7 @@ test "the clock keeps its scale when it's wound back past a cancellation" {
 test "after a cancellation, the car runs past that floor and the clock stops at its arrival" {
   tab = open_tab("/")
   tab.set_frame_rate(10)
-  for time in [5000, 6000] { call(tab, "4", time) }
+  for time in [5000, 6000] { press_floor(tab, "4", time) }
   tab.type("Clock", "5500")
   tab.click("4×")
   tab.click("Run")
@@ -162,7 +162,7 @@ test "the limits, the playhead and the marks are each where they belong" {
   tab = open_tab("/")
   expect tab.texts(css(".lane:not(.height) .value")) == ["2.50", "1.20", "−1.20", "1.60", "−1.60"]
 
-  call(tab, "1", 2000)
+  press_floor(tab, "1", 2000)
   tab.type("Clock", "2100")
 
   // With that stop, the journey takes 25.649 s.
@@ -182,7 +182,7 @@ test "the limits, the playhead and the marks are each where they belong" {
 test "a stop has a band for each stage of the doors, with the car level across it" {
   tab = open_tab("/")
   expect tab.count(css(".band")) == 0
-  call(tab, "4", 5000)
+  press_floor(tab, "4", 5000)
   for (stage, from, to) in [
     ("opening", "44.383", "52.179"), ("dwell", "52.179", "63.872"), ("closing", "63.872", "73.616"),
   ] {
@@ -195,15 +195,15 @@ test "a stop has a band for each stage of the doors, with the car level across i
 
 test "an early call's label stays on the chart" {
   tab = open_tab("/")
-  call(tab, "4", 1)
+  press_floor(tab, "4", 1)
   expect tab.bounding_box(css(".call text")).x >= tab.bounding_box(css(".lane.speed .plot")).x
 }
 
 // The clock has room for 25.656 s.
 test "a cancellation is marked apart from a call, and so is one that came too late" {
   tab = open_tab("/")
-  call(tab, "4", 5000)
-  call(tab, "4", 6000)
+  press_floor(tab, "4", 5000)
+  press_floor(tab, "4", 6000)
   expect place(tab, ".call:not(.refused) line", "x1") == "19.489%"
   expect place(tab, ".cancellation:not(.refused) line", "x1") == "23.386%"
   expect tab.texts(css(":is(.call, .cancellation) text")) == ["4 canceled"]
@@ -217,7 +217,7 @@ test "a cancellation is marked apart from a call, and so is one that came too la
 
   // Canceling 4 and calling it again erases the later cancellation.
   for _ in 0..2 { tab.click("Call at 4") }
-  call(tab, "4", 8000)
+  press_floor(tab, "4", 8000)
   expect place(tab, ".cancellation.refused line", "x1") == "31.182%"
   expect tab.texts(css(":is(.call, .cancellation) text")) == ["too late to cancel 4"]
 }
@@ -225,8 +225,8 @@ test "a cancellation is marked apart from a call, and so is one that came too la
 test "on a phone, a cancellation's label stays on the chart" {
   tab = open_tab("/")
   tab.resize(360, 740)
-  call(tab, "M", 1)
-  call(tab, "M", 3000)
+  press_floor(tab, "M", 1)
+  press_floor(tab, "M", 3000)
   (label, plot) =
     (tab.bounding_box(css(".cancellation text")), tab.bounding_box(css(".speed .plot")))
   expect plot.x <= label.x and label.x + label.width <= plot.x + plot.width

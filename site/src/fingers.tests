@@ -1,5 +1,5 @@
 import test_tabs { BrowserTab, css, open_tab, wait }
-import ./helpers { advice, call, center, clock, open_phone, readings, summary }
+import ./helpers { advice, center, clock, open_phone, press_floor, readings, summary }
 
 with test_tabs
 
@@ -30,7 +30,7 @@ test "the car runs on while a finger scrolls past the chart to make a call" {
 test "scrolling from a lane or the clock's slider loses no stop, and a tap still moves the clock" {
   set_time_limit(120s)
   tab = open_phone()
-  call(tab, "4", 5000)
+  press_floor(tab, "4", 5000)
   tab.type("Clock", "6000")
   for target in [css(".lane.jerk .plot"), css(".lane.height .plot"), "Clock"] {
     swipe_up(tab, target, 100.0)
@@ -102,8 +102,8 @@ test "wherever a scroll begins, it never changes the design, the clock, the run 
   is_running = each(false, true)
   tab = open_phone()
   expect tab.count(css(".lane .plot, [type=range]")) == sliding.size
-  call(tab, "4", 5000)
-  call(tab, "5", 20_000)
+  press_floor(tab, "4", 5000)
+  press_floor(tab, "5", 20_000)
   tab.type("Clock", "12000")
   tab.click("¼×")
   if is_running { tab.click("Run") }

@@ -1,6 +1,6 @@
 import random
 import test_tabs { BrowserTab, css, open_tab }
-import ./helpers { call, enter, summary }
+import ./helpers { enter, press_floor, summary }
 
 with test_tabs
 
@@ -52,9 +52,9 @@ test "a floor can be added, renamed and ridden to" {
   expect tab.is_visible("From G to Roof") and summary(tab)[1] == "39,260 mm"
 }
 
-test "removing a floor keeps the trip between the same two, and forgets its calls" {
+test "removing a floor keeps the trip between the same two, and forgets its presses" {
   tab = open_tab("/")
-  call(tab, "3", 1000)
+  press_floor(tab, "3", 1000)
   tab.click("Remove B")
   tab.type("Clock", "2000")
   expect tab.is_visible("From G to 6") and summary(tab)[..2] == ["14.119 s", "25,385 mm"]

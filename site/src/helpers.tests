@@ -26,13 +26,13 @@ pub fn set_door_times(tab: BrowserTab, opening: Str, dwell: Str, closing: Str) {
 }
 
 // Winds the clock to this time, and presses a floor's button.
-pub fn call(tab: BrowserTab, floor: Str, milliseconds: Int) {
+pub fn press_floor(tab: BrowserTab, floor: Str, milliseconds: Int) {
   tab.type("Clock", "{milliseconds}")
   tab.click("Call at {floor}")
 }
 
 pub fn check_accepted(tab: BrowserTab, floor: Str, milliseconds: Int, spare: Str) {
-  call(tab, floor, milliseconds)
+  press_floor(tab, floor, milliseconds)
   expect advice(tab) == "Accepted. The call at {floor} came with {spare} s to spare."
 }
 

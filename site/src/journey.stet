@@ -314,7 +314,7 @@ spec fn Flight.is_like(self, other: Flight, until: Int) -> Bool {
 }
 
 // The journey as a press leaves it.
-pub fn Journey.after_call(self, floor: Size, time: Size) -> Journey {
+pub fn Journey.after_press(self, floor: Size, time: Size) -> Journey {
   require time < @duration()
   claim never panics
   claim terminates

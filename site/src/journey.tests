@@ -9,33 +9,33 @@ fn upward(times: Doors) -> Journey { Journey(Ride(even, house(), 0, 5), times) }
 test "a call is accepted at its last moment, and refused a millisecond later" {
   direct = upward(usual)
   expect direct.answer(4, 5001) == :too_late(by: 1, overshoot: 2)
-  expect direct.after_call(4, 5001) == direct and direct.duration() == 13_000
+  expect direct.after_press(4, 5001) == direct and direct.duration() == 13_000
   expect direct.answer(4, 5000) == :accepted(spare: 0)
 
-  stopping = direct.after_call(4, 5000)
+  stopping = direct.after_press(4, 5000)
   expect stopping.stops() == [Stop { floor: 4, arrives: 8000, leaves: 15_500 }]
   expect (stopping.duration(), stopping.cost()) == (23_500, 10_500)
 }
 
 test "a second call adds a stop on either side of the first" {
-  going = upward(usual).after_call(3, 900)
+  going = upward(usual).after_press(3, 900)
   expect [0, 5, 99].map(floor => going.answer(Size(floor), 950))
     == [:not_on_the_way, :already_a_stop, :not_on_the_way]
-  expect going.after_call(4, 950).after_call(2, 1000).stops().map(it => it.floor) == [2, 3, 4]
+  expect going.after_press(4, 950).after_press(2, 1000).stops().map(it => it.floor) == [2, 3, 4]
 }
 
 test "a stop is canceled at its last moment, and kept a millisecond later" {
-  stopping = upward(usual).after_call(4, 1000)
+  stopping = upward(usual).after_press(4, 1000)
   expect stopping.answer(4, 5001) == :too_late_to_cancel(by: 1)
-  expect stopping.after_call(4, 5001) == stopping
+  expect stopping.after_press(4, 5001) == stopping
   expect stopping.answer(4, 5000) == :canceled(saves: 10_500)
-  expect stopping.after_call(4, 5000) == upward(usual)
+  expect stopping.after_press(4, 5000) == upward(usual)
 }
 
 // The trip to 2 eases off after 1 s, and so never gets to the speed of a longer one. It takes 4 s,
 // and the one on from there 12 s.
 test "a near stop can't be canceled once the car has eased off for it, though it isn't yet braking" {
-  stopping = upward(usual).after_call(2, 1)
+  stopping = upward(usual).after_press(2, 1)
   expect stopping.answer(2, 1000) == :canceled(saves: 10_500)
   expect stopping.answer(2, 1001) == :too_late_to_cancel(by: 1)
 }
@@ -44,25 +44,25 @@ test "canceling any one stop leaves the journey that the others would have made"
   gone: Size = each(1..5)
   var all = upward(usual), others = upward(usual)
   for floor in 1..5 {
-    all = all.after_call(floor, 1)
-    if floor != gone { others = others.after_call(floor, 1) }
+    all = all.after_press(floor, 1)
+    if floor != gone { others = others.after_press(floor, 1) }
   }
 
-  expect all.after_call(gone, 2) == others and others.stops().size == 3
+  expect all.after_press(gone, 2) == others and others.stops().size == 3
 }
 
 test "the car stands at a stop from the millisecond it arrives to the one it sets off" {
-  going = upward(usual).after_call(4, 5000)
+  going = upward(usual).after_press(4, 5000)
   expect [7999, 8000, 15_500, 15_501].map(time => going.answer(4, Size(time)))
     == [:too_late_to_cancel(by: 2999), :standing_there, :standing_there, :not_on_the_way]
 
-  brisk = upward(Doors { opening: 0, dwell: 0, closing: 0 }).after_call(4, 5000)
+  brisk = upward(Doors { opening: 0, dwell: 0, closing: 0 }).after_press(4, 5000)
   expect [7999, 8000, 8001].map(time => brisk.answer(4, Size(time)))
     == [:too_late_to_cancel(by: 2999), :standing_there, :not_on_the_way]
 }
 
 test "the doors open, dwell and close at a stop, and not at either end" {
-  going = upward(usual).after_call(4, 5000)
+  going = upward(usual).after_press(4, 5000)
   expect [0, 7999, 15_500, 23_500, 24_000].all(time => going.doors_at(time) is none)
   expect [8000, 9999].all(time => going.doors_at(time) == :opening)
   expect [10_000, 12_999].all(time => going.doors_at(time) == :dwell)
@@ -89,7 +89,7 @@ fn Model.stands(self) -> List<Stop> {
 
 fn is_between(floor: Size, a: Size, b: Size) -> Bool { min(a, b) < floor < max(a, b) }
 
-fn Model.call(edit self, floor: Size, time: Size) -> Answer {
+fn Model.press(edit self, floor: Size, time: Size) -> Answer {
   (stands, destination) = (@stands(), @floors[@floors.size - 1])
   stood = stands.last_where(it => it.arrives <= time) else panic("it stood at the start")
   if floor == stood.floor and time <= stood.leaves { return :standing_there }
@@ -160,7 +160,7 @@ test "any run of presses goes as the model says, and changes nothing that has ha
   routes: List<(Size, Size)> = [(from, to), (0, 5), (5, 0)]
   for (start, end) in routes {
     if start != end {
-      check_calls(Model { shape, times, floors: [start, end] }, presses)
+      check_presses(Model { shape, times, floors: [start, end] }, presses)
     }
   }
 }
@@ -172,19 +172,19 @@ test "so does any run of presses on a journey that stops everywhere" (
 ) {
   set_time_limit(120s)
   everywhere: List<(HouseFloor, Skip)> = [(1, 0), (2, 0), (3, 0), (4, 0)]
-  check_calls(Model { shape, times, floors: [0, 5] }, everywhere + presses)
-  check_calls(Model { shape, times, floors: [5, 0] }, everywhere + presses)
+  check_presses(Model { shape, times, floors: [0, 5] }, everywhere + presses)
+  check_presses(Model { shape, times, floors: [5, 0] }, everywhere + presses)
 }
 
-fn check_calls(take model: Model, presses: [(HouseFloor, Skip)]) {
+fn check_presses(take model: Model, presses: [(HouseFloor, Skip)]) {
   var going = Journey(model.ride(0), model.times), time: Size = 0
   for (floor, skip) in presses {
     edges = model.edges()
     time = edges.filter(it => time <= it < going.duration()).get(skip) else return
     answer = going.answer(floor, time)
-    expect answer == model.call(floor, time)
+    expect answer == model.press(floor, time)
 
-    after = going.after_call(floor, time)
+    after = going.after_press(floor, time)
     stands = model.stands()
     expect after.stops() == stands[1..stands.size - 1]
     expect after.duration() == model.duration()

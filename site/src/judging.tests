@@ -2,14 +2,14 @@
 import test_tabs { BrowserTab, css, open_tab, wait }
 import ./figures
 import ./helpers {
-  advice, call, check_accepted, clock, door_gap, enter, listed_stops, no_answer, note, readings,
-  summary,
+  advice, check_accepted, clock, door_gap, enter, listed_stops, no_answer, note, press_floor,
+  readings, summary,
 }
 
 with test_tabs
 
 fn check_canceled(tab: BrowserTab, floor: Str, milliseconds: Int, saving: Str) {
-  call(tab, floor, milliseconds)
+  press_floor(tab, floor, milliseconds)
   expect advice(tab) == "Canceled. The car won't stop at {floor}, which saves {saving} s."
 }
 
@@ -21,7 +21,7 @@ fn stopping_at_4() -> BrowserTab {
 
 fn stopping_at_2_4_and_5() -> BrowserTab {
   tab = open_tab("/")
-  for (floor, time) in [("4", 1000), ("5", 2000), ("2", 3000)] { call(tab, floor, time) }
+  for (floor, time) in [("4", 1000), ("5", 2000), ("2", 3000)] { press_floor(tab, floor, time) }
   expect summary(tab)[0] == "48.260 s"
   tab
 }
@@ -57,7 +57,7 @@ test "a call at the last moment stops the car, without moving it" {
 
 test "a call that's a millisecond late is refused" {
   tab = open_tab("/")
-  call(tab, "3", 5735)
+  press_floor(tab, "3", 5735)
   expect advice(tab)
     == "Refused. The call at 3 was 0.001 s late, so the car would overshoot by 2 mm."
   expect summary(tab)[..2] == ["14.119 s", "25,385 mm"]
@@ -68,9 +68,9 @@ test "a call that's a millisecond late is refused" {
 test "going down, a floor is measured from the top" {
   tab = open_tab("/")
   tab.click("6 to G")
-  call(tab, "3", 3965)
+  press_floor(tab, "3", 3965)
   expect advice(tab).starts_with("Refused. The call at 3 was 0.001 s late")
-  call(tab, "3", 3964)
+  press_floor(tab, "3", 3964)
   expect advice(tab) == "Accepted. The call at 3 came with 0.000 s to spare."
   tab.type("Clock", "14000")
   expect readings(tab)[..2] == ["18,755 mm", "0.00 m/s"] and summary(tab)[0] == "25.584 s"
@@ -94,9 +94,9 @@ test "a call to a running car is judged at the time on the clock" {
   expect readings(tab) == ["29,235 mm", "0.00 m/s", "0.00 m/s²", "0.00 m/s³", "25.584 s"]
 }
 
-test "other calls get an answer too" {
+test "other presses get an answer too" {
   tab = open_tab("/")
-  call(tab, "3", 1000)
+  press_floor(tab, "3", 1000)
   tab.click("Call at 6")
   expect advice(tab) == "The car is already stopping at 6."
   tab.click("Call at 7")
@@ -135,9 +135,9 @@ test "a floor can be called while the doors are opening" {
   expect summary(tab) == ["36.725 s", "25,385 mm", "2.50 m/s", "22.606 s"]
 }
 
-test "a call that adds no stop is answered, and changes nothing" {
+test "a press that adds no stop is answered, and changes nothing" {
   tab = stopping_at_4()
-  call(tab, "2", 6000)
+  press_floor(tab, "2", 6000)
   expect advice(tab)
     == "Refused. The call at 2 was 1.726 s late, so the car would overshoot by 4,315 mm."
   for (floor, answer) in [
@@ -146,7 +146,7 @@ test "a call that adds no stop is answered, and changes nothing" {
     ("3", "Refused. Floor 3 isn't on the way."),
     ("7", "Refused. Floor 7 isn't on the way."),
   ] {
-    call(tab, floor, 17_000)
+    press_floor(tab, floor, 17_000)
     expect advice(tab) == answer and door_gap(tab) == "75.48%"
     expect listed_stops(tab) == ["4 11.387 18.887"] and summary(tab)[0] == "25.656 s"
   }
@@ -201,7 +201,7 @@ test "the destination can't be canceled, and nor can a stop that the car has rea
     ("4", 12_000, "The car is at 4."),
     ("4", 20_000, "Refused. Floor 4 isn't on the way."),
   ] {
-    call(tab, floor, time)
+    press_floor(tab, floor, time)
     expect advice(tab) == answer
     expect listed_stops(tab) == ["4 11.387 18.887"] and summary(tab)[0] == "25.656 s"
   }
@@ -210,8 +210,8 @@ test "the destination can't be canceled, and nor can a stop that the car has rea
 test "a stop can be canceled on the way down" {
   tab = open_tab("/")
   tab.click("8 to B")
-  call(tab, "G", 1000)
-  call(tab, "D", 2000)
+  press_floor(tab, "G", 1000)
+  press_floor(tab, "D", 2000)
   check_canceled(tab, "G", 3000, "10.591")
   expect listed_stops(tab) == ["D 18.037 25.537"] and summary(tab)[0] == "30.281 s"
 }
@@ -253,17 +253,17 @@ test "a press gets a color and a mark only if it changes the stops or comes too 
   tab = stopping_at_4()
   expect tone(tab) == "green" and mark_counts(tab) == (1, 0)
   for (floor, time) in [("7", 5500), ("6", 6000)] {
-    call(tab, floor, time)
+    press_floor(tab, floor, time)
     expect tone(tab) == "neither" and mark_counts(tab) == (1, 0)
     expect tab.texts(css(".call text")) == ["call at 4"]
   }
 
-  call(tab, "2", 6000)
+  press_floor(tab, "2", 6000)
   expect tone(tab) == "red" and mark_counts(tab) == (2, 1)
-  call(tab, "4", 12_000)
+  press_floor(tab, "4", 12_000)
   expect advice(tab) == "The car is at 4."
   expect tone(tab) == "neither" and mark_counts(tab) == (2, 1)
-  call(tab, "5", 13_000)
+  press_floor(tab, "5", 13_000)
   check_canceled(tab, "5", 14_000, "11.069")
   expect tone(tab) == "green" and mark_counts(tab) == (4, 1)
 }
@@ -272,7 +272,7 @@ test "a press gets a color and a mark only if it changes the stops or comes too 
 
 test "winding back takes a call back, and a new call replaces it" {
   tab = open_tab("/")
-  call(tab, "3", 5000)
+  press_floor(tab, "3", 5000)
   tab.type("Clock", "4999")
   expect next_stop(tab) == "6"
   tab.click("Call at 4")
@@ -283,7 +283,7 @@ test "winding back takes a call back, and a new call replaces it" {
 test "after winding back, only a press that adds or cancels a stop erases the later ones" {
   tab = stopping_at_4()
   check_canceled(tab, "4", 6000, "11.537")
-  call(tab, "6", 5500)
+  press_floor(tab, "6", 5500)
   expect advice(tab) == "The car is already stopping at 6."
   tab.click("Call at 2")
   expect advice(tab).starts_with("Refused. The call at 2 was 1.226 s late")
@@ -299,7 +299,7 @@ test "after winding back, only a press that adds or cancels a stop erases the la
 test "a refused press takes its place by its time, and is judged again there" {
   tab = open_tab("/")
   check_accepted(tab, "5", 6000, "2.560")
-  call(tab, "2", 4300)
+  press_floor(tab, "2", 4300)
   expect advice(tab).starts_with("Refused. The call at 2 was 0.026 s late")
   enter(tab, "Speed limit in m/s", "2")
   expect advice(tab).starts_with("Accepted. The call at 2")
@@ -311,7 +311,7 @@ test "a refused press takes its place by its time, and is judged again there" {
 
 test "a call is judged again when its floor moves" {
   tab = open_tab("/")
-  call(tab, "3", 5734)
+  press_floor(tab, "3", 5734)
   enter(tab, "Height of 3 in mm", "18754")
   expect advice(tab)
     == "Refused. The call at 3 was 0.001 s late, so the car would overshoot by 1 mm."
@@ -322,7 +322,7 @@ test "a call is judged again when its floor moves" {
 
 test "a call is judged again when the shape changes" {
   tab = open_tab("/")
-  call(tab, "3", 5700)
+  press_floor(tab, "3", 5700)
   enter(tab, "Stopping plateau in m/s²", "0.5")
   expect advice(tab).starts_with("Refused. The call at 3 was ")
   expect next_stop(tab) == "6"
@@ -350,9 +350,9 @@ test "a cancellation is judged again when the shape changes" {
 
 test "two refused calls become a call and its cancellation when a door time changes" {
   tab = stopping_at_4()
-  call(tab, "5", 20_500)
+  press_floor(tab, "5", 20_500)
   expect advice(tab).starts_with("Refused. The call at 5 was 0.235 s late")
-  call(tab, "5", 21_000)
+  press_floor(tab, "5", 21_000)
   expect advice(tab).starts_with("Refused. The call at 5 was 0.735 s late")
 
   enter(tab, "Dwell time in s", "4.00")
@@ -367,7 +367,7 @@ test "two refused calls become a call and its cancellation when a door time chan
 test "a call that falls after the car's arrival isn't judged, until it's in the trip again" {
   tab = open_tab("/")
   enter(tab, "Speed limit in m/s", "0.5")
-  call(tab, "5", 40_000)
+  press_floor(tab, "5", 40_000)
   accepted = "Accepted. The call at 5 came with 3.911 s to spare."
 
   // It takes 45.546 s to 5, stands for 7.5 s, and takes 8.425 s from there.
@@ -386,7 +386,7 @@ test "a call that falls after the car's arrival isn't judged, until it's in the 
 test "a call that's still within a faster trip is marked and refused" {
   tab = open_tab("/")
   enter(tab, "Speed limit in m/s", "2")
-  call(tab, "5", 10_000)
+  press_floor(tab, "5", 10_000)
   expect advice(tab) == "Accepted. The call at 5 came with 0.816 s to spare."
   enter(tab, "Speed limit in m/s", "2.5")
   expect advice(tab).starts_with("Refused. The call at 5 was 1.440 s late")
@@ -395,8 +395,8 @@ test "a call that's still within a faster trip is marked and refused" {
 
 test "a call isn't judged after an arrival that an earlier call's refusal brought forward" {
   tab = open_tab("/")
-  call(tab, "3", 5700)
-  call(tab, "5", 19_000)
+  press_floor(tab, "3", 5700)
+  press_floor(tab, "5", 19_000)
   expect tab.count(css(".call:not(.refused)")) == 2
 
   enter(tab, "Stopping plateau in m/s²", "0.5")
@@ -411,7 +411,7 @@ test "a call is judged again even if the car was running when its trip got short
   tab = open_tab("/")
   tab.set_frame_rate(10)
   enter(tab, "Speed limit in m/s", "0.5")
-  call(tab, "5", 40_000)
+  press_floor(tab, "5", 40_000)
   tab.click("Run")
   enter(tab, "Speed limit in m/s", "2.5")
   wait(1s)

@@ -1,5 +1,5 @@
 import test_tabs { BrowserTab, css, open_tab }
-import ./helpers { call, check_accepted, enter, listed_stops, note, readings }
+import ./helpers { check_accepted, enter, listed_stops, note, press_floor, readings }
 
 with test_tabs
 
@@ -55,8 +55,8 @@ test "each floor costs what it would as the only stop, whatever has been called"
 
 test "choosing a time forgets the earlier presses and the later ones" {
   tab = open_tab("/")
-  call(tab, "4", 1000)
-  call(tab, "5", 12_000)
+  press_floor(tab, "4", 1000)
+  press_floor(tab, "5", 12_000)
   tab.click("Call 2 at the last moment")
   tab.type("Clock", "13000")
   expect tab.texts(css(".stop button")) == ["2"] and tab.count(css(".call")) == 1

@@ -1,6 +1,6 @@
-// What the trip's chart shows about late calls.
+// What the trip's chart shows about last moments, presses and stops.
 import ./axis { Axis }
-import ./calls { Verdict }
+import ./presses { Verdict }
 import ./doors { Stage }
 import ./journey { Flight }
 import ./lanes { Lane }
@@ -72,7 +72,7 @@ pub view LastMoments(seconds: Axis, down: Axis) {
 }
 
 fn label(verdict: Verdict) -> Text {
-  name = playback.planned.building.floors[verdict.call.floor].name
+  name = playback.planned.building.floors[verdict.press.floor].name
   match verdict.answer {
     :canceled(_) => "{name} canceled"
     :too_late_to_cancel(_) => "too late to cancel {name}"
@@ -82,13 +82,13 @@ fn label(verdict: Verdict) -> Text {
 
 // Marks each call and cancellation. Only the latest has a label, since quick presses would pile
 // them up.
-pub view Calls(seconds: Axis) {
+pub view Presses(seconds: Axis) {
   live judged = playback.verdicts.filter(verdict => {
     verdict.answer is :accepted(_) | :too_late(_, _) | :canceled(_) | :too_late_to_cancel(_)
   })
 
   for index, verdict in @judged key index {
-    x = seconds.at(F64(verdict.call.time) / 1000.0)
+    x = seconds.at(F64(verdict.press.time) / 1000.0)
     is_cancellation = verdict.answer is :canceled(_) | :too_late_to_cancel(_)
     <g
       class={if is_cancellation { "cancellation" } else { "call" }}
@@ -97,7 +97,7 @@ pub view Calls(seconds: Axis) {
       <line x1={x} x2={x} y1="0" y2="100%"/>
       if index == @judged.size - 1 {
         // A cancellation's label is longer, so it goes on whichever side has more room.
-        is_early = verdict.call.time < playback.span / if is_cancellation { 2 } else { 10 }
+        is_early = verdict.press.time < playback.span / if is_cancellation { 2 } else { 10 }
         <text class.early={is_early} x={x} y="100%" dx={if is_early { "4" } else { "-4" }} dy="-5">
           {label(verdict)}
         </text>

@@ -1,5 +1,5 @@
 // The journey that's on show, and how far through it the car is.
-import ./calls { Call }
+import ./presses { Press }
 import ./journey { Journey }
 import ./motion
 import ./ride { Ride }
@@ -16,7 +16,7 @@ data End { name: Text, floor: Size }
 
 var chosen = (End { name: "G", floor: 2 }, End { name: "6", floor: 9 })
 var clock: Size = 0
-var calls_made = List<Call>()
+var presses_made = List<Press>()
 pub var is_playing = false
 pub var rate = Rate.real
 
@@ -36,16 +36,16 @@ pub live planned = Ride(studio.shape, studio.building, @route.0, @route.1)
 
 live nonstop = Journey(@planned, studio.door_times)
 
-// Winding the clock back to before a call takes it back, until the clock gets there again.
-live heard_count = @calls_made.count(call => call.time <= @clock)
-live outcome = calls.replay(@nonstop, @calls_made[..@heard_count])
+// Winding the clock back to before a press takes it back, until the clock gets there again.
+live heard_count = @presses_made.count(it => it.time <= @clock)
+live outcome = presses.replay(@nonstop, @presses_made[..@heard_count])
 pub live verdicts = @outcome.verdicts
 pub live current = @outcome.journey
 pub live stops = @current.stops()
 pub live last_moments = @current.last_moments()
 
 // The clock has room for every journey that winding it can show, or its scale would jump in a drag.
-pub live span = calls.replay(@nonstop, @calls_made).longest()
+pub live span = presses.replay(@nonstop, @presses_made).longest()
 
 // All times are in milliseconds since the car first set off.
 pub live now: Size = min(@clock, @span)
@@ -81,14 +81,14 @@ tested claim every stop in @stops {
   if stop.arrives <= @now <= stop.leaves { is_at_rest_at(stop.floor) }
 }
 
-// A call that came before an earlier one would change what the car had already done.
-tested claim every later in 1..@calls_made.size {
-  @calls_made[later - 1].time <= @calls_made[later].time
+// A press that came before an earlier one would change what the car had already done.
+tested claim every later in 1..@presses_made.size {
+  @presses_made[later - 1].time <= @presses_made[later].time
 }
 
 tested claim @current.duration() <= @span
-tested claim every verdict in @verdicts { verdict.call.time <= @clock }
-tested claim every verdict in @verdicts { verdict.call.time < @current.duration() }
+tested claim every verdict in @verdicts { verdict.press.time <= @clock }
+tested claim every verdict in @verdicts { verdict.press.time < @current.duration() }
 
 pub fn choose(from: Size, to: Size) {
   @chosen = (end_at(from), end_at(to))
@@ -96,7 +96,7 @@ pub fn choose(from: Size, to: Size) {
 }
 
 pub fn start_over() {
-  @calls_made.clear()
+  @presses_made.clear()
   seek(0)
 }
 
@@ -113,7 +113,7 @@ pub fn choose_to(floor: Size) {
 // there.
 pub fn press(floor: Size) {
   if @is_under_way {
-    @calls_made = calls.with_call(@calls_made, Call { floor, time: @now }, @current)
+    @presses_made = presses.with_press(@presses_made, Press { floor, time: @now }, @current)
     return
   }
 
@@ -142,9 +142,9 @@ task follow_ends {
   @chosen = (end_at(@route.0), end_at(@route.1))
 }
 
-// Calls know their floors by place in the list. A place means another floor once floors have come
+// Presses know their floors by place in the list. A place means another floor once floors have come
 // or gone, or the building has been swapped for another.
-task forget_calls {
+task forget_presses {
   restart on studio.building.floors.size, studio.edition
 
   start_over()
@@ -157,7 +157,7 @@ task play {
   while not @has_arrived {
     frame = await Window.next_frame()
 
-    // A change may have just ended the trip. Winding the clock back to its end would lose calls.
+    // A change may have just ended the trip. Winding the clock back to its end would lose presses.
     if @has_arrived { break }
 
     // A hidden tab gets no frames, so a long gap counts as a short one.

@@ -3,7 +3,8 @@ import test_tabs { BrowserTab, css, open_tab }
 import ./design { Design }
 import ./doors { Doors }
 import ./helpers {
-  advice, call, choose_example, choose_file, enter, listed_stops, readings, saved_design, summary,
+  advice, choose_example, choose_file, enter, listed_stops, press_floor, readings, saved_design,
+  summary,
 }
 
 with test_tabs
@@ -30,19 +31,19 @@ fn check_forgotten(tab: BrowserTab) {
 test "undoing or redoing the opening of an example forgets the presses" {
   tab = open_with_eight_floors()
   open_hospital(tab)
-  call(tab, "2", 1000)
+  press_floor(tab, "2", 1000)
   tab.click("Undo")
   check_forgotten(tab)
   expect tab.is_visible("From G to 7") and summary(tab)[0] == "15.485 s"
 
-  call(tab, "2", 1000)
+  press_floor(tab, "2", 1000)
   tab.click("Redo")
   check_forgotten(tab)
 }
 
 test "opening an example in another tab forgets the presses" {
   tab = open_with_eight_floors()
-  call(tab, "4", 1000)
+  press_floor(tab, "4", 1000)
   open_hospital(open_tab("/"))
   expect tab.is_visible("Call at Heli")
   check_forgotten(tab)
@@ -50,7 +51,7 @@ test "opening an example in another tab forgets the presses" {
 
 test "naming a floor keeps its stop, and so does undoing that" {
   tab = open_tab("/")
-  call(tab, "4", 5000)
+  press_floor(tab, "4", 5000)
   enter(tab, "Name of 4", "Lab")
   expect listed_stops(tab) == ["Lab 11.387 18.887"]
   tab.click("Undo")
@@ -59,7 +60,7 @@ test "naming a floor keeps its stop, and so does undoing that" {
 
 test "opening the design that's on show forgets the presses, though there's nothing to undo" {
   tab = open_tab("/")
-  call(tab, "4", 5000)
+  press_floor(tab, "4", 5000)
   choose_example(tab, "Office block")
   expect not tab.is_visible("Replace") and tab.is_disabled("Undo")
   check_forgotten(tab)
@@ -74,7 +75,7 @@ fn check_still_stopping(tab: BrowserTab) {
 test "a change that's declined or refused keeps the presses, and isn't a step to undo" {
   tab = open_tab("/")
   enter(tab, "Name of M", "Mezz")
-  call(tab, "4", 5000)
+  press_floor(tab, "4", 5000)
   choose_example(tab, "Hospital, with a gentle ride")
   tab.click("Cancel")
   check_still_stopping(tab)
@@ -99,7 +100,7 @@ test "a building can't grow past 1 km or 40 floors, and a floor that's refused k
   expect tab.is_visible("The top floor can be up to 1,000,000 mm above the lowest.")
 
   for _ in 0..28 { tab.click("Add a floor on top") }
-  call(tab, "4", 5000)
+  press_floor(tab, "4", 5000)
   tab.click("Add a floor on top")
   expect tab.is_visible("A building can have up to 40 floors.")
   expect tab.count(css(".landings button")) == 40
@@ -148,7 +149,7 @@ fn open_file(tab: BrowserTab, opened: Design) {
 fn check_step(tab: BrowserTab, keeps_presses: Bool, step: fn()) {
   floors = saved_design(tab).building.floors
   tab.click("{floors[0].name} to {floors[floors.size - 1].name}")
-  call(tab, floors[4].name, 1000)
+  press_floor(tab, floors[4].name, 1000)
   expect tab.texts(css(".stop button")) == [floors[4].name]
 
   step()
@@ -189,7 +190,7 @@ test "another tab's change forgets the presses just if it's to the floors" {
 test "when storage is full, changes are still undone, and keep or forget the presses as ever" {
   tab = open_tab("/")
   tab.set_storage_full(true)
-  call(tab, "4", 5000)
+  press_floor(tab, "4", 5000)
   enter(tab, "Name of M", "Mezz")
   check_still_stopping(tab)
   tab.click("Remove 8")
@@ -201,7 +202,7 @@ test "when storage is full, changes are still undone, and keep or forget the pre
 test "the presses outlast damage to the save, but not its erasure, which changes the floors" {
   tab = open_tab("/")
   enter(tab, "Name of M", "Mezz")
-  call(tab, "4", 5000)
+  press_floor(tab, "4", 5000)
   tab.store(:local, "elevator-ride", "damaged")
   expect tab.is_visible("Call at Mezz")
   check_still_stopping(tab)

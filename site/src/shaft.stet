@@ -63,7 +63,7 @@ view Advice() {
   >
     if @latest is some(verdict) {
       has_left =
-        playback.stops.any(it => it.floor == verdict.call.floor and it.leaves < playback.now)
+        playback.stops.any(it => it.floor == verdict.press.floor and it.leaves < playback.now)
       {verdict.explain(has_left)}
     } else if playback.is_under_way {
       "Press a floor to make a late call, and again to cancel it. The car can't stop inside the orange stretch."

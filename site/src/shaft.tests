@@ -1,5 +1,5 @@
 import test_tabs { BrowserTab, css, open_tab, wait }
-import ./helpers { advice, call, door_gap, no_answer, note, readings }
+import ./helpers { advice, door_gap, no_answer, note, press_floor, readings }
 
 with test_tabs
 
@@ -72,7 +72,7 @@ test "the hint says how to cancel, before the car sets off and on the way" {
 
 test "every stop is marked, and says how far the car has got with it" {
   tab = open_tab("/")
-  for floor in ["2", "4", "5"] { call(tab, floor, 1000) }
+  for floor in ["2", "4", "5"] { press_floor(tab, floor, 1000) }
   expect tab.texts(css(".stop button")) == ["5", "4", "2"]
   tab.type("Clock", "16000")
   expect ["G", "2", "4", "5", "6"].map(floor => note(tab, floor))
@@ -81,7 +81,7 @@ test "every stop is marked, and says how far the car has got with it" {
 
 test "the doors follow the clock, and are shut whenever the car moves" {
   tab = open_tab("/")
-  call(tab, "4", 1)
+  press_floor(tab, "4", 1)
   for (time, gap, words) in [
     (1, "0%", "next stop"), (11_386, "0%", "next stop"), (11_387, "0%", "doors opening"),
     (11_887, "25%", "doors opening"), (15_000, "100%", "doors open"),

@@ -1,7 +1,9 @@
 import test_tabs { css, open_tab }
 import ./building { Floor }
 import ./design { Design }
-import ./helpers { call, check_accepted, listed_stops, note, set_door_times, store_design, summary }
+import ./helpers {
+  check_accepted, listed_stops, note, press_floor, set_door_times, store_design, summary,
+}
 
 with test_tabs
 
@@ -30,7 +32,7 @@ test "the top speed is that of the journey's fastest trip" {
   fastest = summary(tab)[2]
   tab.click("D to 1")
   expect summary(tab)[2] != fastest
-  for floor in ["G", "M"] { call(tab, floor, 1) }
+  for floor in ["G", "M"] { press_floor(tab, floor, 1) }
   expect summary(tab)[2] == fastest
 }
 
