@@ -68,7 +68,7 @@ view Reading(lane: Lane) {
 }
 
 view Plot(lane: Lane) {
-  live down = lane.scale(playback.planned)
+  live down = lane.scale(playback.direct)
   live playhead = @seconds.at(F64(playback.now) / 1000.0)
 
   <div

@@ -8,12 +8,8 @@ import ./studio
 pub view Controls() {
   <header class="controls">
     <h2>"Trip"</h2>
-    <FloorChoice
-      label="From"
-      floor={playback.planned.from}
-      on.choose={playback.choose_from(value)}
-    />
-    <FloorChoice label="To" floor={playback.planned.to} on.choose={playback.choose_to(value)}/>
+    <FloorChoice label="From" floor={playback.direct.from} on.choose={playback.choose_from(value)}/>
+    <FloorChoice label="To" floor={playback.direct.to} on.choose={playback.choose_to(value)}/>
     <button class="primary run" on.click={playback.toggle()}>
       if playback.is_playing {
         <Icon name={icons.pause}/>
@@ -49,7 +45,7 @@ view FloorChoice(label: Str, floor: Size, on.choose: Size) {
 }
 
 view Summary() {
-  live trip = playback.planned.trip
+  live trip = playback.direct.trip
   live top_speed = playback.current.flights.map(it => motion.top_speed(it.ride.trip)).max()
     else panic("a journey has a flight")
 

@@ -56,10 +56,10 @@ pub fn Lane.points(self, flight: Flight, samples: [Sample]) -> List<(F64, F64)> 
 pub type Phase = starting | cruising | stopping
 
 // The samples of one phase, with those at its two ends.
-pub fn Phase.trace(self, planned: Trip) -> List<Sample> {
-  path = motion.of(planned)
-  cruises = F64(planned.profile.start.duration()) / 1000.0
-  brakes = path.seconds() - F64(planned.profile.stop.duration()) / 1000.0
+pub fn Phase.trace(self, trip: Trip) -> List<Sample> {
+  path = motion.of(trip)
+  cruises = F64(trip.profile.start.duration()) / 1000.0
+  brakes = path.seconds() - F64(trip.profile.stop.duration()) / 1000.0
   (from, to) = match self {
     :starting => (0.0, cruises)
     :cruising => (cruises, brakes)

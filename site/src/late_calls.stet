@@ -20,7 +20,7 @@ const columns = [
   data_table.column("costs", "Costs (s)", sortable: false),
 ]
 
-live floors = playback.planned.building.floors
+live floors = playback.direct.building.floors
 
 fn row_for(moment: LastMoment) -> Row {
   car = motion.car_at(moment.flight, moment.time)
@@ -31,7 +31,7 @@ fn row_for(moment: LastMoment) -> Row {
     away: moment.flight.ride.trip.distance - (car.distance * 1000.0).round().to_int_clamped(),
     speed: car.speed,
     arrives: moment.flight.arrives,
-    costs: journey.cost_of_stop(playback.planned, studio.door_times, moment.floor),
+    costs: journey.cost_of_stop(playback.direct, studio.door_times, moment.floor),
   }
 }
 
@@ -43,14 +43,14 @@ fn try_call(row: Row) {
 }
 
 pub view LateCalls() {
-  live rows = Flight(playback.planned, 0).last_moments().map(moment => row_for(moment))
+  live rows = Flight(playback.direct, 0).last_moments().map(moment => row_for(moment))
   live table = data_table.table(@rows, row => "{row.floor}", columns, is_paged: false)
 
   <section class="panel sheet late-calls">
     <header>
       <h2>"Late calls"</h2>
       <p class="muted">
-        "From {@floors[playback.planned.from].name} to {@floors[playback.planned.to].name}"
+        "From {@floors[playback.direct.from].name} to {@floors[playback.direct.to].name}"
       </p>
     </header>
     <data_table.Table

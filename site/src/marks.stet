@@ -22,11 +22,11 @@ pub view Branches(lane: Lane, seconds: Axis, down: Axis) {
 
 // The direct trip, which the car was on before a call stopped it.
 pub view Abandoned(lane: Lane, seconds: Axis, down: Axis) {
-  live samples = motion.of(playback.planned.trip).trace()
+  live samples = motion.of(playback.direct.trip).trace()
 
   <path
     class="abandoned"
-    d={axis.line(seconds, down, lane.points(Flight(playback.planned, 0), @samples))}
+    d={axis.line(seconds, down, lane.points(Flight(playback.direct, 0), @samples))}
   />
 }
 
@@ -34,7 +34,7 @@ pub view Abandoned(lane: Lane, seconds: Axis, down: Axis) {
 pub view Standing(lane: Lane, stage: Stage, seconds: Axis, down: Axis) {
   live stretches = playback.stops.map(stop => {
     times = playback.current.doors
-    height = playback.planned.building.floors[stop.floor].height
+    height = playback.direct.building.floors[stop.floor].height
     (
       F64(stop.arrives + times.begins(stage)) / 1000.0,
       F64(stop.arrives + times.ends(stage)) / 1000.0,
@@ -63,8 +63,8 @@ pub view LastMoments(seconds: Axis, down: Axis) {
     <g class="last-moment" class.gone={moment.time < playback.now}>
       <circle cx={x} cy={y} r="3.5"/>
       if @has_room[index] {
-        <text x={x} y={y} dy={if playback.planned.direction() > 0 { "-8" } else { "16" }}>
-          {playback.planned.building.floors[moment.floor].name}
+        <text x={x} y={y} dy={if playback.direct.direction() > 0 { "-8" } else { "16" }}>
+          {playback.direct.building.floors[moment.floor].name}
         </text>
       }
     </g>
@@ -72,7 +72,7 @@ pub view LastMoments(seconds: Axis, down: Axis) {
 }
 
 fn label(verdict: Verdict) -> Text {
-  name = playback.planned.building.floors[verdict.press.floor].name
+  name = playback.direct.building.floors[verdict.press.floor].name
   match verdict.answer {
     :canceled(_) => "{name} canceled"
     :too_late_to_cancel(_) => "too late to cancel {name}"

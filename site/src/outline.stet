@@ -21,10 +21,10 @@ pub fn of(curve: Curve, speed: shape.Speed) -> Outline {
 }
 
 // What's left of a curve once it has been trimmed for a trip.
-pub fn of_trip(planned: Trip, side: Side) -> Outline {
+pub fn of_trip(trip: Trip, side: Side) -> Outline {
   (pulse, peak) = match side {
-    :starting => (planned.profile.start, motion.peak_acceleration(planned))
-    :stopping => (planned.profile.stop, motion.peak_braking(planned))
+    :starting => (trip.profile.start, motion.peak_acceleration(trip))
+    :stopping => (trip.profile.stop, motion.peak_braking(trip))
   }
 
   Outline {

@@ -32,9 +32,10 @@ fn locate(end: End) -> Size {
 
 fn end_at(floor: Size) -> End { End { name: studio.building.floors[floor].name, floor } }
 
-pub live planned = Ride(studio.shape, studio.building, @route.0, @route.1)
+// The ride between the two ends, with no stop on the way.
+pub live direct = Ride(studio.shape, studio.building, @route.0, @route.1)
 
-live nonstop = Journey(@planned, studio.door_times)
+live nonstop = Journey(@direct, studio.door_times)
 
 // Winding the clock back to before a press takes it back, until the clock gets there again.
 live heard_count = @presses_made.count(it => it.time <= @clock)
@@ -117,7 +118,7 @@ pub fn press(floor: Size) {
     return
   }
 
-  standing_at = if @has_arrived { @planned.to } else { @planned.from }
+  standing_at = if @has_arrived { @direct.to } else { @direct.from }
   if floor == standing_at { return }
   choose(standing_at, floor)
   @is_playing = true

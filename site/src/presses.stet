@@ -13,8 +13,8 @@ pub data Verdict { press: Press, answer: Answer, before: Journey }
 pub data Outcome { journey: Journey, verdicts: List<Verdict> }
 
 // The journey as the last of these presses left it.
-spec fn left_by(planned: Journey, verdicts: [Verdict]) -> Journey {
-  last = verdicts.last() else return planned
+spec fn left_by(initial: Journey, verdicts: [Verdict]) -> Journey {
+  last = verdicts.last() else return initial
   last.before.after_press(last.press.floor, last.press.time)
 }
 
@@ -66,7 +66,7 @@ pub fn with_press(presses: [Press], press: Press, found: Journey) -> List<Press>
 
 // Only the presses are kept, and not their answers. So if the design changes, they're judged
 // afresh.
-pub fn replay(planned: Journey, presses: [Press]) -> Outcome {
+pub fn replay(initial: Journey, presses: [Press]) -> Outcome {
   // A press at a floor that's there gets an answer just if it comes before the journey's end,
   // however long the presses have made it.
   claim if are_in_order(presses) {
@@ -78,22 +78,22 @@ pub fn replay(planned: Journey, presses: [Press]) -> Outcome {
 
   // Each answer is from the journey that the presses before it left.
   claim every index, verdict in result.verdicts {
-    verdict.before == left_by(planned, result.verdicts[..index])
+    verdict.before == left_by(initial, result.verdicts[..index])
       and verdict.answer == verdict.before.answer(verdict.press.floor, verdict.press.time)
   }
 
-  claim result.journey == left_by(planned, result.verdicts)
+  claim result.journey == left_by(initial, result.verdicts)
 
   // The car stops wherever a call was accepted or it was going to, unless that has since been
   // canceled, and nowhere else.
-  claim result.journey.direct == planned.direct and result.journey.doors == planned.doors
+  claim result.journey.direct == initial.direct and result.journey.doors == initial.doors
   claim every floor: Size {
     result.journey.stops_at(floor)
       == (is_still_called(floor, result.verdicts)
-        or (planned.stops_at(floor) and not was_canceled(floor, result.verdicts, 0)))
+        or (initial.stops_at(floor) and not was_canceled(floor, result.verdicts, 0)))
   }
 
-  var going = planned, verdicts = List<Verdict>()
+  var going = initial, verdicts = List<Verdict>()
   for index, press in presses {
     // The presses that have been answered so far are those within the journey as it now stands.
     invariant if are_in_order(presses) {
@@ -107,7 +107,7 @@ pub fn replay(planned: Journey, presses: [Press]) -> Outcome {
     spec earlier = verdicts
     verdicts.push(Verdict { press, answer: going.answer(press.floor, press.time), before: going })
     proof one_more_verdict(earlier, verdicts, verdicts[earlier.size])
-    proof one_more_link(planned, earlier, verdicts, verdicts[earlier.size])
+    proof one_more_link(initial, earlier, verdicts, verdicts[earlier.size])
     spec found = going
     going = going.after_press(press.floor, press.time)
 

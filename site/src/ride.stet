@@ -12,7 +12,7 @@ pub type Ride {
   pub readonly trip: Trip,
 }
   claim @from < @building.floors.size and @to < @building.floors.size and @from != @to
-  // The trip ends at its floor's exact height, however many calls have changed which floor that is.
+  // The trip ends at its floor's exact height.
   claim @building.floors[@from].height + @direction() * @trip.distance
     == @building.floors[@to].height
 

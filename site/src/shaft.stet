@@ -129,7 +129,7 @@ fn progress(stop: Stop) -> Text {
 }
 
 view Landing(floor: Size, name: Str) {
-  live is_destination = floor == playback.planned.to
+  live is_destination = floor == playback.direct.to
   live stop = playback.stops.first_where(it => it.floor == floor)
   live last_moment = playback.last_moments.first_where(it => it.floor == floor)?.time
 
@@ -148,7 +148,7 @@ view Landing(floor: Size, name: Str) {
         "destination"
       } else if @stop is some(stop) {
         {progress(stop)}
-      } else if floor == playback.planned.from {
+      } else if floor == playback.direct.from {
         "start"
       } else if @last_moment is some(time) {
         if playback.now <= time { "call by {figures.seconds(time)} s" } else { "too late" }

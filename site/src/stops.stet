@@ -17,7 +17,7 @@ const columns = [
 // A long list is cut into tables, which go side by side where there's room.
 const rows_per_table = 13
 
-live floors = playback.planned.building.floors
+live floors = playback.direct.building.floors
 
 live rows = playback.stops.map(stop => Row {
   name: @floors[stop.floor].name,
@@ -32,8 +32,8 @@ pub view Stops() {
     <header>
       <h2>"Stops"</h2>
       <p class="muted">
-        "{@rows.size.with_noun("stop")} on the way from {@floors[playback.planned.from].name} "
-        "to {@floors[playback.planned.to].name}"
+        "{@rows.size.with_noun("stop")} on the way from {@floors[playback.direct.from].name} "
+        "to {@floors[playback.direct.to].name}"
       </p>
     </header>
     <div class="tables">

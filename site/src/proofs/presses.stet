@@ -13,11 +13,11 @@ proof fn one_more_verdict(earlier: [Verdict], all: [Verdict], last: Verdict) {
   }
 }
 
-proof fn one_more_link(planned: Journey, earlier: [Verdict], all: [Verdict], last: Verdict) {
+proof fn one_more_link(initial: Journey, earlier: [Verdict], all: [Verdict], last: Verdict) {
   require every verdict in earlier { verdict.press.is_within(verdict.before) }
-  require all == earlier + [last], last.before == left_by(planned, earlier)
-  require every index, verdict in earlier { verdict.before == left_by(planned, earlier[..index]) }
-  claim every index, verdict in all { verdict.before == left_by(planned, all[..index]) }
+  require all == earlier + [last], last.before == left_by(initial, earlier)
+  require every index, verdict in earlier { verdict.before == left_by(initial, earlier[..index]) }
+  claim every index, verdict in all { verdict.before == left_by(initial, all[..index]) }
 }
 
 proof fn inserted_in_order(presses: [Press], press: Press) {
