@@ -192,14 +192,15 @@ fn Journey.through(self, index: Size) -> Flight {
 }
 
 // An overshoot is in millimeters.
-pub type Answer =
-  | accepted(spare: Int)
-  | too_late(by: Int, overshoot: Int)
-  | canceled(saves: Int)
-  | too_late_to_cancel(by: Int)
-  | already_a_stop
-  | standing_there
-  | not_on_the_way
+pub table Answer                    | changes_stops: Bool | is_too_late: Bool | is_cancellation: Bool {
+  accepted(spare: Int)              | true                | false             | false
+  too_late(by: Int, overshoot: Int) | false               | true              | false
+  canceled(saves: Int)              | true                | false             | true
+  too_late_to_cancel(by: Int)       | false               | true              | true
+  already_a_stop                    | false               | false             | false
+  standing_there                    | false               | false             | false
+  not_on_the_way                    | false               | false             | false
+}
 
 // Whether a floor is beyond where a flight sets off, and no further than the destination.
 spec fn Journey.is_ahead(self, flight: Flight, floor: Size) -> Bool {

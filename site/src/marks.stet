@@ -83,16 +83,14 @@ fn label(verdict: Verdict) -> Text {
 // Marks each call and cancellation. Only the latest has a label, since quick presses would pile
 // them up.
 pub view Presses(seconds: Axis) {
-  live judged = playback.verdicts.filter(verdict => {
-    verdict.answer is :accepted(_) | :too_late(_, _) | :canceled(_) | :too_late_to_cancel(_)
-  })
+  live judged = playback.verdicts.filter(it => it.answer.changes_stops or it.answer.is_too_late)
 
   for index, verdict in @judged key index {
     x = seconds.at(F64(verdict.press.time) / 1000.0)
-    is_cancellation = verdict.answer is :canceled(_) | :too_late_to_cancel(_)
+    is_cancellation = verdict.answer.is_cancellation
     <g
       class={if is_cancellation { "cancellation" } else { "call" }}
-      class.refused={verdict.answer is :too_late(_, _) | :too_late_to_cancel(_)}
+      class.refused={verdict.answer.is_too_late}
     >
       <line x1={x} x2={x} y1="0" y2="100%"/>
       if index == @judged.size - 1 {

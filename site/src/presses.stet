@@ -60,7 +60,7 @@ pub fn with_press(presses: [Press], press: Press, found: Journey) -> List<Press>
 
   proof if are_in_order(presses) { inserted_in_order(presses, press) }
   so_far = presses.filter(it => it.time <= press.time) + [press]
-  if found.answer(press.floor, press.time) is :accepted(_) | :canceled(_) { return so_far }
+  if found.answer(press.floor, press.time).changes_stops { return so_far }
   so_far + presses.filter(it => it.time > press.time)
 }
 

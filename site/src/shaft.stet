@@ -58,8 +58,8 @@ view Advice() {
   <p
     class="advice"
     role="status"
-    class.accepted={@latest?.answer is some(:accepted(_) | :canceled(_))}
-    class.refused={@latest?.answer is some(:too_late(_, _) | :too_late_to_cancel(_))}
+    class.accepted={@latest?.answer.changes_stops == true}
+    class.refused={@latest?.answer.is_too_late == true}
   >
     if @latest is some(verdict) {
       has_left =
