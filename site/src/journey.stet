@@ -138,17 +138,6 @@ pub fn Journey.doors_at(self, time: Int) -> Stage? {
   if index == 0 { none } else { @doors.stage_after(time - @flights[index - 1].arrives) }
 }
 
-// How far apart the doors are drawn, from 0 to 1. They move at an even pace.
-pub fn Journey.door_gap(self, time: Int) -> F64 {
-  stage = @doors_at(time) else return 0.0
-  elapsed = time - @flights[@flight_at(time) - 1].arrives
-  match stage {
-    :opening => F64(elapsed) / F64(@doors.duration(stage))
-    :dwell => 1.0
-    :closing => F64(@doors.cycle() - elapsed) / F64(@doors.duration(stage))
-  }
-}
-
 // A floor that's passed, the last moment to call the car there, and the flight that it would take.
 pub data LastMoment { key floor: Size, time: Int, flight: Flight }
 

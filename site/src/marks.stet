@@ -1,11 +1,11 @@
 // What the trip's chart shows about last moments, presses and stops.
 import ./axis { Axis }
-import ./presses { Verdict }
 import ./doors { Stage }
 import ./journey { Flight }
 import ./lanes { Lane }
 import ./motion
 import ./playback
+import ./wording
 
 // The way that the car would go from each floor's last moment, if it were called there.
 pub view Branches(lane: Lane, seconds: Axis, down: Axis) {
@@ -71,15 +71,6 @@ pub view LastMoments(seconds: Axis, down: Axis) {
   }
 }
 
-fn label(verdict: Verdict) -> Text {
-  name = playback.direct.building.floors[verdict.press.floor].name
-  match verdict.answer {
-    :canceled(_) => "{name} canceled"
-    :too_late_to_cancel(_) => "too late to cancel {name}"
-    else => "call at {name}"
-  }
-}
-
 // Marks each call and cancellation. Only the latest has a label, since quick presses would pile
 // them up.
 pub view Presses(seconds: Axis) {
@@ -97,7 +88,7 @@ pub view Presses(seconds: Axis) {
         // A cancellation's label is longer, so it goes on whichever side has more room.
         is_early = verdict.press.time < playback.span / if is_cancellation { 2 } else { 10 }
         <text class.early={is_early} x={x} y="100%" dx={if is_early { "4" } else { "-4" }} dy="-5">
-          {label(verdict)}
+          {wording.label(verdict)}
         </text>
       }
     </g>

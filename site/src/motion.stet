@@ -1,8 +1,9 @@
-// A trip from moment to moment, in meters and seconds, for drawing and for playing back.
-import ./journey { Flight }
+// The car and its doors from moment to moment, in floating point, for drawing and for playing back.
+import ./journey { Flight, Journey }
 import ./pulse { Pulse, acceleration_units, length_units, speed_units }
 import ./trip { Trip }
 
+// In meters and seconds.
 pub data Sample {
   time: F64 = 0.0,
   distance: F64 = 0.0,
@@ -77,11 +78,6 @@ pub fn Motion.at(self, time: F64) -> Sample {
   leg.from.after(time - leg.from.time)
 }
 
-// Where the car is on a flight, at this many milliseconds on the journey's clock.
-pub fn car_at(flight: Flight, time: Int) -> Sample {
-  of(flight.ride.trip).at(F64(time - flight.sets_off) / 1000.0)
-}
-
 // Samples to draw a line through, from `time` on. Each corner is there twice, with the jerk from
 // before it and from after it.
 pub fn Motion.trace(self, time: F64 = 0.0, per_leg: Int = 12) -> List<Sample> {
@@ -98,4 +94,20 @@ pub fn Motion.trace(self, time: F64 = 0.0, per_leg: Int = 12) -> List<Sample> {
 
   samples.push(@at(@seconds()))
   samples
+}
+
+// Where the car is on a flight, at this many milliseconds on the journey's clock.
+pub fn car_at(flight: Flight, time: Int) -> Sample {
+  of(flight.ride.trip).at(F64(time - flight.sets_off) / 1000.0)
+}
+
+// How far apart the doors are drawn, from 0 to 1. They move at an even pace.
+pub fn door_gap(going: Journey, time: Int) -> F64 {
+  stage = going.doors_at(time) else return 0.0
+  elapsed = time - going.flights[going.flight_at(time) - 1].arrives
+  match stage {
+    :opening => F64(elapsed) / F64(going.doors.duration(stage))
+    :dwell => 1.0
+    :closing => F64(going.doors.cycle() - elapsed) / F64(going.doors.duration(stage))
+  }
 }

@@ -63,7 +63,7 @@ pub live car_height = @flight.ride.height_after(@car.distance * 1000.0)
 pub live nearest_stop = @flight.ride.height_after(F64(@flight.nearest_stop(@now)))
 
 // The doors take no time at either end, where the car waits with them open.
-pub live door_gap = if @is_under_way { @current.door_gap(@now) } else { 1.0 }
+pub live door_gap = if @is_under_way { motion.door_gap(@current, @now) } else { 1.0 }
 
 fn is_at_rest_at(floor: Size) -> Bool {
   (@car.speed, @car.acceleration, @car.jerk) == (0.0, 0.0, 0.0)

@@ -1,5 +1,4 @@
 // The presses of floors' buttons during a journey, and what came of them.
-import ./figures
 import ./journey { Answer, Journey }
 
 part proofs/presses
@@ -128,21 +127,4 @@ pub fn Outcome.longest(self) -> Int {
   var longest = @journey.duration()
   for verdict in @verdicts { longest = max(longest, verdict.before.duration()) }
   longest
-}
-
-// An answer stays on show, so it goes into the past tense once the car has left that floor.
-pub fn Verdict.explain(self, has_left: Bool) -> Text {
-  name = @before.direct.building.floors[@press.floor].name
-  verb = if has_left { "was" } else { "is" }
-  match @answer {
-    :accepted(spare) =>
-      "Accepted. The call at {name} came with {figures.seconds(spare)} s to spare."
-    :too_late(by, overshoot) => "Refused. The call at {name} was {figures.seconds(by)} s late, so the car would overshoot by {overshoot.with_commas()} mm."
-    :canceled(saves) =>
-      "Canceled. The car won't stop at {name}, which saves {figures.seconds(saves)} s."
-    :too_late_to_cancel(by) => "Refused. It was {figures.seconds(by)} s too late to cancel {name}, since the car was committed to that stop."
-    :already_a_stop => "The car is already stopping at {name}."
-    :standing_there => "The car {verb} at {name}."
-    :not_on_the_way => "Refused. Floor {name} isn't on the way."
-  }
 }

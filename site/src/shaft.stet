@@ -5,6 +5,7 @@ import ./figures
 import ./journey { Stop }
 import ./playback
 import ./studio
+import ./wording
 
 const car_millimeters = 2300.0
 
@@ -64,7 +65,7 @@ view Advice() {
     if @latest is some(verdict) {
       has_left =
         playback.stops.any(it => it.floor == verdict.press.floor and it.leaves < playback.now)
-      {verdict.explain(has_left)}
+      {wording.advice(verdict, has_left)}
     } else if playback.is_under_way {
       "Press a floor to make a late call, and again to cancel it. The car can't stop inside the orange stretch."
     } else {
