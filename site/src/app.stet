@@ -3,10 +3,10 @@ import widgets/toasts
 import widgets/tooltips
 import ./chart
 import ./controls
-import ./late_calls
 import ./door_fields
 import ./editor
 import ./floors
+import ./late_calls
 import ./limits
 import ./matrix
 import ./shaft

@@ -1,6 +1,6 @@
 // The drawn curves with no rounding, in meters and seconds. It shares nothing with the planner.
-import ./late_stop
 import ./design { Example }
+import ./late_stop
 import ./motion
 import ./samples { abrupt, lopsided }
 import ./shape { Curve, Shape, to_float }

@@ -1,7 +1,7 @@
 // The four quantities that the trip's chart shows, one above another.
 import ./axis { Axis }
 import ./figures
-import ./journey { Flight }
+import ./flight { Flight }
 import ./motion { Sample }
 import ./ride { Ride }
 import ./shape { Limits, to_float }

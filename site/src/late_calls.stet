@@ -2,7 +2,8 @@
 import fields
 import extra/data_table
 import ./figures
-import ./journey { Flight, LastMoment }
+import ./flight { Flight, LastMoment }
+import ./journey
 import ./motion
 import ./playback
 import ./studio

@@ -1,7 +1,7 @@
 // What the trip's chart shows about last moments, presses and stops.
 import ./axis { Axis }
 import ./doors { Stage }
-import ./journey { Flight }
+import ./flight { Flight }
 import ./lanes { Lane }
 import ./motion
 import ./playback

@@ -1,5 +1,6 @@
 // The car and its doors from moment to moment, in floating point, for drawing and for playing back.
-import ./journey { Flight, Journey }
+import ./flight { Flight }
+import ./journey { Journey }
 import ./pulse { Pulse, acceleration_units, length_units, speed_units }
 import ./trip { Trip }
 

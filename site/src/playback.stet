@@ -1,7 +1,7 @@
 // The journey that's on show, and how far through it the car is.
-import ./presses { Press }
 import ./journey { Journey }
 import ./motion
+import ./presses { Press }
 import ./ride { Ride }
 import ./studio
 

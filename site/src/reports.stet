@@ -2,7 +2,8 @@
 import csv
 import ./design { Design }
 import ./figures
-import ./journey { Flight }
+import ./flight { Flight }
+import ./journey
 import ./motion
 import ./ride { Ride }
 
