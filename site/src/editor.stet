@@ -3,6 +3,7 @@ import widgets/toasts
 import ./axis { Axis }
 import ./drawing { Rule, Stretched, TimeGrid }
 import ./entries { HundredthsField }
+import ./limits
 import ./outline { Outline, Part, Point }
 import ./playback
 import ./shape { Hundredths, Shape, Side, to_float }
@@ -52,9 +53,10 @@ fn release(event: PointerEvent) {
   studio.keep_preview()
 }
 
+// The handles and the limits' sliders share one preview, so this gives up a drag of either.
 pub fn cancel_drag() {
   @grip = none
-  studio.drop_preview()
+  if studio.drop_preview() { limits.release_sliders() }
 }
 
 fn set_part(side: Side, part: Part, wanted: Hundredths) {
@@ -154,6 +156,8 @@ view Plot(side: Side) {
             class="edge {part.name}"
             d={axis.line(@seconds, @down, @drawn.corners()[index..index + 2])}
             on.pointerdown={grab(side, part, event)}
+            // Having this handler makes the line capture the pointer, so the plot goes on hearing
+            // its moves even once it's outside.
             on.pointermove={}
           />
         }
@@ -211,6 +215,7 @@ view Handle(side: Side, part: Part, at: Point) {
     style.left="{min(@seconds.percent(at.time), 100.0)}%"
     style.top="{heights(side).percent(at.height)}%"
     on.pointerdown={grab(side, part, event)}
+    // This captures the pointer, as it does on a curve's line.
     on.pointermove={}
     on.keydown={nudge(side, part, event)}
   ></div>

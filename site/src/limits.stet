@@ -38,9 +38,27 @@ const moving_keys: List<Text> = [
 // A slider's input doesn't say whether a key or the pointer moved it.
 var is_key_down = false
 
+// A streak is a series of key presses on one slider, with no other change to the design among them.
+// `change_count` is the studio's, as the latest key left it.
+data Streak { began_with: Shape, change_count: Int }
+
+var streak: Streak? = none
+
+// Each key's step is kept at once. But it works from the shape that its streak began with, so a
+// limit that comes back brings the curves back with it.
+fn step_to(limits: Limits) {
+  began_with = copy match @streak {
+    some(unbroken) if unbroken.change_count == studio.change_count => unbroken.began_with
+    else => studio.kept.shape
+  }
+
+  studio.set_shape(began_with.with_limits(limits))
+  @streak = Streak { began_with, change_count: studio.change_count }
+}
+
 fn slide(limit: Limit, wanted: Hundredths) {
   moved = limited(limit, wanted)
-  if @is_key_down { studio.step_limits(moved.limits) } else { studio.preview(moved) }
+  if @is_key_down { step_to(moved.limits) } else { studio.preview(moved) }
 }
 
 fn set(limit: Limit, wanted: Hundredths) {
@@ -72,12 +90,17 @@ pub view LimitFields() {
   </section>
 }
 
+var drags_given_up = 0
+
+// Makes the sliders stop following the pointer.
+pub fn release_sliders() { @drags_given_up += 1 }
+
 view Slider(limit: Limit) {
   live guard = fingers.guard<Hundredths>(on.pass: slide(limit, value))
 
   <input
-    // The browser's own drag can only be ended by replacing the slider.
-    key={studio.drags_given_up + @guard.scrolls}
+    // The browser's own drag can only be ended by replacing the slider, which a new key does.
+    key={(@drags_given_up, @guard.scrolls)}
     type="range"
     aria-label="{limit.label} limit"
     min="{shape.least}"
@@ -87,13 +110,13 @@ view Slider(limit: Limit) {
     on.mount={@guard.watch(element)}
     on.input={@guard.ask(value)}
     on.change={studio.keep_preview()}
-    // A slider that's replaced gets no blur, so the last run is ended on coming back.
-    on.focus={studio.end_run()}
+    // A slider that's replaced gets no blur, so the last streak is ended on coming back.
+    on.focus={@streak = none}
     on.keydown={@is_key_down = moving_keys.has(event.key)}
     on.keyup={@is_key_down = false}
     on.pointerdown={@is_key_down = false}
     // A slider that ends where it began sends no change.
     on.pointerup={studio.keep_preview()}
-    on.pointercancel={studio.drop_preview()}
+    on.pointercancel={if studio.drop_preview() { release_sliders() }}
   />
 }

@@ -83,7 +83,7 @@ test "arrow keys that take a limit down and back leave the curves alone" {
   expect accelerations(tab) == ["1.20", "1.00"] and summary(tab)[0] == "14.119 s"
 }
 
-test "leaving a slider ends its run of keys" {
+test "leaving a slider ends its streak of keys" {
   tab = open_tab("/")
   tab.focus("Acceleration limit")
   press_times(tab, "left", 8)
@@ -104,7 +104,7 @@ fn check_steps(tab: BrowserTab, keys: Str, began: Shape) {
 }
 
 // What can come between two keys on a slider.
-table Interruption | ends_run: Bool {
+table Interruption | ends_streak: Bool {
   nothing          | false
   idle_keys        | false
   leaving          | true
@@ -140,7 +140,7 @@ fn interrupt(tab: BrowserTab, slider: Str, interruption: Interruption) {
   }
 }
 
-test "every key on a slider works from the curves as they were when its run began" {
+test "every key on a slider works from the curves as they were when its streak began" {
   set_time_limit(120s)
   tab = open_tab("/")
   for interruption in Interruption.all {
@@ -149,7 +149,7 @@ test "every key on a slider works from the curves as they were when its run bega
       tab.focus(slider)
       check_steps(tab, "left down pagedown left", design.office.shape)
       interrupt(tab, slider, interruption)
-      began = if interruption.ends_run { saved_design(tab).shape } else { design.office.shape }
+      began = if interruption.ends_streak { saved_design(tab).shape } else { design.office.shape }
       check_steps(tab, "right up pageup home end", began)
     }
   }

@@ -21,11 +21,8 @@ var history = undo.History<Version>.new(max_steps: Size.largest())
 // The shape that a drag has got to. It shows everywhere, but isn't kept until the drag ends.
 var draft: Shape? = none
 
-// The shape before a run of key presses on a limit's slider. Any other change ends the run.
-var before_run: Shape? = none
-
-// The sliders are replaced whenever this changes.
-pub var drags_given_up = 0
+// This counts every change to the design, including an Undo, a Redo and another tab's.
+pub var change_count = 0
 
 live store = storage.slot("elevator-ride", design.office, on.outside_change: hear_other_tab())
 
@@ -35,7 +32,7 @@ var known_building = @store.value.building
 // Undo is forgotten when another tab saves, since it would erase that tab's work.
 fn hear_other_tab() {
   @history.clear()
-  end_run()
+  @change_count += 1
   if @building != @known_building { @edition += 1 }
   @known_building = @building
 }
@@ -59,25 +56,14 @@ task report_unreadable {
 
 pub fn preview(drawn: Shape) { @draft = drawn }
 
-pub fn drop_preview() {
-  if @draft is not none { @drags_given_up += 1 }
-  @draft = none
-}
+// Returns false if there was none.
+pub fn drop_preview() -> Bool { @draft.take() is not none }
 
 pub fn keep_preview() {
   if @draft is some(drawn) { set_shape(drawn) }
 }
 
 pub fn set_shape(drawn: Shape) { set_design(Design { ..@kept, shape: drawn }) }
-
-// One step of a run. It's kept at once, but a limit that comes back brings the curves back with it.
-pub fn step_limits(limits: Limits) {
-  before = copy (@before_run else @kept.shape)
-  set_shape(before.with_limits(limits))
-  @before_run = before
-}
-
-pub fn end_run() { @before_run = none }
 
 pub fn set_building(changed: Building) { set_design(Design { ..@kept, building: changed }) }
 
@@ -111,7 +97,7 @@ fn set_design(changed: Design, is_opened: Bool = false) {
 }
 
 fn save(changed: Version) {
-  end_run()
+  @change_count += 1
   @edition = changed.edition
   @known_building = changed.design.building
   @store.set(changed.design)
