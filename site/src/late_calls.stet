@@ -37,9 +37,7 @@ fn row_for(moment: LastMoment) -> Row {
 }
 
 fn try_call(row: Row) {
-  playback.start_over()
-  playback.seek(row.time)
-  playback.press(row.floor)
+  playback.try_call(row.floor, row.time)
   Window.scroll_into_view("trip")
 }
 

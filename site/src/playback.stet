@@ -91,15 +91,26 @@ tested claim @current.duration() <= @span
 tested claim every verdict in @verdicts { verdict.press.time <= @clock }
 tested claim every verdict in @verdicts { verdict.press.time < @current.duration() }
 
+// Nothing else forgets all the presses. It happens on a replay, when a late call is tried, when the
+// lineup of floors changes, and when a trip is chosen, as one is whenever a design is opened.
+fn start_over() {
+  @presses_made.clear()
+  seek(0)
+}
+
+// A press knows its floor by its place in the list, so in a new lineup it could be at another.
+task follow_lineup {
+  restart on studio.lineup
+
+  start_over()
+}
+
 pub fn choose(from: Size, to: Size) {
   @chosen = (end_at(from), end_at(to))
   start_over()
 }
 
-pub fn start_over() {
-  @presses_made.clear()
-  seek(0)
-}
+pub fn choose_bottom_to_top() { choose(0, studio.building.top()) }
 
 // Choosing the floor that's at the other end turns the trip around.
 pub fn choose_from(floor: Size) {
@@ -124,6 +135,13 @@ pub fn press(floor: Size) {
   @is_playing = true
 }
 
+// Makes this call and no other.
+pub fn try_call(floor: Size, time: Int) {
+  start_over()
+  seek(time)
+  press(floor)
+}
+
 pub fn seek(time: Int) {
   @is_playing = false
   @clock = time.clamp(0, @span)
@@ -141,14 +159,6 @@ task follow_ends {
   restart on studio.building
 
   @chosen = (end_at(@route.0), end_at(@route.1))
-}
-
-// Presses know their floors by place in the list. A place means another floor once floors have come
-// or gone, or the building has been swapped for another.
-task forget_presses {
-  restart on studio.building.floors.size, studio.edition
-
-  start_over()
 }
 
 task play {

@@ -7,13 +7,8 @@ import widgets/toasts
 import ./building { Building }
 import ./design { Design, Example }
 import ./doors { Doors }
-import ./shape { Limits, Shape }
-
-// An edit keeps this number. It changes when a design is opened, or another tab changes the floors,
-// since there's then no telling which floor is which.
-pub var edition = 0
-
-data Version { design: Design, edition: Int }
+import ./shape { Shape }
+import ./versions { Cause, Version }
 
 // No step is ever too old to undo, since it may be all that's left of a design that was replaced.
 var history = undo.History<Version>.new(max_steps: Size.largest())
@@ -26,20 +21,21 @@ pub var change_count = 0
 
 live store = storage.slot("elevator-ride", design.office, on.outside_change: hear_other_tab())
 
-// The floors as they were before any change that another tab has just made.
-var known_building = @store.value.building
+var version = Version { design: @store.value }
+
+tested claim @version.design == @kept
 
 // Undo is forgotten when another tab saves, since it would erase that tab's work.
 fn hear_other_tab() {
   @history.clear()
   @change_count += 1
-  if @building != @known_building { @edition += 1 }
-  @known_building = @building
+  @version = @version.next(@kept, :other_tab)
 }
 
 pub live kept = @store.value
 pub live shape = @draft else @kept.shape
 pub live building = @kept.building
+pub live lineup = @version.lineup
 pub live door_times = @kept.doors
 pub live can_undo = @history.can_undo()
 pub live can_redo = @history.can_redo()
@@ -74,7 +70,7 @@ pub fn set_doors(changed: Doors) { set_design(Design { ..@kept, doors: changed }
 pub fn replace_design(other: Design) -> Bool {
   is_own_work = Example.all.all(example => example.design() != @kept)
   if is_own_work and not await agrees_to_replace() { return false }
-  set_design(other, is_opened: true)
+  set_design(other, cause: :opened)
   true
 }
 
@@ -87,19 +83,16 @@ fn agrees_to_replace() -> Bool {
   )
 }
 
-live version = Version { design: @kept, edition: @edition }
-
-fn set_design(changed: Design, is_opened: Bool = false) {
+fn set_design(changed: Design, cause: Cause = :edited) {
   @draft = none
   if changed == @kept { return }
   @history.record(@version)
-  save(Version { design: changed, edition: if is_opened { @edition + 1 } else { @edition } })
+  save(@version.next(changed, cause))
 }
 
 fn save(changed: Version) {
   @change_count += 1
-  @edition = changed.edition
-  @known_building = changed.design.building
+  @version = changed
   @store.set(changed.design)
 }
 

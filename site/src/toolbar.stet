@@ -37,7 +37,7 @@ fn run(command: Command) {
 action open(opened: Design) {
   queue if running
 
-  if await studio.replace_design(opened) { playback.choose(0, studio.building.top()) }
+  if await studio.replace_design(opened) { playback.choose_bottom_to_top() }
 }
 
 action open_file(file: File) {
