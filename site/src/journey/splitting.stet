@@ -71,11 +71,10 @@ fn Journey.join(self, index: Size) -> Journey {
 // How much later a ride gets to its end if this is its only stop.
 pub fn cost_of_stop(direct: Ride, doors: Doors, floor: Size) -> Int {
   require direct.passes(floor)
-  claim result
-    == direct.as_far_as(floor).trip.duration()
-      + doors.cycle()
-      + direct.onward_from(floor).trip.duration()
-      - direct.trip.duration()
+  claim result == Journey(direct, doors).split(0, floor).cost()
 
-  Journey(direct, doors).split(0, floor).cost()
+  direct.as_far_as(floor).trip.duration()
+    + doors.cycle()
+    + direct.onward_from(floor).trip.duration()
+    - direct.trip.duration()
 }
