@@ -1,8 +1,26 @@
 import test_tabs { BrowserTab, css, open_blank_tab, open_tab, wait }
 import ./design { Example }
-import ./helpers { choose_example, enter }
+import ./helpers { advice, choose_example, clock, enter, listed_stops, summary }
 
 with test_tabs
+
+test "README.md's example runs as shown" {
+  tab = open_tab("/")
+  expect summary(tab)[0] == "14.119 s" and tab.is_visible("4.19 s from full speed")
+  enter(tab, "Stopping plateau in m/s²", "0.6")
+  expect summary(tab)[0] == "14.482 s" and tab.is_visible("4.97 s from full speed")
+  expect tab.attribute("G to M", "aria-description") == "6.02 s. Plateaus trimmed."
+
+  expect tab.texts("Call 4 at the last moment") == ["6.782"]
+  tab.click("Call 4 at the last moment")
+  expect advice(tab) == "Accepted. The call at 4 came with 0.000 s to spare." and clock(tab) == 6782
+  expect listed_stops(tab) == ["4 11.750 19.250"] and summary(tab)[0] == "26.332 s"
+  tab.click("Call at 3")
+  expect advice(tab)
+    == "Refused. The call at 3 was 1.460 s late, so the car would overshoot by 3,650 mm."
+  tab.click("Call at 4")
+  expect advice(tab) == "Canceled. The car won't stop at 4, which saves 11.850 s."
+}
 
 test "every example fits a phone" {
   tab = open_tab("/")
